@@ -2,7 +2,7 @@
 // package's rules are proved here.
 
 import idmap { ManyToMany, NamedIdMap }
-import ./terms { Crosspoint, PanelKey }
+import ./terms { Action, Crosspoint, Level, PanelKey }
 
 // A key's press lasts from when it goes down until it's released.
 type Press {}
@@ -10,21 +10,24 @@ type Press {}
 // A crosspoint that's in use. Its name and its owners are all that's known about it.
 type Point {}
 
-// What one press asks of one crosspoint.
-pub data Hold { is_routed: Bool = false }
+// What one press asks of one crosspoint. A duck of 0 dB is no duck.
+pub data Hold { is_routed: Bool = false, duck: Int = 0 }
 
 pub type Board {
+  pub readonly standing: Set<Crosspoint>,  // These are up with or without an owner.
   presses: NamedIdMap<PanelKey, Press> = NamedIdMap.new(),
   points: NamedIdMap<Crosspoint, Point> = NamedIdMap.new(),
   holds: ManyToMany<Press, Point, Hold> = ManyToMany.new(),
 }
   // No crosspoint ever has an owner whose key is up.
   claim @holds.joins(@presses.by_id, @points.by_id)
+  claim every method { identical(@standing, old @standing) }
 
-pub fn Board.new() -> Board {
+pub fn Board.new(take standing: Set<Crosspoint>) -> Board {
+  claim result.standing == old standing
   claim every key: PanelKey { not result.is_held(key) }
 
-  Board {}
+  Board { standing }
 }
 
 pub fn Board.is_held(self, key: PanelKey) -> Bool { @presses.find(key) is not none }
@@ -38,20 +41,30 @@ pub fn Board.press(edit self, key: PanelKey) {
   _ = @presses.add(key, Press {})
 }
 
-// Makes a held key's press an owner of a route.
-pub fn Board.route(edit self, key: PanelKey, crosspoint: Crosspoint) {
+// Adds an action to what a held key's press owns.
+pub fn Board.apply(edit self, key: PanelKey, action: Action) {
   require @is_held(key)
-  claim @hold_of(key, crosspoint).is_routed
+  spec before = (old self).hold_of(key, action.crosspoint())
+
+  claim match action {
+    :route(crosspoint) => @hold_of(key, crosspoint) == Hold { ..before, is_routed: true }
+    :duck(crosspoint, depth) => @hold_of(key, crosspoint) == Hold { ..before, duck: depth }
+  }
+
   claim every other: PanelKey { @is_held(other) == (old self).is_held(other) }
-  claim every other: PanelKey, place: Crosspoint {
-    (other == key and place == crosspoint)
-      or @hold_of(other, place) == (old self).hold_of(other, place)
+  claim every other: PanelKey, crosspoint: Crosspoint {
+    (other == key and crosspoint == action.crosspoint())
+      or @hold_of(other, crosspoint) == (old self).hold_of(other, crosspoint)
   }
 
   press = @presses.find(key) else panic("the key is held")
-  point = @points.find_or_add_by(crosspoint, _ => Point {})
+  point = @points.find_or_add_by(action.crosspoint(), _ => Point {})
   _ = @holds.add(press, point, Hold {})
-  @holds.at(press, point).is_routed = true
+  edit hold = @holds.at(press, point)
+  match action {
+    :route(_) => hold.is_routed = true
+    :duck(_, depth) => hold.duck = depth
+  }
 }
 
 // Ends a key's press, with all that it holds. It does nothing if the key is up.
@@ -69,17 +82,53 @@ pub fn Board.release(edit self, key: PanelKey) {
   }
 }
 
-pub fn Board.is_up(self, crosspoint: Crosspoint) -> Bool {
-  claim result == any key: PanelKey { @is_held(key) and @hold_of(key, crosspoint).is_routed }
+// Returns the level of each crosspoint that's in use. All the others are off.
+pub fn Board.levels(self) -> Map<Crosspoint, Level> {
+  claim every crosspoint: Crosspoint { (result.get(crosspoint) else :off) == @level(crosspoint) }
 
-  point = @points.find(crosspoint) else return false
-  owners = @holds.lefts_of(point)
-  prove every press in owners {
-    @is_held(@presses.name_of(press))
-      and @hold_of(@presses.name_of(press), crosspoint) == @holds.at(press, point)
+  in_use = @standing.keys() + @points.by_id.ids().map(point => @points.name_of(point))
+  prove every crosspoint: Crosspoint { in_use.has(crosspoint) or @level(crosspoint) == :off }
+  Map.of(in_use, crosspoint => (crosspoint, @level(crosspoint)))
+}
+
+// A crosspoint is up if it's standing or any press routes it, and then its deepest duck applies.
+pub fn Board.level(self, crosspoint: Crosspoint) -> Level {
+  claim (result != :off)
+    == (@standing.has(crosspoint) or any key: PanelKey { @hold_of(key, crosspoint).is_routed })
+  claim if result == :on {
+    every key: PanelKey { @hold_of(key, crosspoint).duck <= 0 }
   }
 
-  owners.any(press => @holds.at(press, point).is_routed)
+  claim if result is :ducked(depth) {
+    (any key: PanelKey { @hold_of(key, crosspoint).duck == depth })
+      and every key: PanelKey { @hold_of(key, crosspoint).duck <= depth }
+  }
+
+  holds = @holds_on(crosspoint)
+  if not @standing.has(crosspoint) and not holds.any(hold => hold.is_routed) { return :off }
+  if holds.max_by(hold => hold.duck) is some(deepest) and deepest.duck > 0 {
+    :ducked(deepest.duck)
+  } else {
+    :on
+  }
+}
+
+fn Board.holds_on(self, crosspoint: Crosspoint) -> List<Hold> {
+  claim every hold in result {
+    any key: PanelKey { @hold_of(key, crosspoint) == hold }
+  }
+
+  claim every key: PanelKey {
+    @hold_of(key, crosspoint) == Hold {} or result.has(@hold_of(key, crosspoint))
+  }
+
+  point = @points.find(crosspoint) else return []
+  owners = @holds.lefts_of(point)
+  prove every press in owners {
+    @hold_of(@presses.name_of(press), crosspoint) == @holds.at(press, point)
+  }
+
+  owners.map(press => @holds.at(press, point))
 }
 
 // What a key's press asks of a crosspoint. A key that's up asks nothing.

@@ -2,39 +2,85 @@ const left = PanelKey { panel: "director", number: 1 }
 const right = PanelKey { panel: "director", number: 2 }
 const to_cameras = Crosspoint { source: "director", destination: "cameras" }
 const to_sound = Crosspoint { source: "director", destination: "sound" }
+const program = Crosspoint { source: "program", destination: "presenter" }
 
 test "a shared route stays up until its last owner lets go" {
-  var board = Board.new()
+  var board = Board.new(Set())
   board.press(left)
-  board.route(left, to_cameras)
-  board.route(left, to_sound)
+  board.apply(left, :route(to_cameras))
+  board.apply(left, :route(to_sound))
   board.press(right)
-  board.route(right, to_cameras)
+  board.apply(right, :route(to_cameras))
 
   (first, last) = each((left, right), (right, left))
   board.release(first)
-  expect board.is_up(to_cameras)
-  expect board.is_up(to_sound) == (last == left)
+  expect board.level(to_cameras) == :on
+  expect board.level(to_sound) == if last == left { :on } else { :off }
 
   board.release(last)
-  expect not board.is_up(to_cameras) and not board.is_up(to_sound)
+  expect board.level(to_cameras) == :off and board.level(to_sound) == :off
 }
 
 test "one release undoes a repeated press and a repeated route" {
-  var board = Board.new()
+  var board = Board.new(Set())
   for _ in 0..2 {
     board.press(left)
-    board.route(left, to_cameras)
+    board.apply(left, :route(to_cameras))
   }
 
   board.release(left)
-  expect not board.is_held(left) and not board.is_up(to_cameras)
+  expect not board.is_held(left) and board.level(to_cameras) == :off
 }
 
 test "a crosspoint that has lost its owners is forgotten" {
-  var board = Board.new()
+  var board = Board.new(Set())
   board.press(left)
-  board.route(left, to_cameras)
+  board.apply(left, :route(to_cameras))
   board.release(left)
   expect board.points.by_id.size() == 0
+}
+
+test "no release takes down a standing route" {
+  var board = Board.new(Set.of([program]))
+  board.press(left)
+  board.apply(left, :route(program))
+  board.release(left)
+  expect board.levels() == Map.of_pairs([(program, Level.on)])
+}
+
+test "the deepest duck applies, until its key is released" {
+  var board = Board.new(Set.of([program]))
+  board.press(left)
+  board.apply(left, :duck(program, 20))
+  board.press(right)
+  board.apply(right, :duck(program, 6))
+  expect board.level(program) == :ducked(20)
+
+  board.release(left)
+  expect board.level(program) == :ducked(6)
+
+  board.release(right)
+  expect board.level(program) == :on
+}
+
+test "a press's later duck replaces its earlier one" {
+  var board = Board.new(Set.of([program]))
+  board.press(left)
+  board.apply(left, :duck(program, 20))
+  board.apply(left, :duck(program, 6))
+  expect board.level(program) == :ducked(6)
+}
+
+test "a duck neither opens a route nor keeps one up" {
+  var board = Board.new(Set())
+  board.press(left)
+  board.apply(left, :duck(to_sound, 12))
+  expect board.level(to_sound) == :off
+
+  board.press(right)
+  board.apply(right, :route(to_sound))
+  expect board.level(to_sound) == :ducked(12)
+
+  board.release(right)
+  expect board.level(to_sound) == :off
 }

@@ -5,3 +5,18 @@ pub data PanelKey { panel: Text, number: Int }
 
 // The place in the matrix where a source's audio can be sent to a destination. It's one-way.
 pub data Crosspoint { source: Text, destination: Text }
+
+// How far a duck turns audio down.
+pub type Decibels = Int where it > 0
+
+// What a crosspoint passes.
+pub type Level = off | on | ducked(Decibels)
+
+// What a macro's step asks for. It lasts until the macro's key is released.
+pub type Action = route(Crosspoint) | duck(Crosspoint, Decibels)
+
+pub fn Action.crosspoint(self) -> Crosspoint {
+  match self {
+    :route(crosspoint) | :duck(crosspoint, _) => crosspoint
+  }
+}
