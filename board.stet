@@ -1,11 +1,15 @@
-// Records which keys are held, and which crosspoints each press owns. It uses no ports, so the
-// package's rules are proved here.
+// Records which keys are held, which steps each press has yet to fire, and which crosspoints it
+// owns. It uses no ports, so the package's rules are proved here.
 
 import idmap { ManyToMany, NamedIdMap }
 import ./terms { Action, Crosspoint, Level, PanelKey }
 
-// A key's press lasts from when it goes down until it's released.
-type Press {}
+// Says when a step of a key's macro falls due. Steps are numbered from 0.
+pub data Cue { step: Size, due: MonotonicTime }
+
+// A press lasts from when its key goes down until it's released. Its cues are kept nowhere else, so
+// they can't outlive it.
+type Press { cues: List<Cue>, fired: Size = 0 } where fired <= cues.size
 
 // A crosspoint that's in use. Its name and its owners are all that's known about it.
 type Point {}
@@ -32,13 +36,54 @@ pub fn Board.new(take standing: Set<Crosspoint>) -> Board {
 
 pub fn Board.is_held(self, key: PanelKey) -> Bool { @presses.find(key) is not none }
 
-// Starts a press. It does nothing if the key is already held.
-pub fn Board.press(edit self, key: PanelKey) {
+// Starts a press, whose cues are to fire in the order given. It does nothing if the key is held.
+pub fn Board.press(edit self, key: PanelKey, take cues: List<Cue>) {
   claim @is_held(key)
-  claim every other: PanelKey { other == key or @is_held(other) == (old self).is_held(other) }
+  claim @waiting(key) == if (old self).is_held(key) { (old self).waiting(key) } else { old cues }
+  claim every other: PanelKey { other == key or @has_same_press(old self, other) }
   claim every other: PanelKey { @has_same_holds(old self, other) }
 
-  _ = @presses.add(key, Press {})
+  _ = @presses.add(key, Press { cues })
+}
+
+// Returns the cue that falls due first, with its key, if any press has one left.
+pub fn Board.next_cue(self) -> (PanelKey, Cue)? {
+  claim if result is some((key, cue)) { @is_held(key) and @waiting(key).first() == cue }
+  claim every key: PanelKey {
+    if @waiting(key).first() is some(cue) { result is some((_, next)) and next.due <= cue.due }
+  }
+
+  unfinished = @presses.by_id.ids().filter(press => not @presses.at(press).is_finished())
+  first = try unfinished.min_by(press => @presses.at(press).next_cue().due)
+  (@presses.name_of(first), @presses.at(first).next_cue())
+}
+
+fn Press.is_finished(self) -> Bool { @fired == @cues.size }
+
+fn Press.next_cue(self) -> Cue { @cues[@fired] }
+
+// Removes and returns the next cue, if it's due. This is the only way for a step to fire.
+pub fn Board.take_due(edit self, now: MonotonicTime) -> (PanelKey, Cue)? {
+  claim if result is some((key, cue)) {
+    @is_held(key) and cue.due <= now and (old self).waiting(key) == [cue] + @waiting(key)
+  } else {
+    every key: PanelKey {
+      if @waiting(key).first() is some(cue) { cue.due > now }
+    }
+  }
+
+  claim every other: PanelKey { @is_held(other) == (old self).is_held(other) }
+  claim every other: PanelKey {
+    (result is some((key, _)) and key == other) or @has_same_press(old self, other)
+  }
+
+  claim every other: PanelKey { @has_same_holds(old self, other) }
+
+  (key, cue) = try @next_cue()
+  if cue.due > now { return none }
+  press = @presses.find(key) else panic("a cue's key is held")
+  @presses.at(press).fired += 1
+  (key, cue)
 }
 
 // Adds an action to what a held key's press owns.
@@ -51,7 +96,7 @@ pub fn Board.apply(edit self, key: PanelKey, action: Action) {
     :duck(crosspoint, depth) => @hold_of(key, crosspoint) == Hold { ..before, duck: depth }
   }
 
-  claim every other: PanelKey { @is_held(other) == (old self).is_held(other) }
+  claim every other: PanelKey { @has_same_press(old self, other) }
   claim every other: PanelKey, crosspoint: Crosspoint {
     (other == key and crosspoint == action.crosspoint())
       or @hold_of(other, crosspoint) == (old self).hold_of(other, crosspoint)
@@ -67,10 +112,10 @@ pub fn Board.apply(edit self, key: PanelKey, action: Action) {
   }
 }
 
-// Ends a key's press, with all that it holds. It does nothing if the key is up.
+// Ends a key's press, with its cues and all that it holds. It does nothing if the key is up.
 pub fn Board.release(edit self, key: PanelKey) {
   claim not @is_held(key)
-  claim every other: PanelKey { other == key or @is_held(other) == (old self).is_held(other) }
+  claim every other: PanelKey { other == key or @has_same_press(old self, other) }
   claim every other: PanelKey { other == key or @has_same_holds(old self, other) }
 
   press = @presses.find(key) else return
@@ -140,4 +185,14 @@ pub spec fn Board.hold_of(self, key: PanelKey, crosspoint: Crosspoint) -> Hold {
 
 pub spec fn Board.has_same_holds(self, before: Board, key: PanelKey) -> Bool {
   every crosspoint: Crosspoint { @hold_of(key, crosspoint) == before.hold_of(key, crosspoint) }
+}
+
+// The cues that a key's press has yet to fire. A key that's up has none.
+pub spec fn Board.waiting(self, key: PanelKey) -> [Cue] {
+  press = @presses.find(key) else return []
+  @presses.at(press).cues[@presses.at(press).fired..]
+}
+
+pub spec fn Board.has_same_press(self, before: Board, key: PanelKey) -> Bool {
+  @is_held(key) == before.is_held(key) and @waiting(key) == before.waiting(key)
 }
