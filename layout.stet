@@ -1,0 +1,66 @@
+// What an integrator sets up: each key's macro, and the routes that need no key.
+
+part of intercom
+
+pub type Delay = Duration where it >= 0s
+
+// One step of a macro. Its code runs when the step fires, so it can use your ports to choose its
+// actions then. It can't wait, which is why a release can never come in the middle of a step.
+pub type Step { delay: Delay, actions: later nonblocking fn() -> List<Action> }
+
+// A step that fires right after the one before it, or at the press if it's the first.
+pub fn at_once(take actions: later nonblocking fn() -> List<Action>) -> Step { after(0s, actions) }
+
+// A step that fires `delay` after the one before it fell due, or after the press if it's the first.
+pub fn after(delay: Delay, take actions: later nonblocking fn() -> List<Action>) -> Step {
+  Step { delay, actions }
+}
+
+// Sends a source's audio to a destination.
+pub fn route(source: Str, destination: Str) -> Action { :route(Crosspoint { source, destination }) }
+
+// Turns a source down in a destination, whenever that route is up. It doesn't open the route.
+pub fn duck(source: Str, destination: Str, depth: Decibels) -> Action {
+  :duck(Crosspoint { source, destination }, depth)
+}
+
+pub type Layout { macros: Map<PanelKey, List<Step>> = Map(), standing: Set<Crosspoint> = Set() }
+
+pub fn Layout.new() -> Layout { Layout {} }
+
+// Gives a key a macro, in place of any that it had.
+pub fn Layout.assign(edit self, key: PanelKey, take steps: List<Step>) { @macros[key] = steps }
+
+// Adds a standing route, such as a program feed. It's up from the start, and no release takes it
+// down, though a macro can duck it.
+pub fn Layout.keep_up(edit self, source: Str, destination: Str) {
+  @standing.add(Crosspoint { source, destination })
+}
+
+// Returns when each step of a key's macro falls due. A key with no macro has no steps.
+fn Layout.cues(self, key: PanelKey, pressed_at: MonotonicTime) -> List<Cue> {
+  steps = @macros.get(key) else return []
+  cues_for(steps.map(step => step.delay), pressed_at)
+}
+
+fn cues_for(delays: [Delay], pressed_at: MonotonicTime) -> List<Cue> {
+  claim result.size == delays.size
+  claim every step, cue in result {
+    cue.step == step
+      and cue.due == (if step == 0 { pressed_at } else { result[step - 1].due }) + delays[step]
+  }
+
+  var cues = List<Cue>(), due = pressed_at
+  for step, delay in delays {
+    due += delay
+    cues.push(Cue { step, due })
+  }
+
+  cues
+}
+
+// Runs the code of a cue's step, and returns what it asks for.
+fn Layout.run_step(self, key: PanelKey, cue: Cue) -> List<Action> {
+  steps = @macros.get(key) else panic("a key that has a cue has a macro")
+  steps[cue.step].actions()
+}
