@@ -4,9 +4,10 @@
 
 pub module
 
-part layout
+part layout, matrix
 
 import ./board { Cue }
+import ./mirror { Mirror }
 import ./terms
 
 pub type PanelKey = terms.PanelKey
