@@ -1,6 +1,43 @@
 // Stand-ins for your tests of a key layout. A test that says `with intercom` gets them.
 
+import sim
+
 with Matrix = replaceable(FakeMatrix {})
+with KeyEvents = EventQueue { notify: Notify.new() }, Panels = FakePanels {}
+
+// Runs a layout while `script` works the keys, and ends the run when the script returns. Time is
+// simulated, so a long wait costs nothing.
+pub fn rehearse(make_layout: scope fn() -> Layout, script: concurrent fn()) {
+  sim.set_max_delay(0ms)
+  _ = tasks.all(
+    () => run(make_layout),
+    () => {
+      wait(0s)
+      script()
+      KeyEvents.send(:closed)
+    },
+  )
+}
+
+// Presses a key, and returns once the matrix has heard of what that did.
+pub fn press(key: PanelKey) {
+  KeyEvents.send(:pressed(key))
+  wait(0s)
+}
+
+// Releases a key, and returns once the matrix has heard of what that did.
+pub fn release(key: PanelKey) {
+  KeyEvents.send(:released(key))
+  wait(0s)
+}
+
+// Lets time pass, and returns once the matrix has heard of each step that fell due.
+pub fn wait(time: Duration) {
+  _ = tasks.sleep(time)
+
+  // These pass no time, and give the run's few tasks more turns than they need to catch up.
+  for _ in 0..16 { _ = tasks.sleep(0s) }
+}
 
 // A matrix in memory, in which every crosspoint starts off.
 pub shared type FakeMatrix {
@@ -31,3 +68,27 @@ pub FakeMatrix is Matrix {
     if refused.is_empty() { :done } else { :refused(refused) }
   }
 }
+
+// Panels that report the events in KeyEvents.
+pub type FakePanels {}
+
+pub FakePanels is Panels {
+  fn next(self) -> Panels.next {
+    :ok(event) = KeyEvents.sent().wait_for_item(() => KeyEvents.next()) else return :canceled
+    event
+  }
+}
+
+// A shared fake can't wait, so the events are kept apart from the FakePanels that waits for them.
+pub shared port KeyEvents = EventQueue { send, next, sent }
+
+pub type EventQueue { events: Deque<Panels.next> = Deque(), notify: Notify }
+
+fn EventQueue.send(edit self, take event: Panels.next) {
+  @events.push_back(event)
+  @notify.wake_all()
+}
+
+fn EventQueue.next(edit self) -> Panels.next? { @events.pop_front() }
+
+fn EventQueue.sent(self) -> Notify { @notify }

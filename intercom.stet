@@ -4,9 +4,11 @@
 
 pub module
 
-part layout, matrix
+part layout, matrix, scheduler
 
-import ./board { Cue }
+import runs
+import tasks { Notify }
+import ./board { Board, Cue }
 import ./mirror { Mirror }
 import ./terms
 

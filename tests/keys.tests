@@ -1,0 +1,105 @@
+// Tests the package from outside, as an importer would test a layout.
+
+import intercom { Layout, PanelKey, after, at_once, duck, press, rehearse, release, route, wait }
+import intercom { Crosspoint, Matrix }
+
+with intercom
+
+const all_call = PanelKey { panel: "director", number: 1 }
+const cameras = PanelKey { panel: "director", number: 2 }
+const interrupt = PanelKey { panel: "producer", number: 1 }
+
+fn studio() -> Layout {
+  var layout = Layout.new()
+  layout.keep_up("program", "presenter")
+  layout.assign(all_call, [
+    at_once(() => ["cameras", "sound", "lights"].map(channel => route("director", channel))),
+  ])
+  layout.assign(cameras, [at_once(() => [route("director", "cameras")])])
+  layout.assign(interrupt, [
+    after(200ms, () => [route("producer", "presenter")]),
+    after(50ms, () => [duck("program", "presenter", 12)]),
+  ])
+  layout
+}
+
+test "an interrupt feed opens after its delay, and then ducks the program" {
+  rehearse(studio, () => {
+    press(interrupt)
+    wait(199ms)
+    expect Matrix.level("producer", "presenter") == :off
+
+    wait(1ms)
+    expect Matrix.level("producer", "presenter") == :on
+    expect Matrix.level("program", "presenter") == :on
+
+    wait(50ms)
+    expect Matrix.level("program", "presenter") == :ducked(12)
+
+    release(interrupt)
+    expect Matrix.level("producer", "presenter") == :off
+    expect Matrix.level("program", "presenter") == :on
+  })
+}
+
+test "one step reaches the matrix in one call" {
+  rehearse(studio, () => {
+    press(all_call)
+    expect Matrix.set.calls.last()?.args.levels.size == 3
+    expect ["cameras", "sound", "lights"].all(channel => Matrix.level("director", channel) == :on)
+  })
+}
+
+test "a route that another key holds stays up, without a break" {
+  rehearse(studio, () => {
+    press(all_call)
+    press(cameras)
+    release(all_call)
+    expect Matrix.level("director", "cameras") == :on
+    expect Matrix.level("director", "sound") == :off
+
+    shared_route = Crosspoint { source: "director", destination: "cameras" }
+    expect Matrix.set.calls.count(call => call.args.levels.has(shared_route)) == 1
+
+    release(cameras)
+    expect Matrix.level("director", "cameras") == :off
+  })
+}
+
+test "a step that hasn't fired by the release never does" {
+  held_for = each(0ms, 199ms, 200ms, 249ms)
+  rehearse(studio, () => {
+    press(interrupt)
+    wait(held_for)
+    release(interrupt)
+    calls = Matrix.set.calls.size
+
+    wait(1h)
+    expect Matrix.set.calls.size == calls
+    expect Matrix.level("producer", "presenter") == :off
+    expect Matrix.level("program", "presenter") == :on
+  })
+}
+
+test "a second press waits its own full delay" {
+  rehearse(studio, () => {
+    press(interrupt)
+    wait(150ms)
+    release(interrupt)
+    press(interrupt)
+    wait(199ms)
+    expect Matrix.level("producer", "presenter") == :off
+
+    wait(1ms)
+    expect Matrix.level("producer", "presenter") == :on
+  })
+}
+
+test "a key with no macro, and the release of a key that's up, do nothing" {
+  rehearse(studio, () => {
+    calls = Matrix.set.calls.size
+    press(PanelKey { panel: "guest", number: 1 })
+    release(cameras)
+    expect Matrix.set.calls.size == calls
+  })
+}
