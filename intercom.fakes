@@ -7,7 +7,7 @@ with KeyEvents = EventQueue { notify: Notify.new() }, Panels = FakePanels {}
 
 // Runs a layout while `script` works the keys, and ends the run when the script returns. Time is
 // simulated, so a long wait costs nothing.
-pub fn rehearse(make_layout: scope fn() -> Layout, script: concurrent fn()) {
+pub fn rehearse(make_layout: scope fn() -> Layout, script: concurrent fn()) fails RunError {
   sim.set_max_delay(0ms)
   _ = tasks.all(
     () => run(make_layout),

@@ -6,6 +6,9 @@ part of intercom
 // How long the matrix is left alone after it has missed a change, unless there's a new one.
 const retry_delay = 250ms
 
+// How long a run that's ending tries to clear the matrix. A canceled task only has 5 s to clean up.
+const clearing_time = 4s
+
 // Your driver for the panels.
 pub port Panels {
   // Waits until a key on any panel goes down or up. If a panel drops out, report its keys as
@@ -13,26 +16,49 @@ pub port Panels {
   next() within forever -> pressed(PanelKey) | released(PanelKey) | closed
 }
 
+pub type RunError =
+  | not_cleared(List<Crosspoint>)  // The matrix didn't confirm these, so they may still be open.
+  | panels_broke                   // A call to the panels broke, so a release may have been missed.
+
+RunError is Shown {
+  fn text(self) -> Text {
+    match self {
+      :not_cleared(crosspoints) => {
+        paths = crosspoints.map(path => "{path.source} to {path.destination}")
+        "the matrix didn't confirm {paths.join(", ")}"
+      }
+      :panels_broke => "a call to the panels broke, so every key was released"
+    }
+  }
+}
+
 shared port Desk = Board { press, release, apply, take_due, next_cue, levels }
 
-// Builds a layout, and runs its macros until the panels close. Call it inside the `with` that
-// provides Panels, Matrix and any ports that the steps use.
-pub fn run(make_layout: scope fn() -> Layout) uses Clock, Matrix, Panels, tasks {
+// Builds a layout, and runs its macros until the panels close or the task is canceled. Every key
+// then counts as released, and only the standing routes are left up.
+//
+// Call it inside the `with` that provides Panels, Matrix and any ports that the steps use.
+pub fn run(make_layout: scope fn() -> Layout) fails RunError uses Clock, Matrix, Panels, tasks {
   runs.keeping(() => {
     layout = make_layout()
+    idle = Board.new(layout.standing)
     changed = Notify.new()
     var mirror = Mirror.new()
-    with Desk = Board.new(layout.standing) {
-      _ = tasks.race(
+    (_, _, ended_cleanly) = with Desk = copy idle {
+      tasks.race(
         () => drive_matrix(edit mirror, changed),
         () => keep_time(layout, changed),
         () => follow_panels(layout, changed),
       )
     }
+
+    as_cleanup(() => clear_matrix(edit mirror, idle.levels()))
+    if not ended_cleanly { fail RunError.panels_broke }
   })
 }
 
-fn follow_panels(layout: Layout, changed: Notify) {
+// Returns false if it stopped because a call broke.
+fn follow_panels(layout: Layout, changed: Notify) -> Bool {
   loop {
     match Panels.next() {
       :pressed(key) => {
@@ -40,7 +66,8 @@ fn follow_panels(layout: Layout, changed: Notify) {
         fire_due_steps(layout)
       }
       :released(key) => Desk.release(key)
-      :closed | :canceled | :timed_out | :malformed => return
+      :closed => return true
+      :canceled | :timed_out | :malformed => return tasks.is_canceled()
     }
 
     changed.wake_all()
@@ -72,4 +99,14 @@ fn drive_matrix(edit mirror: Mirror, changed: Notify) {
     timeout = if update_matrix(edit mirror, wanted) { forever } else { retry_delay }
     _ = changed.wait_until(timeout, () => Desk.levels() != wanted)
   }
+}
+
+fn clear_matrix(edit mirror: Mirror, standing: Map<Crosspoint, Level>) fails RunError {
+  tasks.limit_waits(clearing_time, () => {
+    while not update_matrix(edit mirror, standing) {
+      if tasks.sleep(retry_delay) is not :woke {
+        fail RunError.not_cleared(mirror.changes(standing).keys())
+      }
+    }
+  })
 }

@@ -1,27 +1,9 @@
 // Tests the package from outside, as an importer would test a layout.
 
-import intercom { Layout, PanelKey, after, at_once, duck, press, rehearse, release, route, wait }
-import intercom { Crosspoint, Matrix }
+import intercom { Crosspoint, Matrix, PanelKey, press, rehearse, release, wait }
+import ./studio { all_call, cameras, interrupt, studio }
 
 with intercom
-
-const all_call = PanelKey { panel: "director", number: 1 }
-const cameras = PanelKey { panel: "director", number: 2 }
-const interrupt = PanelKey { panel: "producer", number: 1 }
-
-fn studio() -> Layout {
-  var layout = Layout.new()
-  layout.keep_up("program", "presenter")
-  layout.assign(all_call, [
-    at_once(() => ["cameras", "sound", "lights"].map(channel => route("director", channel))),
-  ])
-  layout.assign(cameras, [at_once(() => [route("director", "cameras")])])
-  layout.assign(interrupt, [
-    after(200ms, () => [route("producer", "presenter")]),
-    after(50ms, () => [duck("program", "presenter", 12)]),
-  ])
-  layout
-}
 
 test "an interrupt feed opens after its delay, and then ducks the program" {
   rehearse(studio, () => {
