@@ -6,7 +6,7 @@ with Matrix = replaceable(FakeMatrix {})
 with KeyEvents = EventQueue { notify: Notify.new() }, Panels = FakePanels {}
 
 // Runs a layout while `script` works the keys, and ends the run when the script returns. Time is
-// simulated, so a long wait costs nothing.
+// simulated, so a long wait costs nothing. If the run fails first, the script's waits are canceled.
 pub fn rehearse(make_layout: scope fn() -> Layout, script: concurrent fn()) fails RunError {
   sim.set_max_delay(0ms)
   _ = tasks.all(

@@ -1,0 +1,122 @@
+// The rules have to hold when the matrix is slow or unreliable, and when panels act at once.
+
+import intercom { Crosspoint, Layout, Level, Matrix, after, route }
+import intercom { press, rehearse, release, wait }
+import sim
+import tasks
+import ./studio { all_call, cameras, interrupt, studio }
+
+with intercom
+
+test "a route that's released during an outage is never opened afterward" {
+  rehearse(studio, () => {
+    Matrix.is_down = true
+    press(interrupt)
+    wait(1s)
+    release(interrupt)
+    calls = Matrix.set.calls.size
+    Matrix.is_down = false
+    wait(1s)
+
+    feed = Crosspoint { source: "producer", destination: "presenter" }
+    expect Matrix.set.calls[calls..].map(call => call.args.levels.get(feed)) == [some(Level.off)]
+    expect Matrix.level("program", "presenter") == :on
+  })
+}
+
+test "a crosspoint that's always refused doesn't delay a release" {
+  rehearse(studio, () => {
+    Matrix.refuses.add(Crosspoint { source: "director", destination: "cameras" })
+    press(cameras)
+    press(all_call)
+    expect Matrix.level("director", "sound") == :on
+
+    release(all_call)
+    expect Matrix.level("director", "sound") == :off
+  })
+}
+
+type SlowMatrix {}
+
+SlowMatrix is Matrix {
+  fn set(self, levels: Map<Crosspoint, Level>) -> Matrix.set {
+    _ = tasks.sleep(1s)
+    Matrix.set(levels)
+  }
+}
+
+port Tally {
+  light()
+}
+
+fn with_tally() -> Layout {
+  var layout = Layout.new()
+  layout.keep_up("program", "presenter")  // This keeps a slow matrix busy from the start.
+  layout.assign(interrupt, [
+    after(200ms, () => {
+      Tally.light()
+      [route("producer", "presenter")]
+    }),
+  ])
+  layout
+}
+
+test "while the matrix is busy, a step still fires on time, and a release still cancels it" {
+  held_for = each(199ms, 200ms)
+  with Matrix = SlowMatrix {} {
+    rehearse(with_tally, () => {
+      press(interrupt)
+      wait(held_for)
+      release(interrupt)
+      wait(1m)
+    })
+  }
+
+  expect Tally.light.calls.size == if held_for == 200ms { 1 } else { 0 }
+  expect Matrix.set.calls.size == 1
+}
+
+const outlast_any_outage = 35m  // A simulation may string together three of 10 minutes.
+
+// Three people work their keys at once. Only the cameras key is still held afterward.
+fn work_the_keys() {
+  keys = [all_call, cameras, interrupt]
+  tasks.each_index(keys.size, person => {
+    press(keys[person])
+    wait(sim.one_of([0ms, 200ms, 300ms]))
+    if keys[person] != cameras { release(keys[person]) }
+  })
+}
+
+// Rehearses under faults, and checks that the run reports each crosspoint that it leaves wrong.
+fn rehearse_with_faults(script: concurrent fn()) {
+  var reported = List<Crosspoint>()
+
+  // No caller could tell that a late request had undone a later one, so Matrix rules those out.
+  simulate(except: [:late_request], () => rehearse(studio, script)) catch e {
+    match e {
+      :not_cleared(crosspoints) => reported = crosspoints
+      :panels_broke => expect sim.had_generated_fault()
+    }
+  }
+
+  program = Crosspoint { source: "program", destination: "presenter" }
+  expect Matrix.levels.get(program) == :on or reported.has(program)
+  expect Matrix.levels.all((crosspoint, _) => crosspoint == program or reported.has(crosspoint))
+}
+
+test "whatever calls are lost, the matrix settles on just what the held keys own" {
+  rehearse_with_faults(() => {
+    work_the_keys()
+    wait(outlast_any_outage)
+    if tasks.is_canceled() { return }  // A call to the panels broke, which has ended the run.
+
+    expect Matrix.levels.size == 2
+    expect Matrix.level("director", "cameras") == :on
+    expect Matrix.level("program", "presenter") == :on
+  })
+}
+
+test "whatever calls are lost, a run that ends in mid-macro leaves nothing open unreported" {
+  rehearse_with_faults(work_the_keys)
+}
