@@ -1,6 +1,9 @@
 // Records which keys are held, which steps each press has yet to fire, and which crosspoints it
 // owns. It uses no ports, so the package's rules are proved here.
 
+// The Board is shared between tasks, so a panic in it would end the whole program.
+must only panic explicitly
+
 import idmap { ManyToMany, NamedIdMap }
 import ./terms { Action, Crosspoint, Level, PanelKey }
 
@@ -60,7 +63,11 @@ pub fn Board.next_cue(self) -> (PanelKey, Cue)? {
 
 fn Press.is_finished(self) -> Bool { @fired == @cues.size }
 
-fn Press.next_cue(self) -> Cue { @cues[@fired] }
+fn Press.next_cue(self) -> Cue {
+  require not @is_finished()
+
+  @cues[@fired]
+}
 
 // Removes and returns the next cue, if it's due. This is the only way for a step to fire.
 pub fn Board.take_due(edit self, now: MonotonicTime) -> (PanelKey, Cue)? {
