@@ -9,7 +9,8 @@ const retry_delay = 250ms
 // How long a run that's ending tries to clear the matrix. A canceled task only has 5 s to clean up.
 const clearing_time = 4s
 
-// Your driver for the panels.
+// Your driver for the panels. It's called from a task of its own, so it can't be a provider that
+// edits itself. Have it read a queue, as the demo's does.
 pub port Panels {
   // Waits until a key on any panel goes down or up. If a panel drops out, report its keys as
   // released. `closed` ends the run.

@@ -1,0 +1,78 @@
+// Plays a few seconds of a show, and prints each change that the matrix is sent. To drive real
+// hardware, replace `play_show` and PrintingMatrix.
+
+import intercom { Crosspoint, Layout, Level, Matrix, PanelKey, Panels, after, at_once, duck, route }
+import queue
+import tasks
+
+const all_call = PanelKey { panel: "director", number: 1 }
+const cameras = PanelKey { panel: "director", number: 2 }
+const interrupt = PanelKey { panel: "producer", number: 1 }
+
+fn studio() -> Layout {
+  var layout = Layout.new()
+  layout.keep_up("program", "presenter")
+  layout.assign(all_call, [
+    at_once(() => ["cameras", "sound", "lights"].map(channel => route("director", channel))),
+  ])
+
+  layout.assign(cameras, [at_once(() => [route("director", "cameras")])])
+  layout.assign(interrupt, [
+    after(200ms, () => [route("producer", "presenter")]),
+    after(50ms, () => [duck("program", "presenter", 12)]),
+  ])
+
+  layout
+}
+
+// Any number of tasks can put key events in this queue, such as one for each panel's connection.
+shared port Inbox = queue.Queue<Panels.next> { handle }
+
+fn inbox(take request: queue.Request<Panels.next>) -> queue.Response<Panels.next> {
+  Inbox.handle(request)
+}
+
+type QueuedPanels {}
+
+QueuedPanels is Panels {
+  fn next(self) -> Panels.next {
+    match queue.pop(inbox) {
+      :ok(event) => event
+      :done | :not_yet => :closed
+    }
+  }
+}
+
+type PrintingMatrix {}
+
+PrintingMatrix is Matrix {
+  fn set(self, levels: Map<Crosspoint, Level>) -> Matrix.set {
+    for path, level in levels {
+      Console.print("  {path.source} -> {path.destination}: {level}")
+    }
+
+    :done
+  }
+}
+
+fn play_show() {
+  play(100ms, :pressed(all_call), "The director calls everyone.")
+  play(100ms, :pressed(cameras), "She holds the cameras key as well.")
+  play(100ms, :released(all_call), "She lets go of the all-call.")
+  play(100ms, :released(cameras), "She lets go of the cameras key.")
+  play(100ms, :pressed(interrupt), "The producer brushes his key.")
+  play(50ms, :released(interrupt), "He lets go before the feed opens.")
+  play(300ms, :pressed(interrupt), "He presses it again, and holds it.")
+  play(600ms, :released(interrupt), "He lets go.")
+  play(100ms, :closed, "The show ends.")
+}
+
+fn play(pause: Duration, take event: Panels.next, caption: Str) {
+  if tasks.sleep(pause) is :woke and queue.put(inbox, event) { Console.print(caption) }
+}
+
+fn main() {
+  with Inbox = queue.Queue<Panels.next>.new(64), Panels = QueuedPanels {} {
+    with Matrix = PrintingMatrix {} { _ = tasks.all(() => intercom.run(studio), play_show) }
+  }
+}

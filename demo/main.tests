@@ -1,0 +1,29 @@
+import system { FakeLog, FakeStdout }
+
+with Console = FakeStdout.new(), Log = FakeLog.new()
+
+test "the demo prints each change under the key that caused it" {
+  expect main() == 0
+  expect Console.out.utf8_lossy().trim_end() == """
+      program -> presenter: on
+    The director calls everyone.
+      director -> cameras: on
+      director -> sound: on
+      director -> lights: on
+    She holds the cameras key as well.
+    She lets go of the all-call.
+      director -> sound: off
+      director -> lights: off
+    She lets go of the cameras key.
+      director -> cameras: off
+    The producer brushes his key.
+    He lets go before the feed opens.
+    He presses it again, and holds it.
+      producer -> presenter: on
+      program -> presenter: ducked(12)
+    He lets go.
+      program -> presenter: on
+      producer -> presenter: off
+    The show ends.
+    """
+}
