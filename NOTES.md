@@ -15,3 +15,17 @@
 4. While I hold my key, each of its steps fires once, in order, and never early.
 5. Once things settle, no microphone is left open, and no audio left ducked, by a key that's up.
 6. Ducking never opens a route or cuts one.
+
+## Other rules
+- A step's delay counts from when the step before it fell due, so lateness doesn't add up.
+- A key counts as released once the package is told. That cancels even a step that's overdue.
+- Pressing a key that's held, releasing one that's up, and pressing one with no macro do nothing.
+- If a press ducks one crosspoint twice, the later depth replaces the earlier. A duck on a crosspoint
+  that's off applies once something routes it.
+- Assigning a key again replaces its macro. A layout can't change during a run, though a step's code
+  can choose different actions each time.
+- The matrix is sent only the latest levels. One step's changes go in one call, and a route that
+  comes and goes while the matrix is busy is never sent.
+- A missed change is sent again after 250 ms, or sooner with the next change. A run that's ending
+  keeps trying for 4 s.
+- Standing routes are put up when a run starts, and left up when it ends.
