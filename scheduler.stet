@@ -40,6 +40,10 @@ shared port Desk = Board { press, release, apply, take_due, next_cue, levels }
 //
 // Call it inside the `with` that provides Panels, Matrix and any ports that the steps use.
 pub fn run(make_layout: scope fn() -> Layout) fails RunError uses Clock, Matrix, Panels, tasks {
+  // Only the panels work the keys.
+  claim never uses Desk.press except [follow_panels]
+  claim never uses Desk.release except [follow_panels]
+
   runs.keeping(() => {
     layout = make_layout()
     idle = Board.new(layout.standing)
@@ -60,6 +64,13 @@ pub fn run(make_layout: scope fn() -> Layout) fails RunError uses Clock, Matrix,
 
 // Returns false if it stopped because a call broke.
 fn follow_panels(layout: Layout, changed: Notify) -> Bool {
+  // A key goes down or up only when the panels have just said so of that very key.
+  claim before Desk.press(key, _) { last Panels.next returned :pressed(key) }
+  claim before Desk.release(key) { last Panels.next returned :released(key) }
+
+  // Nothing that the panels report is dropped, or put off until after the next report.
+  claim before Panels.next { is_each_press_recorded() and is_each_release_recorded() }
+
   loop {
     match Panels.next() {
       :pressed(key) => {
@@ -73,6 +84,14 @@ fn follow_panels(layout: Layout, changed: Notify) -> Bool {
 
     changed.wake_all()
   }
+}
+
+spec fn is_each_press_recorded() -> Bool {
+  after Panels.next returned :pressed(key) { Desk.press(key, _) called }
+}
+
+spec fn is_each_release_recorded() -> Bool {
+  after Panels.next returned :released(key) { Desk.release(key) called }
 }
 
 fn keep_time(layout: Layout, changed: Notify) {

@@ -48,6 +48,19 @@ test "a route that another key holds stays up, without a break" {
   })
 }
 
+test "a release leaves alone the key with the same number on another panel" {
+  expect all_call.number == interrupt.number
+  released = each(all_call, interrupt)
+  rehearse(studio, () => {
+    press(all_call)
+    press(interrupt)
+    release(released)
+    wait(200ms)
+    expect Matrix.level("director", "sound") == if released == all_call { :off } else { :on }
+    expect Matrix.level("producer", "presenter") == if released == interrupt { :off } else { :on }
+  })
+}
+
 test "a step that hasn't fired by the release never does" {
   held_for = each(0ms, 199ms, 200ms, 249ms)
   rehearse(studio, () => {

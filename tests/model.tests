@@ -7,7 +7,14 @@ with intercom
 // There are few of everything, so that keys often meet on a crosspoint, and steps on a tick.
 const tick = 100ms
 
-type Button = a | b | c
+// Each key shares its panel with one other, and its number with another.
+table Button | panel: Str | number: Int {
+  director_1 | "director" | 1
+  director_2 | "director" | 2
+  producer_1 | "producer" | 1
+  producer_2 | "producer" | 2
+}
+
 type Channel = cameras | sound | presenter
 type Ticks = Int where 0 <= it <= 3
 type Depth = Int where 1 <= it <= 3
@@ -30,7 +37,7 @@ fn layout_of(lines: [Line]) -> Layout {
   layout
 }
 
-fn key_of(button: Button) -> PanelKey { PanelKey { panel: "desk", number: Int(button) } }
+fn key_of(button: Button) -> PanelKey { PanelKey { panel: button.panel, number: button.number } }
 
 fn action_of(deed: Deed) -> intercom.Action {
   match deed {
