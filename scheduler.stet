@@ -71,6 +71,9 @@ fn follow_panels(layout: Layout, changed: Notify) -> Bool {
   // Nothing that the panels report is dropped, or put off until after the next report.
   claim before Panels.next { is_each_press_recorded() and is_each_release_recorded() }
 
+  // Once a release has been reported, no step fires ahead of it, even one that's overdue.
+  claim before Desk.take_due(_) { is_each_release_recorded() }
+
   loop {
     match Panels.next() {
       :pressed(key) => {
