@@ -44,6 +44,12 @@ pub fn run(make_layout: scope fn() -> Layout) fails RunError uses Clock, Matrix,
   claim never uses Desk.press except [follow_panels]
   claim never uses Desk.release except [follow_panels]
 
+  // Steps fire in only one way.
+  claim never uses Desk.take_due except [fire_due_steps]
+  claim never uses fire_step except [fire_due_steps]
+  claim never uses Layout.run_step except [fire_step]
+  claim never uses Desk.apply except [fire_step]
+
   runs.keeping(() => {
     layout = make_layout()
     idle = Board.new(layout.standing)
@@ -73,6 +79,10 @@ fn follow_panels(layout: Layout, changed: Notify) -> Bool {
 
   // Once a release has been reported, no step fires ahead of it, even one that's overdue.
   claim before Desk.take_due(_) { is_each_release_recorded() }
+
+  // Nor does another task get to fire one first, since this waits for nothing but the panels.
+  claim never uses tasks except [Panels.next, Layout.run_step, Notify.wake_all, tasks.is_canceled]
+  claim never uses Matrix except [Panels.next]
 
   loop {
     match Panels.next() {
@@ -108,13 +118,40 @@ fn keep_time(layout: Layout, changed: Notify) {
   }
 }
 
-// This mustn't wait, or a key could be released between taking its cue and applying its actions.
 fn fire_due_steps(layout: Layout) {
-  now = Clock.monotonic()
-  while Desk.take_due(now) is some((key, cue)) {
-    for action in layout.run_step(key, cue) { Desk.apply(key, action) }
+  // A step fires only for the cue that was just taken, and once for each.
+  claim before fire_step(_, key, cue) { last Desk.take_due returned some((key, cue)) }
+  claim before fire_step(_, _, _) { fire_step.calls.size + 1 == Desk.take_due.calls.size }
+  claim before Desk.take_due(_) { fire_step.calls.size == Desk.take_due.calls.size }
+
+  // Cues are taken by the clock's own time, until none is due.
+  claim before Desk.take_due(now) { Clock.monotonic returned now }
+  claim last Desk.take_due returned none
+
+  // A wait would let a key be released between taking its cue and applying its actions.
+  without_waiting(() => {
+    now = Clock.monotonic()
+    while Desk.take_due(now) is some((key, cue)) { fire_step(layout, key, cue) }
+  })
+}
+
+fn fire_step(layout: Layout, key: PanelKey, cue: Cue) {
+  // The step's code runs once, and its key comes to own just what that asked for, in order.
+  claim Layout.run_step.calls.size == 1
+  claim last Layout.run_step(_, key, cue) returned actions
+    and Desk.apply.calls.map(call => call.args.action) == actions
+  claim before Desk.apply(owner, _) { owner == key }
+
+  actions = layout.run_step(key, cue)
+  for done, action in actions {
+    invariant Desk.apply.calls.map(call => call.args.action) == actions[..done]
+
+    Desk.apply(key, action)
   }
 }
+
+// Has the compiler check that `work` can't wait, so that no other task runs in the middle of it.
+fn without_waiting(work: nonblocking fn()) { work() }
 
 fn drive_matrix(edit mirror: Mirror, changed: Notify) {
   while not tasks.is_canceled() {

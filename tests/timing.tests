@@ -1,6 +1,6 @@
 // Tests when a step's code runs, which the matrix alone doesn't show.
 
-import intercom { Layout, Matrix, Panels, after, press, rehearse, release, route }
+import intercom { KeyEvents, Layout, Matrix, Panels, after, press, rehearse, release, route, wait }
 import sim { Sim }
 import ./studio { cameras, interrupt }
 
@@ -29,6 +29,50 @@ fn fired_since(start: MonotonicTime) -> List<(Int, Duration)> {
   Tally.light.calls.map(call => (call.args.step, call.args.at - start))
 }
 
+test "each step fires once, in order and on time, however often its key is reported down" {
+  start = Clock.monotonic()
+  rehearse(
+    () => with_delays([0s, 200ms, 0s, 50ms]),
+    () => {
+      for _ in 0..4 {
+        press(interrupt)
+        wait(100ms)
+      }
+    },
+  )
+
+  expect fired_since(start) == [(0, 0s), (1, 200ms), (2, 200ms), (3, 250ms)]
+}
+
+test "the briefest tap fires the steps that are due at once, and no other" {
+  start = Clock.monotonic()
+  rehearse(
+    () => with_delays([0s, 0s, 1us]),
+    () => {
+      KeyEvents.send(:pressed(interrupt))
+      release(interrupt)
+      wait(1s)
+    },
+  )
+
+  expect fired_since(start) == [(0, 0s), (1, 0s)]
+  expect Matrix.levels.is_empty()
+}
+
+test "a step can wait for years, and delays too long to add up never fall due" {
+  year = 24h * 365
+  start = Clock.monotonic()
+  rehearse(
+    () => with_delays([year, forever, forever, 0s]),
+    () => {
+      press(interrupt)
+      wait(year * 10)
+    },
+  )
+
+  expect fired_since(start) == [(0, year)]
+}
+
 // Holds up every task, as a busy machine would.
 port Machine {
   stall(time: Duration)
@@ -41,6 +85,20 @@ BusyMachine is Machine {
 }
 
 with Machine = BusyMachine {}
+
+test "a step that fires late doesn't delay the next" {
+  start = Clock.monotonic()
+  rehearse(
+    () => with_delays([200ms, 200ms]),
+    () => {
+      press(interrupt)
+      Machine.stall(300ms)
+      wait(1s)
+    },
+  )
+
+  expect fired_since(start) == [(0, 300ms), (1, 400ms)]
+}
 
 // Panels that stall just before they report anything but a press, so that steps are overdue by
 // then.
