@@ -17,6 +17,31 @@ pub port Matrix {
 
 // Sends the matrix what it lacks of the wanted levels. Returns true if it's known to have them all.
 fn update_matrix(edit mirror: Mirror, wanted: Map<Crosspoint, Level>) -> Bool {
+  claim result == is_confirmed(mirror, wanted)
+
+  // There's one call if anything is lacking, and it has all that's lacking and nothing else.
+  claim Matrix.set.calls.size == if is_confirmed(old mirror, wanted) { 0 } else { 1 }
+  claim before Matrix.set(levels) {
+    every crosspoint: Crosspoint {
+      level = wanted.get(crosspoint) else :off
+      is_lacking = (old mirror).level(crosspoint) != level
+      levels.get(crosspoint) == if is_lacking { some(level) } else { none }
+    }
+  }
+
+  // A change counts as made only on the matrix's word. Without a whole answer, it's in doubt.
+  claim every crosspoint: Crosspoint {
+    level = wanted.get(crosspoint) else :off
+    before = (old mirror).level(crosspoint)
+    if before == level or last Matrix.set returned :done {
+      mirror.level(crosspoint) == level
+    } else if last Matrix.set returned :refused(refused) {
+      mirror.level(crosspoint) == if refused.has(crosspoint) { before } else { some(level) }
+    } else {
+      mirror.level(crosspoint) is none
+    }
+  }
+
   changes = mirror.changes(wanted)
   if changes.is_empty() { return true }
 
@@ -27,4 +52,11 @@ fn update_matrix(edit mirror: Mirror, wanted: Map<Crosspoint, Level>) -> Bool {
   }
 
   mirror.changes(wanted).is_empty()
+}
+
+// The matrix has confirmed each wanted level, and every other crosspoint is known to be off.
+spec fn is_confirmed(mirror: Mirror, wanted: Map<Crosspoint, Level>) -> Bool {
+  every crosspoint: Crosspoint {
+    mirror.level(crosspoint) == (wanted.get(crosspoint) else :off)
+  }
 }

@@ -22,12 +22,45 @@ test "a refused crosspoint doesn't hold up the others" {
   expect Matrix.levels.is_empty()
 }
 
+// After any of these answers, the matrix may or may not have made the change.
+const doubtful: List<Matrix.set> = [
+  :unconfirmed,
+  :timed_out,
+  :canceled,
+  :malformed,
+  :cut_short(:done),
+  :cut_short(:refused(Set.of([to_sound]))),
+  :cut_short(:unconfirmed),
+]
+
 test "a route whose reply was lost is still taken down" {
   var mirror = Mirror.new()
-  Matrix.set.answer_next(each(:unconfirmed, :timed_out, :canceled, :malformed))
+  Matrix.set.answer_next(each(doubtful))
   expect not update_matrix(edit mirror, all_on([to_sound]))
 
   Matrix.levels[to_sound] = :on
   expect update_matrix(edit mirror, Map())
   expect Matrix.levels.is_empty()
+}
+
+test "a microphone isn't taken to be off until the matrix says so" {
+  var mirror = Mirror.new()
+  expect update_matrix(edit mirror, all_on([to_sound]))
+
+  Matrix.set.answer_next(each(doubtful))
+  expect not update_matrix(edit mirror, Map())
+  expect update_matrix(edit mirror, Map())
+  expect Matrix.levels.is_empty()
+}
+
+test "a route that may have been cut is sent again if it's wanted back" {
+  var mirror = Mirror.new()
+  expect update_matrix(edit mirror, all_on([to_sound]))
+
+  Matrix.set.answer_next(each(doubtful))
+  expect not update_matrix(edit mirror, Map())
+
+  Matrix.levels = Map()
+  expect update_matrix(edit mirror, all_on([to_sound]))
+  expect Matrix.levels == all_on([to_sound])
 }
