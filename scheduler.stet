@@ -50,6 +50,18 @@ pub fn run(make_layout: scope fn() -> Layout) fails RunError uses Clock, Matrix,
   claim never uses Layout.run_step except [fire_step]
   claim never uses Desk.apply except [fire_step]
 
+  // The mirror sees every call to the matrix.
+  claim never uses Matrix except [update_matrix, make_layout, Panels.next]
+
+  // However a run ends, it clears all but the standing routes, or else it fails.
+  claim clear_matrix called
+  claim if succeeds { clear_matrix never failed }
+  claim before clear_matrix(_, levels) {
+    last Board.new(standing) returned _ and every crosspoint: Crosspoint {
+      (levels.get(crosspoint) else :off) == if standing.has(crosspoint) { :on } else { :off }
+    }
+  }
+
   runs.keeping(() => {
     layout = make_layout()
     idle = Board.new(layout.standing)
@@ -154,6 +166,12 @@ fn fire_step(layout: Layout, key: PanelKey, cue: Cue) {
 fn without_waiting(work: nonblocking fn()) { work() }
 
 fn drive_matrix(edit mirror: Mirror, changed: Notify) {
+  // Each update, even a retry, is of levels that were read for it.
+  claim before update_matrix(_, wanted) {
+    (last Desk.levels returned levels and identical(levels, wanted))
+      and after update_matrix(_, _) returned _ { Desk.levels called }
+  }
+
   while not tasks.is_canceled() {
     wanted = Desk.levels()
     timeout = if update_matrix(edit mirror, wanted) { forever } else { retry_delay }
@@ -162,6 +180,14 @@ fn drive_matrix(edit mirror: Mirror, changed: Notify) {
 }
 
 fn clear_matrix(edit mirror: Mirror, standing: Map<Crosspoint, Level>) fails RunError {
+  // It reports exactly the crosspoints that may be wrong, if there are any.
+  claim succeeds == is_confirmed(mirror, standing)
+  claim if fails problem {
+    problem is :not_cleared(reported) and every crosspoint: Crosspoint {
+      reported.has(crosspoint) == (mirror.level(crosspoint) != (standing.get(crosspoint) else :off))
+    }
+  }
+
   tasks.limit_waits(clearing_time, () => {
     while not update_matrix(edit mirror, standing) {
       if tasks.sleep(retry_delay) is not :woke {

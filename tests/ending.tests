@@ -70,3 +70,23 @@ test "a route that can't be taken down is reported" {
 
   panic("the run should have failed")
 }
+
+test "a route that's stuck is reported even if the panels broke too" {
+  stuck = Crosspoint { source: "director", destination: "cameras" }
+  expect rehearse(studio, () => {
+    press(cameras)
+    Matrix.refuses.add(stuck)
+    KeyEvents.send(:malformed)
+  }) fails :not_cleared([stuck])
+}
+
+test "a duck that can't be lifted is reported, and what was cleared isn't" {
+  program = Crosspoint { source: "program", destination: "presenter" }
+  expect rehearse(studio, () => {
+    press(interrupt)
+    wait(250ms)
+    Matrix.refuses.add(program)
+  }) fails :not_cleared([program])
+
+  expect Matrix.level("producer", "presenter") == :off
+}
