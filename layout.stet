@@ -29,16 +29,46 @@ pub type Layout { macros: Map<PanelKey, List<Step>> = Map(), standing: Set<Cross
 pub fn Layout.new() -> Layout { Layout {} }
 
 // Gives a key a macro, in place of any that it had.
-pub fn Layout.assign(edit self, key: PanelKey, take steps: List<Step>) { @macros[key] = steps }
+pub fn Layout.assign(edit self, key: PanelKey, take steps: List<Step>) {
+  claim identical(@macros.get(key), some(old steps))
+  claim every other: PanelKey {
+    other == key or identical(@macros.get(other), (old @macros).get(other))
+  }
+
+  claim @standing == old @standing
+
+  @macros[key] = steps
+}
 
 // Adds a standing route, such as a program feed. It's up from the start, and no release takes it
 // down, though a macro can duck it.
 pub fn Layout.keep_up(edit self, source: Str, destination: Str) {
+  claim every path: Crosspoint {
+    @standing.has(path)
+      == ((old @standing).has(path) or (path.source == source and path.destination == destination))
+  }
+
+  claim identical(@macros, old @macros)
+
   @standing.add(Crosspoint { source, destination })
 }
 
 // Returns when each step of a key's macro falls due. A key with no macro has no steps.
 fn Layout.cues(self, key: PanelKey, pressed_at: MonotonicTime) -> List<Cue> {
+  claim if @macros.get(key) is some(steps) {
+    result.size == steps.size and every step, cue in result {
+      cue.step == step
+        and cue.due
+          == (if step == 0 { pressed_at } else { result[step - 1].due }) + steps[step].delay
+    }
+  } else {
+    result.is_empty()
+  }
+
+  // No step is due before the press, or before an earlier step, however long the delays are.
+  claim every cue in result { cue.due >= pressed_at }
+  claim every step in 1..result.size { result[step - 1].due <= result[step].due }
+
   steps = @macros.get(key) else return []
   cues_for(steps.map(step => step.delay), pressed_at)
 }

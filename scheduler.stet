@@ -86,6 +86,12 @@ fn follow_panels(layout: Layout, changed: Notify) -> Bool {
   claim before Desk.press(key, _) { last Panels.next returned :pressed(key) }
   claim before Desk.release(key) { last Panels.next returned :released(key) }
 
+  // A press gets its own key's cues, timed from no earlier than when it was reported.
+  claim before Desk.press(key, cues) { last Layout.cues(_, key, _) returned cues }
+  claim before Layout.cues(_, _, pressed_at) {
+    after Panels.next returned _ { Clock.monotonic returned pressed_at }
+  }
+
   // Nothing that the panels report is dropped, or put off until after the next report.
   claim before Panels.next { is_each_press_recorded() and is_each_release_recorded() }
 

@@ -1,6 +1,7 @@
 // Tests the package from outside, as an importer would test a layout.
 
-import intercom { Crosspoint, Matrix, PanelKey, press, rehearse, release, wait }
+import intercom { Crosspoint, Matrix, PanelKey, Step, at_once, duck, route }
+import intercom { press, rehearse, release, wait }
 import ./studio { all_call, cameras, interrupt, studio }
 
 with intercom
@@ -97,4 +98,48 @@ test "a key with no macro, and the release of a key that's up, do nothing" {
     release(cameras)
     expect Matrix.set.calls.size == calls
   })
+}
+
+test "assigning a key again replaces its macro, and no other key's" {
+  is_cleared = each(true, false)
+  rehearse(
+    () => {
+      var layout = studio()
+      steps = if is_cleared { List<Step>() } else { [at_once(() => [route("director", "stage")])] }
+      layout.assign(all_call, steps)
+      layout
+    },
+    () => {
+      press(all_call)
+      expect Matrix.level("director", "stage") == if is_cleared { :off } else { :on }
+      expect Matrix.level("director", "sound") == :off
+
+      press(cameras)
+      press(interrupt)
+      wait(200ms)
+      expect Matrix.level("director", "cameras") == :on
+      expect Matrix.level("producer", "presenter") == :on
+    },
+  )
+}
+
+test "every standing route is up from the start, and a duck of any depth reaches just its own" {
+  depth = each(1, 96, Int.max_value())
+  rehearse(
+    () => {
+      var layout = studio()
+      layout.keep_up("program", "guest")
+      layout.assign(cameras, [at_once(() => [duck("program", "guest", depth)])])
+      layout
+    },
+    () => {
+      expect Matrix.level("program", "guest") == :on
+
+      press(cameras)
+      expect Matrix.level("program", "guest") == :ducked(depth)
+      expect Matrix.level("program", "presenter") == :on
+    },
+  )
+
+  expect Matrix.levels.size == 2 and Matrix.levels.all((_, level) => level == :on)
 }
