@@ -1,6 +1,9 @@
 // Plays generated key presses on generated layouts, and compares the matrix with a plain model.
 
-import intercom { Layout, Level, Matrix, PanelKey, after, press, rehearse, release, wait }
+import intercom { Crosspoint, Layout, Level, Matrix, PanelKey, after, run }
+import intercom { press, rehearse, release, wait }
+import sim
+import tasks
 
 with intercom
 
@@ -66,42 +69,100 @@ fn expected_level(lines: [Line], held_for: Map<Button, Int>, channel: Channel) -
   if not is_up { :off } else if deepest == 0 { :on } else { :ducked(deepest) }
 }
 
+// Plays an event, and keeps track of how long each key has been held.
+fn play(event: Event, edit held_for: Map<Button, Int>) {
+  match event {
+    :press(button) => {
+      press(key_of(button))
+      _ = held_for.get_or_insert(button, 0)
+    }
+    :release(button) => {
+      release(key_of(button))
+      _ = held_for.swap_remove(button)
+    }
+    :wait(ticks) => pass_time(ticks, edit held_for)
+    // A key is released while the matrix is down, and the retry has time to arrive.
+    :outage(button) => {
+      Matrix.is_down = true
+      play(:release(button), edit held_for)
+      Matrix.is_down = false
+      pass_time(3, edit held_for)
+    }
+  }
+}
+
+fn pass_time(ticks: Int, edit held_for: Map<Button, Int>) {
+  wait(tick * ticks)
+  for button in held_for.keys() { held_for[button] += ticks }
+}
+
+fn expect_model_levels(lines: [Line], held_for: Map<Button, Int>) {
+  for channel in Channel.all {
+    expect Matrix.level("mic", channel.name) == expected_level(lines, held_for, channel)
+  }
+}
+
 test "the matrix always agrees with the model" (lines: List<Line>, events: List<Event>) {
   rehearse(
     () => layout_of(lines),
     () => {
       var held_for = Map<Button, Int>()
       for event in events {
-        match event {
-          :press(button) => {
-            press(key_of(button))
-            _ = held_for.get_or_insert(button, 0)
-          }
-          :release(button) => {
-            release(key_of(button))
-            _ = held_for.swap_remove(button)
-          }
-          :wait(ticks) => {
-            wait(tick * ticks)
-            for button in held_for.keys() { held_for[button] += ticks }
-          }
-          // A key is released while the matrix is down, and the retry has time to arrive.
-          :outage(button) => {
-            Matrix.is_down = true
-            release(key_of(button))
-            _ = held_for.swap_remove(button)
-            Matrix.is_down = false
-            wait(tick * 3)
-            for other in held_for.keys() { held_for[other] += 3 }
-          }
-        }
-
-        for channel in Channel.all {
-          expect Matrix.level("mic", channel.name) == expected_level(lines, held_for, channel)
-        }
+        play(event, edit held_for)
+        expect_model_levels(lines, held_for)
       }
     },
   )
 
   expect Matrix.levels.size == 1 and Matrix.level("mic", "presenter") == :on
+}
+
+// A call that takes a while, skips some of its changes, and may or may not say which.
+data Mishap { takes: Ticks, skipped: List<Channel>, answer: Answer }
+type Answer = refused | unconfirmed | silence
+
+// Has one mishap for each call, until they run out.
+type ErraticMatrix { mishaps: List<Mishap> }
+
+ErraticMatrix is Matrix {
+  fn set(self, levels: Map<Crosspoint, Level>) -> Matrix.set {
+    mishap = @mishaps.get(Matrix.set.calls.size) else return Matrix.set(levels)
+    _ = tasks.sleep(tick * mishap.takes)
+
+    var made = copy levels
+    made.retain((path, _) => not mishap.skipped.any(channel => channel.name == path.destination))
+    if Matrix.set(made) is not :done { return :unconfirmed }
+
+    match mishap.answer {
+      :refused => :refused(Set.of(levels.keys().filter(path => not made.has(path))))
+      :unconfirmed => :unconfirmed
+      :silence => {
+        _ = tasks.sleep(forever)
+        :timed_out
+      }
+    }
+  }
+}
+
+test "a slow matrix that makes only some changes settles on the model's levels" (
+  lines: List<Line>,
+  events: List<Event>,
+  mishaps: List<Mishap>,
+) {
+  // There's time for every step, and then for every mishap to time out and be retried.
+  settling_ticks = 3 * lines.size + 25 * (mishaps.size + 1)
+  sim.set_max_delay(0ms)
+  tasks.cancel_when(
+    () => with Matrix = ErraticMatrix { mishaps } { run(() => layout_of(lines)) },
+    () => {
+      var held_for = Map<Button, Int>()
+      for event in events { play(event, edit held_for) }
+      pass_time(settling_ticks, edit held_for)
+      expect_model_levels(lines, held_for)
+
+      for button in Button.all { play(:release(button), edit held_for) }
+      pass_time(settling_ticks, edit held_for)
+      expect_model_levels(lines, held_for)
+    },
+  )
 }
