@@ -7,6 +7,10 @@
 - **What about routes that no key made, such as the program feed?** The spec doesn't say how the
   package learns of them. The layout declares them, and no release takes one down. The package never
   reads the matrix, so it takes any other crosspoint to be off until a macro routes it.
+- **Should a step that panics still clear the matrix?** Today it doesn't, so rule 5 fails then, and
+  a microphone can stay open until the driver resets the matrix. Isolating the steps' tasks would
+  mend that, but importers' simulations would then panic and cancel those tasks, and their tests
+  would have to allow for it.
 
 ## What must always hold
 1. Releasing my key takes down what my press set up, and nothing else.
@@ -19,6 +23,7 @@
 ## Other rules
 - A step's delay counts from when the step before it fell due, so lateness doesn't add up.
 - A key counts as released once the package is told. That cancels even a step that's overdue.
+- The steps that are due at once fire at the press, so even the briefest tap runs their code.
 - Pressing a key that's held, releasing one that's up, and pressing one with no macro do nothing.
 - If a press ducks one crosspoint twice, the later depth replaces the earlier. A duck on a crosspoint
   that's off applies once something routes it.
@@ -28,4 +33,5 @@
   comes and goes while the matrix is busy is never sent.
 - A missed change is sent again after 250 ms, or sooner with the next change. A run that's ending
   keeps trying for 4 s.
+- If the panels broke and the matrix couldn't be cleared either, the run fails with `:not_cleared`.
 - Standing routes are put up when a run starts, and left up when it ends.

@@ -68,8 +68,9 @@ program to start from, which `stet run demo/main.stet` builds and runs.
 A change that the matrix misses is sent again for as long as it's still wanted. When the panels close
 or the task is canceled, every key counts as released. If the matrix won't confirm that, `run` fails
 with `:not_cleared` and the crosspoints in doubt. If a call to the panels breaks, it releases every
-key and fails with `:panels_broke`. If the process dies, as it does when a step's code panics, the
-matrix is left as it was, so have your driver reset it when it starts.
+key and fails with `:panels_broke`. If the process dies, or a step's code panics, the matrix is left
+as it was. That's so even if the panic only ends an isolated task. A new run won't take those routes
+down, so have your driver reset the matrix before each run.
 
 ## What's proved
 These hold for the package's record of keys and crosspoints, whatever the keys do:
@@ -83,7 +84,39 @@ These hold for the package's record of keys and crosspoints, whatever the keys d
 - The changes worked out for the matrix are exactly the crosspoints that it hasn't confirmed to be at
   their right level.
 
+These hold for the code around that record, whatever the panels and the matrix answer:
+- Assigning a key replaces its macro and no other. A press gets its own key's steps, each due its
+  delay after the one before, counted from no earlier than when the press was reported.
+- Each press or release that the panels report is recorded for that key alone, before they're asked
+  again. Once a release is reported, no step fires ahead of it, even one that's overdue.
+- Each step that's handed out is fired once, and its key comes to own just the routes and ducks that
+  it returned. The compiler refuses a wait in the middle of that, so no release can come there.
+- Each call to the matrix has just the levels that it lacks, and a retry reads the record again. A
+  change counts as made only if the matrix gave a whole answer that says so.
+- A run succeeds only once the matrix has confirmed that the standing routes are at full level, and
+  that all else it was sent is off. `:not_cleared` lists exactly the crosspoints that it hasn't.
+
+### Where the proofs stop
+- They take the matrix at its word. They assume that it starts with everything off, that nothing
+  else changes it, and that your driver keeps its calls in order.
+- They don't show that a task wakes when it should, or that a run ends. Nor do they say what's left
+  on the matrix after a panic.
+- The second list is proved a function at a time. That the tasks share one record, and that the end
+  of a run remembers what the matrix was sent before, is only tested.
+
+## What's checked at run time
+A negative delay, or a duck of less than 1 dB, panics. So if a step works out a depth, have it leave
+out a duck of 0 dB. The package also checks that a step which fires belongs to its key's macro, and
+that the key is held.
+
 ## What's only tested
-The tasks that connect that record to the clock, your steps' code, the panels and the matrix are only
-tested, and so are retries, the end of a run and the fakes. The tests compare generated layouts and
-key presses with a plain model, and simulate lost calls, outages and several keys at once.
+- That a step fires on time, and that each change then reaches the matrix.
+- The times: a retry after 250 ms, 2 s for a call, and 4 s to clear the matrix, however a run ends.
+- That `after`, `at_once`, `route` and `duck` build what they're given, and that firing a step runs
+  that step's own code.
+- When a run fails with `:panels_broke`.
+- The fakes and the demo.
+
+The tests compare generated layouts and key presses on two panels with a plain model, also on a slow
+matrix that makes only some changes. They simulate lost calls, outages, a stalled machine and
+several keys at once.
