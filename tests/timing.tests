@@ -1,10 +1,11 @@
 // Tests when a step's code runs, which the matrix alone doesn't show.
 
 import intercom { KeyEvents, Layout, Matrix, Panels, after, press, rehearse, release, route, wait }
-import sim { Sim }
+import ./machine { BusyMachine, Machine }
 import ./studio { cameras, interrupt }
 
 with intercom
+with Machine = BusyMachine {}
 
 port Tally {
   light(step: Int, at: MonotonicTime)
@@ -72,19 +73,6 @@ test "a step can wait for years, and delays too long to add up never fall due" {
 
   expect fired_since(start) == [(0, year)]
 }
-
-// Holds up every task, as a busy machine would.
-port Machine {
-  stall(time: Duration)
-}
-
-type BusyMachine {}
-
-BusyMachine is Machine {
-  fn stall(self, time: Duration) { Sim.delay(time.ms()) }
-}
-
-with Machine = BusyMachine {}
 
 test "a step that fires late doesn't delay the next" {
   start = Clock.monotonic()
