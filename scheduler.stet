@@ -92,6 +92,9 @@ fn follow_panels(layout: Layout, changed: Notify) -> Bool {
     after Panels.next returned _ { Clock.monotonic returned pressed_at }
   }
 
+  // A press fires no other key's step, since that key's release may be the next report.
+  claim before fire_step(_, key, _) { last Panels.next returned :pressed(key) }
+
   // Nothing that the panels report is dropped, or put off until after the next report.
   claim before Panels.next { is_each_press_recorded() and is_each_release_recorded() }
 
