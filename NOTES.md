@@ -23,6 +23,8 @@
 ## Other rules
 - A step's delay counts from when the step before it fell due, so lateness doesn't add up.
 - A key counts as released once the package is told. That cancels even a step that's overdue.
+- Steps that fall due at the same moment fire together. Before each such moment, the panels and the
+  matrix get to catch up, so a release that's waiting goes first, however far behind the steps are.
 - The steps that are due at once fire at the press, so even the briefest tap runs their code.
 - Pressing a key that's held, releasing one that's up, and pressing one with no macro do nothing.
 - If a press ducks one crosspoint twice, the later depth replaces the earlier. A duck on a crosspoint

@@ -30,7 +30,8 @@ pub fn studio() -> Layout {
 }
 ```
 A step's code runs when the step fires, so it can use your own ports, say to ask who's on air. It
-can't wait or fail, and a release undoes only the routes and ducks that it returned.
+can't wait or fail, and a release undoes only the routes and ducks that it returned. Keep it quick,
+since no key is heard while it runs.
 
 The package never reads the matrix. Declare with `keep_up` each route that's up without a key, if a
 macro ducks it or also routes it.
@@ -89,6 +90,7 @@ These hold for the code around that record, whatever the panels and the matrix a
   delay after the one before, counted from no earlier than when the press was reported.
 - Each press or release that the panels report is recorded for that key alone, before they're asked
   again. Once a release is reported, no step fires ahead of it, even one that's overdue.
+- A press fires no step of an earlier press. Timed steps fire one moment's worth at a time.
 - Each step that's handed out is fired once, and its key comes to own just the routes and ducks that
   it returned. The compiler refuses a wait in the middle of that, so no release can come there.
 - Each call to the matrix has just the levels that it lacks, and a retry reads the record again. A
@@ -111,6 +113,8 @@ that the key is held.
 
 ## What's only tested
 - That a step fires on time, and that each change then reaches the matrix.
+- That a release which is waiting to be reported is heard before an overdue step fires. The package
+  gives your drivers 8 turns for that, and can't see a release that they haven't passed on by then.
 - The times: a retry after 250 ms, 2 s for a call, and 4 s to clear the matrix, however a run ends.
 - That `after`, `at_once`, `route` and `duck` build what they're given, and that firing a step runs
   that step's own code.
@@ -118,5 +122,5 @@ that the key is held.
 - The fakes and the demo.
 
 The tests compare generated layouts and key presses on two panels with a plain model, also on a slow
-matrix that makes only some changes. They simulate lost calls, outages, a stalled machine and
-several keys at once.
+matrix that makes only some changes. They simulate lost calls, outages, a stalled machine, slow
+steps and several keys at once.

@@ -39,14 +39,16 @@ pub fn Board.new(take standing: Set<Crosspoint>) -> Board {
 
 pub fn Board.is_held(self, key: PanelKey) -> Bool { @presses.find(key) is not none }
 
-// Starts a press, whose cues are to fire in the order given. It does nothing if the key is held.
-pub fn Board.press(edit self, key: PanelKey, take cues: List<Cue>) {
+// Starts a press, whose cues are to fire in the order given. If the key is held already, it does
+// nothing and returns false.
+pub fn Board.press(edit self, key: PanelKey, take cues: List<Cue>) -> Bool {
+  claim result != (old self).is_held(key)
   claim @is_held(key)
   claim @waiting(key) == if (old self).is_held(key) { (old self).waiting(key) } else { old cues }
   claim every other: PanelKey { other == key or @has_same_press(old self, other) }
   claim every other: PanelKey { @has_same_holds(old self, other) }
 
-  _ = @presses.add(key, Press { cues })
+  @presses.add(key, Press { cues }) is not none
 }
 
 // Returns the cue that falls due first, with its key, if any press has one left.
@@ -69,28 +71,24 @@ fn Press.next_cue(self) -> Cue {
   @cues[@fired]
 }
 
-// Removes and returns the next cue, if it's due. This is the only way for a step to fire.
-pub fn Board.take_due(edit self, now: MonotonicTime) -> (PanelKey, Cue)? {
-  claim if result is some((key, cue)) {
+// Removes and returns a key's next cue, if it's due. This is the only way for a step to fire.
+pub fn Board.take_due(edit self, key: PanelKey, now: MonotonicTime) -> Cue? {
+  claim if result is some(cue) {
     @is_held(key) and cue.due <= now and (old self).waiting(key) == [cue] + @waiting(key)
   } else {
-    every key: PanelKey {
-      if @waiting(key).first() is some(cue) { cue.due > now }
-    }
+    @has_same_press(old self, key) and if @waiting(key).first() is some(cue) { cue.due > now }
   }
 
-  claim every other: PanelKey { @is_held(other) == (old self).is_held(other) }
-  claim every other: PanelKey {
-    (result is some((key, _)) and key == other) or @has_same_press(old self, other)
-  }
-
+  claim @is_held(key) == (old self).is_held(key)
+  claim every other: PanelKey { other == key or @has_same_press(old self, other) }
   claim every other: PanelKey { @has_same_holds(old self, other) }
 
-  (key, cue) = try @next_cue()
+  edit press = @presses.at(try @presses.find(key))
+  if press.is_finished() { return none }
+  cue = press.next_cue()
   if cue.due > now { return none }
-  press = @presses.find(key) else panic("a cue's key is held")
-  @presses.at(press).fired += 1
-  (key, cue)
+  press.fired += 1
+  cue
 }
 
 // Adds an action to what a held key's press owns.

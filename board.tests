@@ -6,10 +6,10 @@ const program = Crosspoint { source: "program", destination: "presenter" }
 
 test "a shared route stays up until its last owner lets go" {
   var board = Board.new(Set())
-  board.press(left, [])
+  expect board.press(left, [])
   board.apply(left, :route(to_cameras))
   board.apply(left, :route(to_sound))
-  board.press(right, [])
+  expect board.press(right, [])
   board.apply(right, :route(to_cameras))
 
   (first, last) = each((left, right), (right, left))
@@ -23,8 +23,8 @@ test "a shared route stays up until its last owner lets go" {
 
 test "one release undoes a repeated press and a repeated route" {
   var board = Board.new(Set())
-  for _ in 0..2 {
-    board.press(left, [])
+  for is_first in [true, false] {
+    expect board.press(left, []) == is_first
     board.apply(left, :route(to_cameras))
   }
 
@@ -34,7 +34,7 @@ test "one release undoes a repeated press and a repeated route" {
 
 test "a crosspoint that has lost its owners is forgotten" {
   var board = Board.new(Set())
-  board.press(left, [])
+  expect board.press(left, [])
   board.apply(left, :route(to_cameras))
   board.release(left)
   expect board.points.by_id.size() == 0
@@ -42,7 +42,7 @@ test "a crosspoint that has lost its owners is forgotten" {
 
 test "no release takes down a standing route" {
   var board = Board.new(Set.of([program]))
-  board.press(left, [])
+  expect board.press(left, [])
   board.apply(left, :route(program))
   board.release(left)
   expect board.levels() == Map.of_pairs([(program, Level.on)])
@@ -50,9 +50,9 @@ test "no release takes down a standing route" {
 
 test "the deepest duck applies, until its key is released" {
   var board = Board.new(Set.of([program]))
-  board.press(left, [])
+  expect board.press(left, [])
   board.apply(left, :duck(program, 20))
-  board.press(right, [])
+  expect board.press(right, [])
   board.apply(right, :duck(program, 6))
   expect board.level(program) == :ducked(20)
 
@@ -65,7 +65,7 @@ test "the deepest duck applies, until its key is released" {
 
 test "a press's later duck replaces its earlier one" {
   var board = Board.new(Set.of([program]))
-  board.press(left, [])
+  expect board.press(left, [])
   board.apply(left, :duck(program, 20))
   board.apply(left, :duck(program, 6))
   expect board.level(program) == :ducked(6)
@@ -73,11 +73,11 @@ test "a press's later duck replaces its earlier one" {
 
 test "a duck neither opens a route nor keeps one up" {
   var board = Board.new(Set())
-  board.press(left, [])
+  expect board.press(left, [])
   board.apply(left, :duck(to_sound, 12))
   expect board.level(to_sound) == :off
 
-  board.press(right, [])
+  expect board.press(right, [])
   board.apply(right, :route(to_sound))
   expect board.level(to_sound) == :ducked(12)
 
@@ -92,33 +92,34 @@ test "the cues of several keys fire in the order that they fall due, and not bef
   third = Cue { step: 1, due: now + 30ms }
 
   var board = Board.new(Set())
-  board.press(right, [second])
-  board.press(left, [first, third])
-  expect board.next_cue() == (left, first)
-  expect board.take_due(now + 9ms) is none
-  expect board.take_due(now + 10ms) == (left, first)
-  expect board.take_due(now + 1s) == (right, second)
-  expect board.take_due(now + 1s) == (left, third)
+  expect board.press(right, [second])
+  expect board.press(left, [first, third])
+  for (key, cue) in [(left, first), (right, second), (left, third)] {
+    expect board.next_cue() == (key, cue)
+    expect board.take_due(key, cue.due - 1ms) is none
+    expect board.take_due(key, cue.due) == cue
+  }
+
   expect board.next_cue() is none
 }
 
 test "a release cancels even an overdue cue, and a new press doesn't bring it back" {
   now = Clock.monotonic()
   var board = Board.new(Set())
-  board.press(left, [Cue { step: 0, due: now - 1s }])
+  expect board.press(left, [Cue { step: 0, due: now - 1s }])
   board.release(left)
-  expect board.take_due(now) is none
+  expect board.take_due(left, now) is none
 
-  board.press(left, [Cue { step: 0, due: now + 1s }])
-  expect board.take_due(now) is none
+  expect board.press(left, [Cue { step: 0, due: now + 1s }])
+  expect board.take_due(left, now) is none
 }
 
 test "pressing a held key doesn't start its macro again" {
   now = Clock.monotonic()
   var board = Board.new(Set())
-  board.press(left, [Cue { step: 0, due: now }])
-  expect board.take_due(now) is not none
+  expect board.press(left, [Cue { step: 0, due: now }])
+  expect board.take_due(left, now) is not none
 
-  board.press(left, [Cue { step: 0, due: now }])
-  expect board.take_due(now) is none
+  expect not board.press(left, [Cue { step: 0, due: now }])
+  expect board.take_due(left, now) is none
 }

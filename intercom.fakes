@@ -36,7 +36,7 @@ pub fn wait(time: Duration) {
   _ = tasks.sleep(time)
 
   // These pass no time, and give the run's few tasks more turns than they need to catch up.
-  for _ in 0..16 { _ = tasks.sleep(0s) }
+  for _ in 0..turns_for_drivers + 16 { _ = tasks.sleep(0s) }
 }
 
 // A matrix in memory, in which every crosspoint starts off.

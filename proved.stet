@@ -37,7 +37,7 @@ pub fn press_again(edit board: Board, key: PanelKey, cues: [Cue]) {
   claim every path: Crosspoint { not board.hold_of(key, path).is_routed }
 
   board.release(key)
-  board.press(key, cues)
+  _ = board.press(key, cues)
 }
 
 pub fn duck_opens_and_cuts_nothing(

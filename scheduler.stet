@@ -9,6 +9,10 @@ const retry_delay = 250ms
 // How long a run that's ending tries to clear the matrix. A canceled task only has 5 s to clean up.
 const clearing_time = 4s
 
+// How many turns the other tasks get before a timed step fires. A release takes one for each task
+// that it passes through, such as a driver's that reads a connection.
+const turns_for_drivers = 8
+
 // Your driver for the panels. It's called from a task of its own, so it can't be a provider that
 // edits itself. Have it read a queue, as the demo's does.
 pub port Panels {
@@ -49,6 +53,11 @@ pub fn run(make_layout: scope fn() -> Layout) fails RunError uses Clock, Matrix,
   claim never uses fire_step except [fire_due_steps]
   claim never uses Layout.run_step except [fire_step]
   claim never uses Desk.apply except [fire_step]
+
+  // No cue is taken by a time that the clock hasn't reached.
+  claim before Desk.take_due(_, time) {
+    any Clock.monotonic returned now { time <= now }
+  }
 
   // The mirror sees every call to the matrix.
   claim never uses Matrix except [update_matrix, make_layout, Panels.next]
@@ -92,14 +101,15 @@ fn follow_panels(layout: Layout, changed: Notify) -> Bool {
     after Panels.next returned _ { Clock.monotonic returned pressed_at }
   }
 
-  // A press fires no other key's step, since that key's release may be the next report.
+  // A press fires no step of an earlier press, since that one's release may be the next report.
   claim before fire_step(_, key, _) { last Panels.next returned :pressed(key) }
+  claim before fire_step(_, key, _) { last Desk.press(key, _) returned true }
 
   // Nothing that the panels report is dropped, or put off until after the next report.
   claim before Panels.next { is_each_press_recorded() and is_each_release_recorded() }
 
   // Once a release has been reported, no step fires ahead of it, even one that's overdue.
-  claim before Desk.take_due(_) { is_each_release_recorded() }
+  claim before Desk.take_due(_, _) { is_each_release_recorded() }
 
   // Nor does another task get to fire one first, since this waits for nothing but the panels.
   claim never uses tasks except [Panels.next, Layout.run_step, Notify.wake_all, tasks.is_canceled]
@@ -108,8 +118,8 @@ fn follow_panels(layout: Layout, changed: Notify) -> Bool {
   loop {
     match Panels.next() {
       :pressed(key) => {
-        Desk.press(key, layout.cues(key, Clock.monotonic()))
-        fire_due_steps(layout)
+        now = Clock.monotonic()
+        if Desk.press(key, layout.cues(key, now)) { fire_due_steps(layout, key, now) }
       }
       :released(key) => Desk.release(key)
       :closed => return true
@@ -129,8 +139,15 @@ spec fn is_each_release_recorded() -> Bool {
 }
 
 fn keep_time(layout: Layout, changed: Notify) {
-  while not tasks.is_canceled() {
-    fire_due_steps(layout)
+  // However far behind the steps are, the other tasks get their turns before any more are fired.
+  claim before fire_earliest_steps(_) {
+    last give_way returned true and after fire_earliest_steps(_) returned _ { give_way called }
+  }
+
+  claim never uses fire_due_steps except [fire_earliest_steps]
+
+  while give_way() {
+    fire_earliest_steps(layout)
     changed.wake_all()
 
     next = Desk.next_cue()
@@ -139,20 +156,41 @@ fn keep_time(layout: Layout, changed: Notify) {
   }
 }
 
-fn fire_due_steps(layout: Layout) {
-  // A step fires only for the cue that was just taken, and once for each.
-  claim before fire_step(_, key, cue) { last Desk.take_due returned some((key, cue)) }
-  claim before fire_step(_, _, _) { fire_step.calls.size + 1 == Desk.take_due.calls.size }
-  claim before Desk.take_due(_) { fire_step.calls.size == Desk.take_due.calls.size }
+// Lets the other tasks catch up, which a wait for an overdue cue doesn't. It passes no time, and
+// returns false if this task has been canceled.
+fn give_way() -> Bool {
+  for _ in 0..turns_for_drivers { _ = tasks.sleep(0s) }
+  not tasks.is_canceled()
+}
 
-  // Cues are taken by the clock's own time, until none is due.
-  claim before Desk.take_due(now) { Clock.monotonic returned now }
+// Fires the steps of the earliest moment that has any due. They reach the matrix together.
+fn fire_earliest_steps(layout: Layout) {
+  claim before fire_due_steps(_, _, time) {
+    every fire_due_steps(_, _, earlier) returned _ { earlier == time }
+  }
+
+  (_, first) = Desk.next_cue() else return
+  if first.due > Clock.monotonic() { return }
+
+  while Desk.next_cue() is some((key, cue)) and cue.due == first.due {
+    fire_due_steps(layout, key, cue.due)
+  }
+}
+
+// Fires each of a key's steps that's due by the given time.
+fn fire_due_steps(layout: Layout, key: PanelKey, time: MonotonicTime) {
+  // A step fires only for the cue that was just taken, and once for each.
+  claim before fire_step(_, fired, cue) { last Desk.take_due(fired, _) returned some(cue) }
+  claim before fire_step(_, _, _) { fire_step.calls.size + 1 == Desk.take_due.calls.size }
+  claim before Desk.take_due(_, _) { fire_step.calls.size == Desk.take_due.calls.size }
+
+  // Just this key's cues are taken, until none is due.
+  claim before Desk.take_due(taken, due_by) { taken == key and due_by == time }
   claim last Desk.take_due returned none
 
   // A wait would let a key be released between taking its cue and applying its actions.
   without_waiting(() => {
-    now = Clock.monotonic()
-    while Desk.take_due(now) is some((key, cue)) { fire_step(layout, key, cue) }
+    while Desk.take_due(key, time) is some(cue) { fire_step(layout, key, cue) }
   })
 }
 

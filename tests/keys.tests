@@ -1,6 +1,6 @@
 // Tests the package from outside, as an importer would test a layout.
 
-import intercom { Crosspoint, Matrix, PanelKey, Step, at_once, duck, route }
+import intercom { Crosspoint, Matrix, PanelKey, Step, after, at_once, duck, route }
 import intercom { press, rehearse, release, wait }
 import ./studio { all_call, cameras, interrupt, studio }
 
@@ -31,6 +31,29 @@ test "one step reaches the matrix in one call" {
     expect Matrix.set.calls.last()?.args.levels.size == 3
     expect ["cameras", "sound", "lights"].all(channel => Matrix.level("director", channel) == :on)
   })
+}
+
+test "timed steps that fall due at the same moment reach the matrix in one call" {
+  rehearse(
+    () => {
+      var layout = studio()
+      layout.assign(cameras, [
+        after(200ms, () => [route("director", "cameras")]),
+        at_once(() => [duck("director", "cameras", 6)]),
+      ])
+
+      layout
+    },
+    () => {
+      press(cameras)
+      press(interrupt)
+      calls = Matrix.set.calls.size
+      wait(200ms)
+      expect Matrix.set.calls.size == calls + 1
+      expect Matrix.level("director", "cameras") == :ducked(6)
+      expect Matrix.level("producer", "presenter") == :on
+    },
+  )
 }
 
 test "a route that another key holds stays up, without a break" {
