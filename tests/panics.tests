@@ -1,6 +1,7 @@
 // A bug in a step's code or in the panels' driver mustn't leave a microphone open.
 
-import intercom { Layout, Matrix, after, duck, press, rehearse, wait }
+import intercom { Layout, Matrix, PanelKey, Panels, after, duck, route }
+import intercom { press, rehearse, release, wait }
 import sim
 import tasks
 import ./studio { cameras, interrupt, studio }
@@ -28,4 +29,73 @@ test "a step that panics leaves no other key's microphone open" {
 
   expect Fader.depth called
   expect Matrix.level("director", "cameras") == :off
+}
+
+// The importer's code calls `burn` wherever it runs, and it panics at the call that's `last`.
+port Fuse {
+  shorten()
+}
+
+fn burn(last: Int) {
+  Fuse.shorten()
+  if Fuse.shorten.calls.size == last { panic("a bug in the importer's code") }
+}
+
+type BuggyPanels { last: Int }
+
+BuggyPanels is Panels {
+  fn next(self) -> Panels.next {
+    event = Panels.next()
+    burn(@last)
+    event
+  }
+}
+
+type Number = Int where 0 <= it <= 2
+type Event = press(Number) | release(Number) | wait
+
+fn key_of(number: Number) -> PanelKey { PanelKey { panel: "producer", number } }
+
+fn with_buggy_steps(last: Int) -> Layout {
+  var layout = Layout.new()
+  layout.keep_up("program", "presenter")
+  for number in 0..=2 {
+    actions = [route("producer", "channel {number}"), duck("program", "presenter", 6)]
+    steps = List.filled_by(2, step => {
+      after(100ms * step, () => {
+        burn(last)
+        [actions[step]]
+      })
+    })
+
+    layout.assign(key_of(number), steps)
+  }
+
+  layout
+}
+
+test "wherever a step or the panels' driver panics, the run clears the matrix and fails" (
+  events: List<Event>,
+  fuse: u8,
+) {
+  // The panels are asked for each event but a wait, and then for the close, so this call is
+  // reached.
+  last = 1 + Int(fuse) % (events.count(event => event != :wait) + 1)
+  sim.allow_panics(1)
+  with Panels = BuggyPanels { last } {
+    expect rehearse(
+      () => with_buggy_steps(last),
+      () => {
+        for event in events {
+          match event {
+            :press(number) => press(key_of(number))
+            :release(number) => release(key_of(number))
+            :wait => wait(100ms)
+          }
+        }
+      },
+    ) fails _
+  }
+
+  expect Matrix.levels.size == 1 and Matrix.level("program", "presenter") == :on
 }
