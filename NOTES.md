@@ -7,10 +7,9 @@
 - **What about routes that no key made, such as the program feed?** The spec doesn't say how the
   package learns of them. The layout declares them, and no release takes one down. The package never
   reads the matrix, so it takes any other crosspoint to be off until a macro routes it.
-- **Should a step that panics still clear the matrix?** Today it doesn't, so rule 5 fails then, and
-  a microphone can stay open until the driver resets the matrix. Isolating the steps' tasks would
-  mend that, but importers' simulations would then panic and cancel those tasks, and their tests
-  would have to allow for it.
+- **Should a step that panics end the whole run?** It does: every key is released, and the run fails
+  with `:crashed`. A duck that works out to 0 dB is such a panic. The alternative is to release just
+  that key, which would keep the show on the air, but carry on after a bug.
 
 ## What must always hold
 1. Releasing my key takes down what my press set up, and nothing else.
@@ -35,5 +34,5 @@
   comes and goes while the matrix is busy is never sent.
 - A missed change is sent again after 250 ms, or sooner with the next change. A run that's ending
   keeps trying for 4 s.
-- If the panels broke and the matrix couldn't be cleared either, the run fails with `:not_cleared`.
+- If the matrix couldn't be cleared, the run fails with `:not_cleared`, whatever else went wrong.
 - Standing routes are put up when a run starts, and left up when it ends.

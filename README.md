@@ -55,7 +55,8 @@ test "the interrupt feed ducks the program" with intercom {
   })
 }
 ```
-To try a faulty matrix, set `Matrix.is_down`, or add a crosspoint to `Matrix.refuses`.
+To try a faulty matrix, set `Matrix.is_down`, or add a crosspoint to `Matrix.refuses`. Under
+`simulate`, a rehearsal can fail with any `RunError`, since the faults include panics and cancels.
 
 ## Run it
 Provide two ports, and call `intercom.run(studio)`. [demo/main.stet](demo/main.stet) is a whole
@@ -69,9 +70,13 @@ program to start from, which `stet run demo/main.stet` builds and runs.
 A change that the matrix misses is sent again for as long as it's still wanted. When the panels close
 or the task is canceled, every key counts as released. If the matrix won't confirm that, `run` fails
 with `:not_cleared` and the crosspoints in doubt. If a call to the panels breaks, it releases every
-key and fails with `:panels_broke`. If the process dies, or a step's code panics, the matrix is left
-as it was. That's so even if the panic only ends an isolated task. A new run won't take those routes
-down, so have your driver reset the matrix before each run.
+key and fails with `:panels_broke`. If a step's code or your driver for the panels panics, that's
+logged, and it releases every key and fails with `:crashed`.
+
+The matrix is left as it was if the process dies, or if a panic comes from anywhere else, such as
+your driver for the matrix. A panic in a method that edits a shared value ends the process, even if a
+step called it. A new run won't take down what an earlier one left, after those or after
+`:not_cleared`, so have your driver reset the matrix before each run.
 
 ## What's proved
 These hold for the package's record of keys and crosspoints, whatever the keys do:
@@ -102,7 +107,7 @@ These hold for the code around that record, whatever the panels and the matrix a
 - They take the matrix at its word. They assume that it starts with everything off, that nothing
   else changes it, and that your driver keeps its calls in order.
 - They don't show that a task wakes when it should, or that a run ends. Nor do they say what's left
-  on the matrix after a panic.
+  on the matrix after a panic, which is only tested.
 - The second list is proved a function at a time. That the tasks share one record, and that the end
   of a run remembers what the matrix was sent before, is only tested.
 
@@ -118,7 +123,7 @@ that the key is held.
 - The times: a retry after 250 ms, 2 s for a call, and 4 s to clear the matrix, however a run ends.
 - That `after`, `at_once`, `route` and `duck` build what they're given, and that firing a step runs
   that step's own code.
-- When a run fails with `:panels_broke`.
+- When a run fails with `:panels_broke` or `:crashed`.
 - The fakes and the demo.
 
 The tests compare generated layouts and key presses on two panels with a plain model, also on a slow

@@ -24,6 +24,7 @@ pub port Panels {
 pub type RunError =
   | not_cleared(List<Crosspoint>)  // The matrix didn't confirm these, so they may still be open.
   | panels_broke                   // A call to the panels broke, so a release may have been missed.
+  | crashed                        // A step or the panels' driver panicked, or ran out of memory.
 
 RunError is Shown {
   fn text(self) -> Text {
@@ -33,6 +34,7 @@ RunError is Shown {
         "the matrix didn't confirm {paths.join(", ")}"
       }
       :panels_broke => "a call to the panels broke, so every key was released"
+      :crashed => "a step or the panels' driver crashed, so every key was released"
     }
   }
 }
@@ -76,20 +78,29 @@ pub fn run(make_layout: scope fn() -> Layout) fails RunError uses Clock, Matrix,
     idle = Board.new(layout.standing)
     changed = Notify.new()
     var mirror = Mirror.new()
-    (_, _, ended_cleanly) = with Desk = copy idle {
-      tasks.race(
-        () => drive_matrix(edit mirror, changed),
-        () => keep_time(layout, changed),
-        () => follow_panels(layout, changed),
-      )
+    (_, problem) = with Desk = copy idle {
+      tasks.race(() => drive_matrix(edit mirror, changed), () => run_macros(layout, changed))
     }
 
     as_cleanup(() => clear_matrix(edit mirror, idle.levels()))
-    if not ended_cleanly { fail RunError.panels_broke }
+    if problem is some(error) { fail error }
   })
 }
 
-// Returns false if it stopped because a call broke.
+// Follows the keys and fires their steps, and returns what went wrong, if anything did. It's
+// isolated so that a panic in the importer's code leaves the mirror, to clear the matrix by.
+fn run_macros(layout: Layout, changed: Notify) -> RunError? {
+  (_, did_close) = tasks.isolated(() => {
+    tasks.race(() => keep_time(layout, changed), () => follow_panels(layout, changed))
+  }) catch report {
+    // If the run was canceled before this began, it's reported as a stop too.
+    return if report.reason == :canceled and tasks.is_canceled() { none } else { :crashed }
+  }
+
+  if did_close or tasks.is_canceled() { none } else { :panels_broke }
+}
+
+// Returns true if the panels closed, and false if a call broke or was canceled.
 fn follow_panels(layout: Layout, changed: Notify) -> Bool {
   // A key goes down or up only when the panels have just said so of that very key.
   claim before Desk.press(key, _) { last Panels.next returned :pressed(key) }
@@ -112,7 +123,7 @@ fn follow_panels(layout: Layout, changed: Notify) -> Bool {
   claim before Desk.take_due(_, _) { is_each_release_recorded() }
 
   // Nor does another task get to fire one first, since this waits for nothing but the panels.
-  claim never uses tasks except [Panels.next, Layout.run_step, Notify.wake_all, tasks.is_canceled]
+  claim never uses tasks except [Panels.next, Layout.run_step, Notify.wake_all]
   claim never uses Matrix except [Panels.next]
 
   loop {
@@ -123,7 +134,7 @@ fn follow_panels(layout: Layout, changed: Notify) -> Bool {
       }
       :released(key) => Desk.release(key)
       :closed => return true
-      :canceled | :timed_out | :malformed => return tasks.is_canceled()
+      :canceled | :timed_out | :malformed => return false
     }
 
     changed.wake_all()

@@ -33,6 +33,11 @@ test "a cancel or a deadline releases them too" {
   expect has_only_the_program()
 }
 
+test "a run that's canceled before it begins succeeds, and puts up the standing routes" {
+  tasks.limit_waits(0s, () => run(studio))
+  expect has_only_the_program()
+}
+
 test "a broken call to the panels releases them, and is reported" {
   expect rehearse(studio, () => {
     press(cameras)

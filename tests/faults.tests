@@ -96,7 +96,7 @@ fn rehearse_with_faults(script: concurrent fn()) {
   simulate(except: [:late_request], () => rehearse(studio, script)) catch e {
     match e {
       :not_cleared(crosspoints) => reported = crosspoints
-      :panels_broke => expect sim.had_generated_fault()
+      :panels_broke | :crashed => expect sim.had_generated_fault()
     }
   }
 
@@ -109,7 +109,7 @@ test "whatever calls are lost, the matrix settles on just what the held keys own
   rehearse_with_faults(() => {
     work_the_keys()
     wait(outlast_any_outage)
-    if tasks.is_canceled() { return }  // A call to the panels broke, which has ended the run.
+    if tasks.is_canceled() { return }  // A fault has ended the run.
 
     expect Matrix.levels.size == 2
     expect Matrix.level("director", "cameras") == :on

@@ -3,7 +3,6 @@
 import intercom { Layout, Matrix, PanelKey, Panels, after, duck, route }
 import intercom { press, rehearse, release, wait }
 import sim
-import tasks
 import ./studio { cameras, interrupt, studio }
 
 with intercom
@@ -21,11 +20,11 @@ fn with_a_fader() -> Layout {
 test "a step that panics leaves no other key's microphone open" {
   sim.allow_panics(1)
   Fader.depth.answer_next(0)
-  tasks.isolated(() => rehearse(with_a_fader, () => {
+  expect rehearse(with_a_fader, () => {
     press(cameras)
     press(interrupt)
     wait(1s)
-  })) catch _ {}
+  }) fails :crashed
 
   expect Fader.depth called
   expect Matrix.level("director", "cameras") == :off
@@ -94,7 +93,7 @@ test "wherever a step or the panels' driver panics, the run clears the matrix an
           }
         }
       },
-    ) fails _
+    ) fails :crashed
   }
 
   expect Matrix.levels.size == 1 and Matrix.level("program", "presenter") == :on
