@@ -16,7 +16,17 @@ pub fn rehearse(make_layout: scope fn() -> Layout, script: concurrent fn()) fail
       script()
       KeyEvents.send(:closed)
     },
-  )
+  ) catch e {
+    drop_unread_events()
+    fail e
+  }
+
+  drop_unread_events()
+}
+
+// A run that ends early leaves some, which the test's next run would take for its own.
+fn drop_unread_events() {
+  while KeyEvents.next() is not none {}
 }
 
 // Presses a key, and returns once the matrix has heard of what that did.
