@@ -1,6 +1,8 @@
+import sockets { FakeSignals }
 import system { FakeLog, FakeStdout }
+import unix { SignalKind }
 
-with Console = FakeStdout.new(), Log = FakeLog.new()
+with Console = FakeStdout.new(), Log = FakeLog.new(), Signals = FakeSignals.new()
 
 test "the demo prints each change under the key that caused it" {
   expect main() == 0
@@ -26,4 +28,17 @@ test "the demo prints each change under the key that caused it" {
       producer -> presenter: off
     The show ends.
     """
+}
+
+test "a signal releases the keys that are held, and then ends the demo" {
+  signal: SignalKind = each(:int, :term, :hup)
+  Signals.after(1200ms, signal)
+  _ = main()
+  expect Console.out.utf8_lossy().trim_end().lines().last_items(4) == [
+    "  producer -> presenter: on",
+    "  program -> presenter: ducked(12)",
+    "  program -> presenter: on",
+    "  producer -> presenter: off",
+  ]
+  expect Signals.exit_signal == signal
 }
