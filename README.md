@@ -60,7 +60,8 @@ To try a faulty matrix, set `Matrix.is_down`, or add a crosspoint to `Matrix.ref
 
 ## Run it
 Provide two ports, and call `intercom.run(studio)`. [demo/main.stet](demo/main.stet) is a whole
-program to start from, which `stet run demo/main.stet` builds and runs.
+program to start from, which `stet run demo/main.stet` builds and runs. Like it, call `run`
+inside `sockets.until_signal`, or Ctrl-C will leave the held keys' microphones open.
 
 | Port | What your provider does |
 |-|-|

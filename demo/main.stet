@@ -3,6 +3,7 @@
 
 import intercom { Crosspoint, Layout, Level, Matrix, PanelKey, Panels, after, at_once, duck, route }
 import queue
+import sockets
 import tasks
 
 const all_call = PanelKey { panel: "director", number: 1 }
@@ -71,8 +72,14 @@ fn play(pause: Duration, take event: Panels.next, caption: Str) {
   if tasks.sleep(pause) is :woke and queue.put(inbox, event) { Console.print(caption) }
 }
 
-fn main() {
+fn run_show() {
   with Inbox = queue.Queue<Panels.next>.new(64), Panels = QueuedPanels {} {
     with Matrix = PrintingMatrix {} { _ = tasks.all(() => intercom.run(studio), play_show) }
   }
+}
+
+fn main() {
+  // A signal cancels the run, which then has time to close the microphones that are open.
+  (_, received) = sockets.until_signal([:int, :term, :hup], 5s, run_show)
+  if received is some(signal) { Signals.exit_with_signal(signal) }
 }
