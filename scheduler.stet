@@ -176,8 +176,10 @@ fn give_way() -> Bool {
 
 // Fires the steps of the earliest moment that has any due. They reach the matrix together.
 fn fire_earliest_steps(layout: Layout) {
-  claim before fire_due_steps(_, _, time) {
-    every fire_due_steps(_, _, earlier) returned _ { earlier == time }
+  // Steps are fired by the time that they fell due, which is the same for all of them.
+  claim before fire_due_steps(_, key, time) {
+    (last Desk.next_cue returned some((key, cue)) and cue.due == time)
+      and every fire_due_steps(_, _, earlier) returned _ { earlier == time }
   }
 
   (_, first) = Desk.next_cue() else return
