@@ -6,7 +6,12 @@
   press shares a route that's already up, and the last key to let go takes it down.
 - **What about routes that no key made, such as the program feed?** The spec doesn't say how the
   package learns of them. The layout declares them, and no release takes one down. The package never
-  reads the matrix, so it takes any other crosspoint to be off until a macro routes it.
+  reads the matrix, so it takes any other crosspoint to be off until a macro routes it. So a
+  release cuts a route that someone made by hand, if the key's macro also routes it.
+- **Should a run read the matrix when it starts?** It doesn't, so rule 5 fails for whatever an earlier
+  run left open: after `:not_cleared`, a process that died, or a panic in the matrix's driver. The
+  importer has to reset the matrix first. The alternative needs a `read` from every driver, and a
+  way to tell a leftover from a route that someone made by hand.
 - **Should a step that panics end the whole run?** It does: every key is released, and the run fails
   with `:crashed`. A duck that works out to 0 dB is such a panic. The alternative is to release just
   that key, which would keep the show on the air, but carry on after a bug.
@@ -23,7 +28,7 @@
 - A step's delay counts from when the step before it fell due, so lateness doesn't add up.
 - A key counts as released once the package is told. That cancels even a step that's overdue.
 - Steps that fall due at the same moment fire together. Before each such moment, the panels and the
-  matrix get to catch up, so a release that's waiting goes first, however far behind the steps are.
+  matrix get a few turns, so a release that's waiting goes first, however far behind the steps are.
 - The steps that are due at once fire at the press, so even the briefest tap runs their code.
 - Pressing a key that's held, releasing one that's up, and pressing one with no macro do nothing.
 - If a press ducks one crosspoint twice, the later depth replaces the earlier. A duck on a crosspoint

@@ -109,13 +109,14 @@ These hold for the code around that record, whatever the panels and the matrix a
   else changes it, and that your driver keeps its calls in order.
 - They don't show that a task wakes when it should, or that a run ends. Nor do they say what's left
   on the matrix after a panic, which is only tested.
-- The second list is proved a function at a time. That the tasks share one record, and that the end
-  of a run remembers what the matrix was sent before, is only tested.
+- The second list is proved a function at a time. That the tasks share one record, that its standing
+  routes are the layout's, and that the end of a run remembers what the matrix was sent before, is
+  only tested.
 
 ## What's checked at run time
-A negative delay, or a duck of less than 1 dB, panics. So if a step works out a depth, have it leave
-out a duck of 0 dB. The package also checks that a step which fires belongs to its key's macro, and
-that the key is held.
+A negative delay, or a duck of less than 1 dB, panics. In a step, that ends the run with `:crashed`.
+So if a step works out a depth, have it leave out a duck of 0 dB. The package also checks that a step
+which fires belongs to its key's macro, and that the key is held.
 
 ## What's only tested
 - That a step fires on time, and that each change then reaches the matrix.
