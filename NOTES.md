@@ -1,30 +1,26 @@
 # Notes
 
 ## Open questions
-- **Does a key own a route that was up before it was pressed?** The spec says that a release removes
-  the routes that its press *created*, and also that a route which another key holds stays up. So a
-  press shares a route that's already up, and the last key to let go takes it down.
-- **What about routes that no key made, such as the program feed?** The spec doesn't say how the
-  package learns of them. The layout declares them, and no release takes one down. The package never
-  reads the matrix, so it takes any other crosspoint to be off until a macro routes it. So a
-  release cuts a route that someone made by hand, if the key's macro also routes it.
-- **Should a run read the matrix when it starts?** It doesn't, so rule 5 fails for whatever an earlier
-  run left open: after `:not_cleared`, a process that died, or a panic in the matrix's driver. The
-  importer has to reset the matrix first. The alternative needs a `read` from every driver, and a
-  way to tell a leftover from a route that someone made by hand.
-- **Should a step that panics end the whole run?** It does: every key is released, and the run fails
-  with `:crashed`. A duck that works out to 0 dB is such a panic. The alternative is to release just
-  that key, which would keep the show on the air, but carry on after a bug.
+None.
 
 ## What must always hold
 1. Releasing my key takes down what my press set up, and nothing else.
 2. A route stays up for as long as any held key holds it.
-3. A step that hasn't fired when I release my key never fires, even if I press the key again.
+3. A step that hasn't fired when I release my key never fires, even if I press the key again. No
+   release comes in the middle of a step.
 4. While I hold my key, each of its steps fires once, in order, and never early.
-5. Once things settle, no microphone is left open, and no audio left ducked, by a key that's up.
+5. Once things settle, no microphone is left open, and no audio left ducked, by a key that's up,
+   whichever steps have panicked.
 6. Ducking never opens a route or cuts one.
+7. A step that panics never cuts or changes what any other step sets up.
 
 ## Other rules
+- A press shares a route that's already up, and the last key to let go takes it down.
+- A route with no key is protected only if the layout declares it. So a release cuts a route that
+  someone made by hand, if the key's macro also routes it.
+- A run doesn't read the matrix. The importer resets it first.
+- A step that panics counts as fired, sets up nothing, and isn't tried again in that press. All else
+  goes on as if it had returned no actions.
 - A step's delay counts from when the step before it fell due, so lateness doesn't add up.
 - A key counts as released once the package is told. That cancels even a step that's overdue.
 - Steps that fall due at the same moment fire together. Before each such moment, the panels and the
@@ -40,4 +36,5 @@
 - A missed change is sent again after 250 ms, or sooner with the next change. A run that's ending
   keeps trying for 4 s.
 - If the matrix couldn't be cleared, the run fails with `:not_cleared`, whatever else went wrong.
+  A step's panic is reported as `:crashed` when the run ends, unless there's another error.
 - Standing routes are put up when a run starts, and left up when it ends.
