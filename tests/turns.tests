@@ -1,0 +1,54 @@
+// README.md promises a driver 8 turns to pass on a release before an overdue step fires. The number
+// is written out here, so that a change to the code's own is noticed.
+
+import intercom { KeyEvents, Layout, Panels, after, press, rehearse, route, wait }
+import tasks
+import ./machine { BusyMachine, Machine }
+import ./studio { interrupt }
+
+with intercom
+with Machine = BusyMachine {}
+
+port Tally {
+  light()
+}
+
+fn with_tally() -> Layout {
+  var layout = Layout.new()
+  layout.assign(interrupt, [
+    after(200ms, () => {
+      Tally.light()
+      [route("producer", "presenter")]
+    }),
+  ])
+
+  layout
+}
+
+fn take_turns(turns: Int) {
+  for _ in 0..turns { _ = tasks.sleep(0s) }
+}
+
+// Panels that take some turns between getting each event and returning it.
+type RelayedPanels { turns: Int }
+
+RelayedPanels is Panels {
+  fn next(self) -> Panels.next {
+    event = Panels.next()
+    take_turns(@turns)
+    event
+  }
+}
+
+test "a driver has 8 turns to pass on a release before an overdue step fires" {
+  with Panels = RelayedPanels { turns: each(0..=8) } {
+    rehearse(with_tally, () => {
+      press(interrupt)
+      KeyEvents.send(:released(interrupt))
+      Machine.stall(1s)
+      wait(1m)
+    })
+  }
+
+  expect Tally.light never called
+}
