@@ -52,3 +52,18 @@ test "a driver has 8 turns to pass on a release before an overdue step fires" {
 
   expect Tally.light never called
 }
+
+test "the driver has all of those turns, however soon after the press the machine stalls" {
+  turns = each(0..=8)
+  with Panels = RelayedPanels { turns } {
+    rehearse(with_tally, () => {
+      KeyEvents.send(:pressed(interrupt))
+      take_turns(each(0..32))
+      KeyEvents.send(:released(interrupt))
+      Machine.stall(1s)
+      wait(1m)
+    })
+  }
+
+  expect Tally.light never called
+}
