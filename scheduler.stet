@@ -151,42 +151,49 @@ spec fn is_each_release_recorded() -> Bool {
 
 fn keep_time(layout: Layout, changed: Notify) {
   // However far behind the steps are, the other tasks get their turns before any more are fired.
-  claim before fire_earliest_steps(_) {
-    last give_way returned true and after fire_earliest_steps(_) returned _ { give_way called }
+  claim before fire_moment(_, _) {
+    last give_way returned true and after fire_moment(_, _) returned _ { give_way called }
   }
 
-  claim never uses fire_due_steps except [fire_earliest_steps]
+  // Those turns come once the steps are due, and so after any stall that made them overdue.
+  claim before fire_moment(_, moment) {
+    last Clock.monotonic returned now
+      and moment <= now
+      and after Clock.monotonic returned _ { give_way called }
+  }
 
-  while give_way() {
-    fire_earliest_steps(layout)
-    changed.wake_all()
+  claim never uses fire_due_steps except [fire_moment]
 
+  while not tasks.is_canceled() {
     next = Desk.next_cue()
-    timeout = if next is some((_, cue)) { cue.due - Clock.monotonic() } else { forever }
-    _ = changed.wait_until(timeout, () => Desk.next_cue() != next)
+    now = Clock.monotonic()
+    if next is some((_, cue)) and cue.due <= now {
+      if give_way() { fire_moment(layout, cue.due) }
+      changed.wake_all()
+    } else {
+      timeout = if next is some((_, cue)) { cue.due - now } else { forever }
+      _ = changed.wait_until(timeout, () => Desk.next_cue() != next)
+    }
   }
 }
 
 // Lets the other tasks catch up, which a wait for an overdue cue doesn't. It passes no time, and
 // returns false if this task has been canceled.
 fn give_way() -> Bool {
+  _ = tasks.sleep(0s)  // A driver that's behind this task in line only gets its event now.
   for _ in 0..turns_for_drivers { _ = tasks.sleep(0s) }
   not tasks.is_canceled()
 }
 
-// Fires the steps of the earliest moment that has any due. They reach the matrix together.
-fn fire_earliest_steps(layout: Layout) {
+// Fires the steps that fell due at the earliest moment. They reach the matrix together.
+fn fire_moment(layout: Layout, moment: MonotonicTime) {
   // Steps are fired by the time that they fell due, which is the same for all of them.
   claim before fire_due_steps(_, key, time) {
-    (last Desk.next_cue returned some((key, cue)) and cue.due == time)
-      and every fire_due_steps(_, _, earlier) returned _ { earlier == time }
+    time == moment and last Desk.next_cue returned some((key, cue)) and cue.due == time
   }
 
-  (_, first) = Desk.next_cue() else return
-  if first.due > Clock.monotonic() { return }
-
-  while Desk.next_cue() is some((key, cue)) and cue.due == first.due {
-    fire_due_steps(layout, key, cue.due)
+  while Desk.next_cue() is some((key, cue)) and cue.due == moment {
+    fire_due_steps(layout, key, moment)
   }
 }
 
