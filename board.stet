@@ -25,16 +25,29 @@ pub type Board {
   presses: NamedIdMap<PanelKey, Press> = NamedIdMap.new(),
   points: NamedIdMap<Crosspoint, Point> = NamedIdMap.new(),
   holds: ManyToMany<Press, Point, Hold> = ManyToMany.new(),
+  pub readonly touched: Set<Crosspoint>,  // These may have changed since they were last taken.
 }
   // No crosspoint ever has an owner whose key is up.
   claim @holds.joins(@presses.by_id, @points.by_id)
   claim every method { identical(@standing, old @standing) }
 
+  // No change of level goes unnoticed.
+  claim every method except [take_touched] {
+    every crosspoint: Crosspoint {
+      @touched.has(crosspoint)
+        or (not (old @touched).has(crosspoint)
+          and @level(crosspoint) == (old self).level(crosspoint))
+    }
+  }
+
 pub fn Board.new(take standing: Set<Crosspoint>) -> Board {
   claim result.standing == old standing
   claim every key: PanelKey { not result.is_held(key) }
+  claim every crosspoint: Crosspoint {
+    result.touched.has(crosspoint) or result.level(crosspoint) == :off
+  }
 
-  Board { standing }
+  Board { standing, touched: standing }
 }
 
 pub fn Board.is_held(self, key: PanelKey) -> Bool { @presses.find(key) is not none }
@@ -109,6 +122,7 @@ pub fn Board.apply(edit self, key: PanelKey, action: Action) {
 
   press = @presses.find(key) else panic("the key is held")
   point = @points.find_or_add_by(action.crosspoint(), _ => Point {})
+  @touched.add(action.crosspoint())
   _ = @holds.add(press, point, Hold {})
   edit hold = @holds.at(press, point)
   match action {
@@ -125,11 +139,26 @@ pub fn Board.release(edit self, key: PanelKey) {
 
   press = @presses.find(key) else return
   points = @holds.rights_of(press)
+  @touched.extend(points.map(point => @points.name_of(point)))
   @holds.remove_left(press)
   _ = @presses.remove(press)
   for point in points {
     if @holds.lefts_of(point).is_empty() { _ = @points.remove(point) }
   }
+}
+
+// Returns the level of each crosspoint that may have changed since the last call. So the work of
+// keeping the matrix up to date doesn't grow with the crosspoints that are in use.
+pub fn Board.take_touched(edit self) -> Map<Crosspoint, Level> {
+  claim every crosspoint: Crosspoint {
+    result.get(crosspoint)
+      == if (old @touched).has(crosspoint) { some(@level(crosspoint)) } else { none }
+  }
+
+  claim identical(self, Board { ..old self, touched: @touched })
+
+  touched = replace(edit @touched, Set())
+  Map.of(touched.keys(), crosspoint => (crosspoint, @level(crosspoint)))
 }
 
 // Returns the level of each crosspoint that's in use. All the others are off.

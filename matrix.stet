@@ -16,14 +16,17 @@ pub port Matrix {
 }
 
 // Sends the matrix what it lacks of the wanted levels. Returns true if it's known to have them all.
-fn update_matrix(edit mirror: Mirror, wanted: Map<Crosspoint, Level>) -> Bool {
-  claim result == is_confirmed(mirror, wanted)
+fn update_matrix(edit mirror: Mirror) -> Bool {
+  claim result == is_confirmed(mirror)
+  claim every crosspoint: Crosspoint {
+    mirror.wanted(crosspoint) == (old mirror).wanted(crosspoint)
+  }
 
   // There's one call if anything is lacking, and it has all that's lacking and nothing else.
-  claim Matrix.set.calls.size == if is_confirmed(old mirror, wanted) { 0 } else { 1 }
+  claim Matrix.set.calls.size == if is_confirmed(old mirror) { 0 } else { 1 }
   claim before Matrix.set(levels) {
     every crosspoint: Crosspoint {
-      level = wanted.get(crosspoint) else :off
+      level = (old mirror).wanted(crosspoint)
       is_lacking = (old mirror).level(crosspoint) != level
       levels.get(crosspoint) == if is_lacking { some(level) } else { none }
     }
@@ -31,7 +34,7 @@ fn update_matrix(edit mirror: Mirror, wanted: Map<Crosspoint, Level>) -> Bool {
 
   // A change counts as made only on the matrix's word. Without a whole answer, it's in doubt.
   claim every crosspoint: Crosspoint {
-    level = wanted.get(crosspoint) else :off
+    level = (old mirror).wanted(crosspoint)
     before = (old mirror).level(crosspoint)
     if before == level or last Matrix.set returned :done {
       mirror.level(crosspoint) == level
@@ -42,21 +45,19 @@ fn update_matrix(edit mirror: Mirror, wanted: Map<Crosspoint, Level>) -> Bool {
     }
   }
 
-  changes = mirror.changes(wanted)
+  changes = mirror.changes()
   if changes.is_empty() { return true }
 
   match Matrix.set(changes) {
-    :done => mirror.confirm(changes, Set())
-    :refused(crosspoints) => mirror.confirm(changes, crosspoints)
-    :unconfirmed | :timed_out | :canceled | :malformed | :cut_short(_) => mirror.doubt(changes)
+    :done => mirror.confirm(Set())
+    :refused(crosspoints) => mirror.confirm(crosspoints)
+    :unconfirmed | :timed_out | :canceled | :malformed | :cut_short(_) => mirror.doubt()
   }
 
-  mirror.changes(wanted).is_empty()
+  mirror.changes().is_empty()
 }
 
-// The matrix has confirmed each wanted level, and every other crosspoint is known to be off.
-spec fn is_confirmed(mirror: Mirror, wanted: Map<Crosspoint, Level>) -> Bool {
-  every crosspoint: Crosspoint {
-    mirror.level(crosspoint) == (wanted.get(crosspoint) else :off)
-  }
+// The matrix has confirmed each wanted level.
+spec fn is_confirmed(mirror: Mirror) -> Bool {
+  every crosspoint: Crosspoint { mirror.level(crosspoint) == mirror.wanted(crosspoint) }
 }

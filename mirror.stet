@@ -8,10 +8,16 @@ pub type Mirror {
   // A crosspoint that isn't here is off. One whose level is none was sent a change that the matrix
   // may or may not have made.
   levels: Map<Crosspoint, Level?> = Map(),
+
+  // The wanted level of each crosspoint that isn't known to have it. An update only looks at these.
+  lacking: Map<Crosspoint, Level> = Map(),
 }
+  claim every crosspoint: Crosspoint { @lacking.get(crosspoint) != @level(crosspoint) }
 
 pub fn Mirror.new() -> Mirror {
-  claim every crosspoint: Crosspoint { result.level(crosspoint) == some(:off) }
+  claim every crosspoint: Crosspoint {
+    result.level(crosspoint) == some(:off) and result.wanted(crosspoint) == :off
+  }
 
   Mirror {}
 }
@@ -21,39 +27,77 @@ pub fn Mirror.level(self, crosspoint: Crosspoint) -> Level? {
   if @levels.get(crosspoint) is some(level) { level } else { :off }
 }
 
-// Returns the changes that bring the matrix to the wanted levels, and turn all else off.
-pub fn Mirror.changes(self, wanted: Map<Crosspoint, Level>) -> Map<Crosspoint, Level> {
-  claim every crosspoint: Crosspoint {
-    level = wanted.get(crosspoint) else :off
-    result.get(crosspoint) == if @level(crosspoint) == level { none } else { some(level) }
-  }
-
-  in_use = @levels.keys() + wanted.keys()
-  wrong = in_use.filter(crosspoint => @level(crosspoint) != (wanted.get(crosspoint) else :off))
-  Map.of(wrong, crosspoint => (crosspoint, wanted.get(crosspoint) else :off))
+// Returns the level that the matrix should have.
+pub fn Mirror.wanted(self, crosspoint: Crosspoint) -> Level {
+  @lacking.get(crosspoint) else @level(crosspoint) else panic("a level that's in doubt is lacking")
 }
 
-// Records that the matrix made these changes, apart from those that it refused.
-pub fn Mirror.confirm(edit self, changes: Map<Crosspoint, Level>, refused: Set<Crosspoint>) {
+// Sets the wanted levels of these crosspoints, and returns true if any was wanted at another.
+pub fn Mirror.want(edit self, levels: Map<Crosspoint, Level>) -> Bool {
   claim every crosspoint: Crosspoint {
-    if changes.has(crosspoint) and not refused.has(crosspoint) {
-      @level(crosspoint) == changes.get(crosspoint)
+    @wanted(crosspoint) == (levels.get(crosspoint) else (old self).wanted(crosspoint))
+  }
+
+  claim every crosspoint: Crosspoint { @level(crosspoint) == (old self).level(crosspoint) }
+  claim result == any crosspoint, level in levels { level != (old self).wanted(crosspoint) }
+
+  is_new = levels.any((crosspoint, level) => level != @wanted(crosspoint))
+  for crosspoint, level in levels {
+    if @level(crosspoint) == level {
+      _ = @lacking.swap_remove(crosspoint)
     } else {
-      @level(crosspoint) == (old self).level(crosspoint)
+      @lacking[crosspoint] = level
     }
   }
 
-  for crosspoint, level in changes {
+  is_new
+}
+
+// Sets the wanted levels of these crosspoints, and wants all the others off.
+pub fn Mirror.want_only(edit self, levels: Map<Crosspoint, Level>) {
+  claim every crosspoint: Crosspoint { @wanted(crosspoint) == (levels.get(crosspoint) else :off) }
+  claim every crosspoint: Crosspoint { @level(crosspoint) == (old self).level(crosspoint) }
+
+  in_use = @levels.keys() + @lacking.keys() + levels.keys()
+  _ = @want(Map.of(in_use, crosspoint => (crosspoint, levels.get(crosspoint) else :off)))
+}
+
+// Returns the changes that bring the matrix to the wanted levels. Those to crosspoints that may be
+// up come before the new routes.
+pub fn Mirror.changes(self) -> Map<Crosspoint, Level> {
+  claim every crosspoint: Crosspoint {
+    level = @wanted(crosspoint)
+    result.get(crosspoint) == if @level(crosspoint) == level { none } else { some(level) }
+  }
+
+  wrong = @lacking.keys().sorted_by(crosspoint => @levels.position(crosspoint) else @levels.size)
+  Map.of(wrong, crosspoint => (crosspoint, @wanted(crosspoint)))
+}
+
+// Records that the matrix made the changes, apart from those that it refused.
+pub fn Mirror.confirm(edit self, refused: Set<Crosspoint>) {
+  claim every crosspoint: Crosspoint {
+    @level(crosspoint)
+      == if refused.has(crosspoint) { (old self).level(crosspoint) } else { @wanted(crosspoint) }
+  }
+
+  claim every crosspoint: Crosspoint { @wanted(crosspoint) == (old self).wanted(crosspoint) }
+
+  for crosspoint, level in @changes() {
     if refused.has(crosspoint) { continue }
     if level == :off { _ = @levels.swap_remove(crosspoint) } else { @levels[crosspoint] = level }
+    _ = @lacking.swap_remove(crosspoint)
   }
 }
 
-// Records that these changes were sent, and got no answer.
-pub fn Mirror.doubt(edit self, changes: Map<Crosspoint, Level>) {
+// Records that the changes were sent, and got no answer.
+pub fn Mirror.doubt(edit self) {
   claim every crosspoint: Crosspoint {
-    @level(crosspoint) == if changes.has(crosspoint) { none } else { (old self).level(crosspoint) }
+    before = (old self).level(crosspoint)
+    @level(crosspoint) == if before == @wanted(crosspoint) { before } else { none }
   }
 
-  for crosspoint, _ in changes { @levels[crosspoint] = none }
+  claim every crosspoint: Crosspoint { @wanted(crosspoint) == (old self).wanted(crosspoint) }
+
+  for crosspoint, _ in @lacking { @levels[crosspoint] = none }
 }

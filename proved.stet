@@ -53,10 +53,27 @@ pub fn duck_opens_and_cuts_nothing(
   board.apply(key, :duck(ducked, depth))
 }
 
-// Whatever was refused or left in doubt before, one confirmed update brings every crosspoint to the
-// board's level.
-pub fn one_update_settles(edit mirror: Mirror, board: Board, path: Crosspoint) {
-  claim mirror.level(path) == board.level(path)
+// The mirror wants the board's level for each crosspoint, or else has yet to hear of it.
+spec fn follows(mirror: Mirror, board: Board) -> Bool {
+  every path: Crosspoint {
+    board.touched.has(path) or mirror.wanted(path) == board.level(path)
+  }
+}
 
-  mirror.confirm(mirror.changes(board.levels()), Set())
+pub fn a_new_mirror_follows(standing: Set<Crosspoint>) -> (Mirror, Board) {
+  claim follows(result.0, result.1)
+
+  (Mirror.new(), Board.new(standing))
+}
+
+// The Board's other methods keep that true by its own claim, and the Mirror's leave what's wanted
+// alone. So whatever was refused or left in doubt before, one confirmed update brings every
+// crosspoint to the board's level.
+pub fn one_update_settles(edit mirror: Mirror, edit board: Board, path: Crosspoint) {
+  proved require follows(mirror, board)
+  claim follows(mirror, board)
+  claim mirror.level(path) == (old board).level(path)
+
+  _ = mirror.want(board.take_touched())
+  mirror.confirm(Set())
 }

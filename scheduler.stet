@@ -39,7 +39,7 @@ RunError is Shown {
   }
 }
 
-shared port Desk = Board { press, release, apply, take_due, next_cue, levels }
+shared port Desk = Board { press, release, apply, take_due, next_cue, take_touched }
 
 // Builds a layout, and runs its macros until the panels close or the task is canceled. Every key
 // then counts as released, and only the standing routes are left up.
@@ -63,6 +63,9 @@ pub fn run(make_layout: scope fn() -> Layout) fails RunError uses Clock, Matrix,
 
   // The mirror sees every call to the matrix.
   claim never uses Matrix except [update_matrix, make_layout, Panels.next]
+
+  // It also hears of every level that the keys have touched.
+  claim never uses Desk.take_touched except [catch_up]
 
   // However a run ends, it clears all but the standing routes, or else it fails.
   claim clear_matrix called
@@ -234,31 +237,46 @@ fn without_waiting(work: nonblocking fn()) { work() }
 
 fn drive_matrix(edit mirror: Mirror, changed: Notify) {
   // Each update, even a retry, is of levels that were read for it.
-  claim before update_matrix(_, wanted) {
-    (last Desk.levels returned levels and identical(levels, wanted))
-      and after update_matrix(_, _) returned _ { Desk.levels called }
+  claim before update_matrix(_) {
+    catch_up called and after update_matrix(_) returned _ { catch_up called }
   }
 
+  claim never uses Mirror.want except [catch_up]
+
   while not tasks.is_canceled() {
-    wanted = Desk.levels()
-    timeout = if update_matrix(edit mirror, wanted) { forever } else { retry_delay }
-    _ = changed.wait_until(timeout, () => Desk.levels() != wanted)
+    _ = catch_up(edit mirror)
+    timeout = if update_matrix(edit mirror) { forever } else { retry_delay }
+    _ = changed.wait_until(timeout, () => catch_up(edit mirror))
   }
+}
+
+// Tells the mirror of the levels that the keys have touched. Returns true if any has changed.
+fn catch_up(edit mirror: Mirror) -> Bool {
+  claim Desk.take_touched.calls.size == 1
+  claim last Desk.take_touched returned levels and every crosspoint: Crosspoint {
+    mirror.wanted(crosspoint) == (levels.get(crosspoint) else (old mirror).wanted(crosspoint))
+  }
+
+  mirror.want(Desk.take_touched())
 }
 
 fn clear_matrix(edit mirror: Mirror, standing: Map<Crosspoint, Level>) fails RunError {
   // It reports exactly the crosspoints that may be wrong, if there are any.
-  claim succeeds == is_confirmed(mirror, standing)
+  claim succeeds == every crosspoint: Crosspoint {
+    mirror.level(crosspoint) == (standing.get(crosspoint) else :off)
+  }
+
   claim if fails problem {
     problem is :not_cleared(reported) and every crosspoint: Crosspoint {
       reported.has(crosspoint) == (mirror.level(crosspoint) != (standing.get(crosspoint) else :off))
     }
   }
 
+  mirror.want_only(standing)
   tasks.limit_waits(clearing_time, () => {
-    while not update_matrix(edit mirror, standing) {
+    while not update_matrix(edit mirror) {
       if tasks.sleep(retry_delay) is not :woke {
-        fail RunError.not_cleared(mirror.changes(standing).keys())
+        fail RunError.not_cleared(mirror.changes().keys())
       }
     }
   })
