@@ -4,7 +4,8 @@
 // The Board is shared between tasks, so a panic in it would end the whole program.
 must only panic explicitly
 
-import idmap { ManyToMany, NamedIdMap }
+import idmap { Id, ManyToMany, NamedIdMap }
+import sorted { SortedMap }
 import ./terms { Action, Crosspoint, Level, PanelKey }
 
 // Says when a step of a key's macro falls due. Steps are numbered from 0.
@@ -13,6 +14,9 @@ pub data Cue { step: Size, due: MonotonicTime }
 // A press lasts from when its key goes down until it's released. Its cues are kept nowhere else, so
 // they can't outlive it.
 type Press { cues: List<Cue>, fired: Size = 0 } where fired <= cues.size
+
+// When a press's next cue falls due, and its id's number, which tells it from others due then.
+type Slot = (MonotonicTime, u64)
 
 // A crosspoint that's in use. Its name and its owners are all that's known about it.
 type Point {}
@@ -25,10 +29,26 @@ pub type Board {
   presses: NamedIdMap<PanelKey, Press> = NamedIdMap.new(),
   points: NamedIdMap<Crosspoint, Point> = NamedIdMap.new(),
   holds: ManyToMany<Press, Point, Hold> = ManyToMany.new(),
+  agenda: SortedMap<Slot, Id<Press>> = SortedMap.new(),  // Each press that has a cue left.
   pub readonly touched: Set<Crosspoint>,  // These may have changed since they were last taken.
 }
   // No crosspoint ever has an owner whose key is up.
   claim @holds.joins(@presses.by_id, @points.by_id)
+
+  // The agenda has just the presses that have a cue left, each at the time of its next.
+  claim @agenda.is_valid()
+  claim every slot: Slot {
+    if @agenda.value_of(slot) is some(press) {
+      @presses.has(press) and @presses.at(press).slot(press) == slot
+    }
+  }
+
+  claim every press: Id<Press> {
+    if @presses.has(press) and @presses.at(press).slot(press) is some(slot) {
+      @agenda.value_of(slot) == press
+    }
+  }
+
   claim every method { identical(@standing, old @standing) }
 
   // No change of level goes unnoticed.
@@ -61,7 +81,9 @@ pub fn Board.press(edit self, key: PanelKey, take cues: List<Cue>) -> Bool {
   claim every other: PanelKey { other == key or @has_same_press(old self, other) }
   claim every other: PanelKey { @has_same_holds(old self, other) }
 
-  @presses.add(key, Press { cues }) is not none
+  press = @presses.add(key, Press { cues }) else return false
+  if @presses.at(press).slot(press) is some(slot) { _ = @agenda.put(slot, press) }
+  true
 }
 
 // Returns the cue that falls due first, with its key, if any press has one left.
@@ -71,8 +93,7 @@ pub fn Board.next_cue(self) -> (PanelKey, Cue)? {
     if @waiting(key).first() is some(cue) { result is some((_, next)) and next.due <= cue.due }
   }
 
-  unfinished = @presses.by_id.ids().filter(press => not @presses.at(press).is_finished())
-  first = try unfinished.min_by(press => @presses.at(press).next_cue().due)
+  first = (try @agenda.first()).value
   (@presses.name_of(first), @presses.at(first).next_cue())
 }
 
@@ -82,6 +103,11 @@ fn Press.next_cue(self) -> Cue {
   require not @is_finished()
 
   @cues[@fired]
+}
+
+// Returns a press's place in the agenda, unless it's finished.
+fn Press.slot(self, id: Id<Press>) -> Slot? {
+  if @is_finished() { none } else { (@next_cue().due, id.number()) }
 }
 
 // Removes and returns a key's next cue, if it's due. This is the only way for a step to fire.
@@ -96,11 +122,14 @@ pub fn Board.take_due(edit self, key: PanelKey, now: MonotonicTime) -> Cue? {
   claim every other: PanelKey { other == key or @has_same_press(old self, other) }
   claim every other: PanelKey { @has_same_holds(old self, other) }
 
-  edit press = @presses.at(try @presses.find(key))
+  id = try @presses.find(key)
+  edit press = @presses.at(id)
   if press.is_finished() { return none }
   cue = press.next_cue()
   if cue.due > now { return none }
+  _ = @agenda.remove((cue.due, id.number()))
   press.fired += 1
+  if press.slot(id) is some(slot) { _ = @agenda.put(slot, id) }
   cue
 }
 
@@ -141,6 +170,7 @@ pub fn Board.release(edit self, key: PanelKey) {
   points = @holds.rights_of(press)
   @touched.extend(points.map(point => @points.name_of(point)))
   @holds.remove_left(press)
+  if @presses.at(press).slot(press) is some(slot) { _ = @agenda.remove(slot) }
   _ = @presses.remove(press)
   for point in points {
     if @holds.lefts_of(point).is_empty() { _ = @points.remove(point) }
