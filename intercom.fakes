@@ -46,7 +46,12 @@ pub fn wait(time: Duration) {
   _ = tasks.sleep(time)
 
   // These pass no time, and give the run's few tasks more turns than they need to catch up.
-  for _ in 0..turns_for_drivers + 16 { _ = tasks.sleep(0s) }
+  // Each step that panics costs them some more.
+  loop {
+    panics = sim.panic_count()
+    for _ in 0..turns_for_drivers + 16 { _ = tasks.sleep(0s) }
+    if sim.panic_count() == panics { return }
+  }
 }
 
 // A matrix in memory, in which every crosspoint starts off.

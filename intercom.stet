@@ -9,6 +9,7 @@ part layout, matrix, scheduler
 import runs
 import tasks { Notify }
 import ./board { Board, Cue }
+import ./firing { Batches }
 import ./mirror { Mirror }
 import ./terms
 

@@ -34,12 +34,13 @@ RunError is Shown {
         "the matrix didn't confirm {paths.join(", ")}"
       }
       :panels_broke => "a call to the panels broke, so every key was released"
-      :crashed => "a step or the panels' driver crashed, so every key was released"
+      :crashed => "a step or the panels' driver crashed"
     }
   }
 }
 
 shared port Desk = Board { press, release, apply, take_due, next_cue, take_touched }
+shared port Firing = Batches { moment, begin_moment, end_moment, is_idle }
 
 // Builds a layout, and runs its macros until the panels close or the task is canceled. Every key
 // then counts as released, and only the standing routes are left up.
@@ -57,9 +58,8 @@ pub fn run(make_layout: scope fn() -> Layout) fails RunError uses Clock, Matrix,
   claim never uses Desk.apply except [fire_step]
 
   // No cue is taken by a time that the clock hasn't reached.
-  claim before Desk.take_due(_, time) {
-    any Clock.monotonic returned now { time <= now }
-  }
+  claim before Desk.take_due(_, time) { has_come(time) }
+  claim before Firing.begin_moment(time) { has_come(time) }
 
   // The mirror sees every call to the matrix.
   claim never uses Matrix except [update_matrix, make_layout, Panels.next]
@@ -81,7 +81,7 @@ pub fn run(make_layout: scope fn() -> Layout) fails RunError uses Clock, Matrix,
     idle = Board.new(layout.standing)
     changed = Notify.new()
     var mirror = Mirror.new()
-    (_, problem) = with Desk = copy idle {
+    (_, problem) = with Desk = copy idle, Firing = Batches.new() {
       tasks.race(() => drive_matrix(edit mirror, changed), () => run_macros(layout, changed))
     }
 
@@ -90,17 +90,40 @@ pub fn run(make_layout: scope fn() -> Layout) fails RunError uses Clock, Matrix,
   })
 }
 
+// The clock has reached the time, either as it was read or when the steps that are firing began.
+spec fn has_come(time: MonotonicTime) -> Bool {
+  (any Clock.monotonic returned now { time <= now }) or Batches.moment returned some(time)
+}
+
 // Follows the keys and fires their steps, and returns what went wrong, if anything did. It's
 // isolated so that a panic in the importer's code leaves the mirror, to clear the matrix by.
 fn run_macros(layout: Layout, changed: Notify) -> RunError? {
-  (_, did_close) = tasks.isolated(() => {
-    tasks.race(() => keep_time(layout, changed), () => follow_panels(layout, changed))
+  (did_crash, did_close) = tasks.isolated(() => {
+    tasks.race(() => run_timer(layout, changed), () => follow_panels(layout, changed))
   }) catch report {
     // If the run was canceled before this began, it's reported as a stop too.
     return if report.reason == :canceled and tasks.is_canceled() { none } else { :crashed }
   }
 
-  if did_close or tasks.is_canceled() { none } else { :panels_broke }
+  if not did_close and not tasks.is_canceled() { return :panels_broke }
+  if did_crash { :crashed } else { none }
+}
+
+// Fires timed steps until it's canceled, and returns true if any panicked. They're isolated from
+// the panels' driver, which could lose an event if it were stopped in the middle of a call.
+fn run_timer(layout: Layout, changed: Notify) -> Bool {
+  var did_crash = false
+  while not tasks.is_canceled() {
+    tasks.isolated(() => {
+      if Firing.moment() is some(moment) { fire_moment(layout, moment) }
+      changed.wake_all()
+      keep_time(layout, changed)
+    }) catch report {
+      if report.reason != :canceled { did_crash = true }
+    }
+  }
+
+  did_crash
 }
 
 // Returns true if the panels closed, and false if a call broke or was canceled.
@@ -195,9 +218,12 @@ fn fire_moment(layout: Layout, moment: MonotonicTime) {
     time == moment and last Desk.next_cue returned some((key, cue)) and cue.due == time
   }
 
+  Firing.begin_moment(moment)
   while Desk.next_cue() is some((key, cue)) and cue.due == moment {
     fire_due_steps(layout, key, moment)
   }
+
+  Firing.end_moment()
 }
 
 // Fires each of a key's steps that's due by the given time.
@@ -243,10 +269,13 @@ fn drive_matrix(edit mirror: Mirror, changed: Notify) {
 
   claim never uses Mirror.want except [catch_up]
 
-  while not tasks.is_canceled() {
+  // Steps that fire together reach the matrix together, even if one of them panics.
+  claim before catch_up(_) { last Firing.is_idle returned true }
+
+  while changed.wait_until(forever, () => Firing.is_idle()) and not tasks.is_canceled() {
     _ = catch_up(edit mirror)
     timeout = if update_matrix(edit mirror) { forever } else { retry_delay }
-    _ = changed.wait_until(timeout, () => catch_up(edit mirror))
+    _ = changed.wait_until(timeout, () => Firing.is_idle() and catch_up(edit mirror))
   }
 }
 

@@ -1,0 +1,162 @@
+// One step's panic mustn't silence the show. All else goes on as if it had returned no actions.
+
+import intercom {
+  Crosspoint, KeyEvents, Layout, Matrix, PanelKey, Step, after, at_once, duck, route,
+}
+import intercom { press, rehearse, release, run, wait }
+import sim
+import tasks
+import ./studio { cameras, interrupt, studio }
+
+with intercom
+
+const to_cameras = Crosspoint { source: "director", destination: "cameras" }
+
+port Tally {
+  light()
+}
+
+fn bad_step(delay: Duration) -> Step {
+  after(delay, () => {
+    Tally.light()
+    panic("a bug in the importer's code")
+  })
+}
+
+// The producer's key gets these steps.
+fn studio_with(take steps: List<Step>) -> Layout {
+  var layout = studio()
+  layout.assign(interrupt, steps)
+  layout
+}
+
+fn key_of(number: Int) -> PanelKey { PanelKey { panel: "crew", number } }
+
+fn has_only_the_program() -> Bool {
+  Matrix.levels.size == 1 and Matrix.level("program", "presenter") == :on
+}
+
+test "a timed step's panic leaves its key's other steps and the director's route alone" {
+  sim.allow_panics(1)
+  expect rehearse(
+    () => studio_with([
+      after(200ms, () => [route("producer", "presenter")]),
+      bad_step(50ms),
+      after(50ms, () => [duck("program", "presenter", 12)]),
+    ]),
+    () => {
+      press(cameras)
+      press(interrupt)
+      wait(299ms)
+      expect Matrix.level("director", "cameras") == :on
+      expect Matrix.level("producer", "presenter") == :on
+      expect Matrix.level("program", "presenter") == :on
+
+      wait(1ms)
+      expect Matrix.level("program", "presenter") == :ducked(12)
+
+      release(interrupt)
+      expect Matrix.level("producer", "presenter") == :off
+      expect Matrix.level("program", "presenter") == :on
+      expect Matrix.level("director", "cameras") == :on
+      expect Matrix.set.calls.count(call => call.args.levels.has(to_cameras)) == 1
+    },
+  ) fails :crashed
+
+  expect has_only_the_program()
+  expect Tally.light.calls.size == 1 and sim.panic_count() == 1
+}
+
+test "the other steps of a moment reach the matrix in one call, however many of its steps panic" {
+  panics = each(1, 200)
+  sim.allow_panics(panics)
+  expect rehearse(
+    () => {
+      var layout = studio()
+      layout.assign(key_of(0), [after(100ms, () => [route("a", "x")])])
+      for number in 1..=panics { layout.assign(key_of(number), [bad_step(100ms)]) }
+      layout.assign(key_of(panics + 1), [after(100ms, () => [route("c", "x")])])
+      layout
+    },
+    () => {
+      for number in 0..panics + 2 { press(key_of(number)) }
+      calls = Matrix.set.calls.size
+      wait(100ms)
+      expect Matrix.level("a", "x") == :on and Matrix.level("c", "x") == :on
+      expect Matrix.set.calls.size == calls + 1
+    },
+  ) fails :crashed
+
+  expect Tally.light.calls.size == panics
+}
+
+test "a step that would panic does no harm if its key is released first" {
+  rehearse(
+    () => studio_with([bad_step(200ms)]),
+    () => {
+      press(interrupt)
+      wait(199ms)
+      release(interrupt)
+      wait(801ms)
+    },
+  )
+
+  expect Tally.light never called
+}
+
+test "a matrix that can't be cleared is reported ahead of a step's panic" {
+  sim.allow_panics(1)
+  delay = 100ms
+  expect rehearse(
+    () => studio_with([bad_step(delay)]),
+    () => {
+      press(interrupt)
+      wait(1s)
+      press(cameras)
+      Matrix.is_down = true
+    },
+  ) fails :not_cleared([to_cameras])
+}
+
+test "so is a broken call to the panels" {
+  sim.allow_panics(1)
+  delay = 100ms
+  expect rehearse(
+    () => studio_with([bad_step(delay)]),
+    () => {
+      press(interrupt)
+      wait(1s)
+      KeyEvents.send(:malformed)
+    },
+  ) fails :panels_broke
+}
+
+test "a step's panic is reported however soon after it the run is closed or canceled" {
+  sim.allow_panics(1)
+  sim.set_max_delay(0ms)
+  delay = 100ms
+  is_closed = each(true, false)
+  KeyEvents.send(:pressed(cameras))
+  KeyEvents.send(:pressed(interrupt))
+  expect tasks.cancel_when(
+    () => run(() => studio_with([
+      bad_step(delay),
+      at_once(() => [route("producer", "presenter")]),
+    ])),
+    () => {
+      if delay > 0s { _ = tasks.sleep(delay) }
+      while sim.panic_count() == 0 { _ = tasks.sleep(0s) }
+      for _ in 0..each(0..8) { _ = tasks.sleep(0s) }
+      if is_closed {
+        KeyEvents.send(:closed)
+        wait(1s)
+      }
+    },
+  ) fails :crashed
+
+  expect has_only_the_program()
+}
+
+test "the error's text doesn't say that the keys were released" {
+  expect "{intercom.RunError.crashed}" == "a step or the panels' driver crashed"
+}
