@@ -40,7 +40,16 @@ RunError is Shown {
 }
 
 shared port Desk = Board { press, release, apply, take_due, next_cue, take_touched }
-shared port Firing = Batches { moment, begin_moment, end_moment, is_idle }
+
+shared port Firing = Batches {
+  is_idle,
+  press,
+  begin_press,
+  end_press,
+  moment,
+  begin_moment,
+  end_moment,
+}
 
 // Builds a layout, and runs its macros until the panels close or the task is canceled. Every key
 // then counts as released, and only the standing routes are left up.
@@ -59,6 +68,7 @@ pub fn run(make_layout: scope fn() -> Layout) fails RunError uses Clock, Matrix,
 
   // No cue is taken by a time that the clock hasn't reached.
   claim before Desk.take_due(_, time) { has_come(time) }
+  claim before Firing.begin_press(_, time) { has_come(time) }
   claim before Firing.begin_moment(time) { has_come(time) }
 
   // The mirror sees every call to the matrix.
@@ -92,38 +102,63 @@ pub fn run(make_layout: scope fn() -> Layout) fails RunError uses Clock, Matrix,
 
 // The clock has reached the time, either as it was read or when the steps that are firing began.
 spec fn has_come(time: MonotonicTime) -> Bool {
-  (any Clock.monotonic returned now { time <= now }) or Batches.moment returned some(time)
+  (any Clock.monotonic returned now { time <= now })
+    or (any Batches.press returned some((_, pressed_at)) { time == pressed_at })
+    or Batches.moment returned some(time)
 }
 
 // Follows the keys and fires their steps, and returns what went wrong, if anything did. It's
 // isolated so that a panic in the importer's code leaves the mirror, to clear the matrix by.
+//
+// A step that panics at a press stops all of this, between two calls to the panels, and it starts
+// again. The timer stops with it, so nothing overdue fires while a release couldn't be heard.
 fn run_macros(layout: Layout, changed: Notify) -> RunError? {
-  (did_crash, did_close) = tasks.isolated(() => {
-    tasks.race(() => run_timer(layout, changed), () => follow_panels(layout, changed))
-  }) catch report {
-    // If the run was canceled before this began, it's reported as a stop too.
-    return if report.reason == :canceled and tasks.is_canceled() { none } else { :crashed }
-  }
+  var problem: RunError? = none
+  loop {
+    (timer, did_close) = tasks.isolated(() => {
+      tasks.race(
+        () => run_timer(layout, changed),
+        () => {
+          if Firing.press() is some((key, pressed_at)) { fire_press(layout, key, pressed_at) }
+          changed.wake_all()
+          follow_panels(layout, changed)
+        },
+      )
+    }) catch report {
+      // If the run was canceled before this began, it's reported as a stop too.
+      if report.reason == :canceled and tasks.is_canceled() { return problem }
 
-  if not did_close and not tasks.is_canceled() { return :panels_broke }
-  if did_crash { :crashed } else { none }
+      // The panels' driver may have lost a release, and a lack of memory may have split a step.
+      if Firing.press() is none or report.reason != :panic { return :crashed }
+      problem = :crashed
+      continue
+    }
+
+    if timer == :gave_up { return :crashed }
+    if not did_close and not tasks.is_canceled() { return :panels_broke }
+    return if timer == :outlasted_a_panic { :crashed } else { problem }
+  }
 }
 
-// Fires timed steps until it's canceled, and returns true if any panicked. They're isolated from
-// the panels' driver, which could lose an event if it were stopped in the middle of a call.
-fn run_timer(layout: Layout, changed: Notify) -> Bool {
-  var did_crash = false
+type TimerEnd = untroubled | outlasted_a_panic | gave_up
+
+// Fires timed steps until it's canceled, and starts again if one panics. They're isolated from the
+// panels' driver, which could lose an event if it were stopped in the middle of a call.
+fn run_timer(layout: Layout, changed: Notify) -> TimerEnd {
+  var end = TimerEnd.untroubled
   while not tasks.is_canceled() {
     tasks.isolated(() => {
       if Firing.moment() is some(moment) { fire_moment(layout, moment) }
       changed.wake_all()
       keep_time(layout, changed)
     }) catch report {
-      if report.reason != :canceled { did_crash = true }
+      if report.reason == :canceled and tasks.is_canceled() { break }
+      if Firing.moment() is none or report.reason != :panic { return :gave_up }
+      end = :outlasted_a_panic
     }
   }
 
-  did_crash
+  end
 }
 
 // Returns true if the panels closed, and false if a call broke or was canceled.
@@ -156,7 +191,7 @@ fn follow_panels(layout: Layout, changed: Notify) -> Bool {
     match Panels.next() {
       :pressed(key) => {
         now = Clock.monotonic()
-        if Desk.press(key, layout.cues(key, now)) { fire_due_steps(layout, key, now) }
+        if Desk.press(key, layout.cues(key, now)) { fire_press(layout, key, now) }
       }
       :released(key) => Desk.release(key)
       :closed => return true
@@ -173,6 +208,18 @@ spec fn is_each_press_recorded() -> Bool {
 
 spec fn is_each_release_recorded() -> Bool {
   after Panels.next returned :released(key) { Desk.release(key) called }
+}
+
+// Fires the steps that are due at a key's press. They reach the matrix together.
+fn fire_press(layout: Layout, key: PanelKey, pressed_at: MonotonicTime) {
+  // If one of them panics, it's this press that's taken up again.
+  claim before fire_due_steps(_, fired, time) {
+    fired == key and time == pressed_at and Firing.begin_press(key, pressed_at) called
+  }
+
+  Firing.begin_press(key, pressed_at)
+  fire_due_steps(layout, key, pressed_at)
+  Firing.end_press()
 }
 
 fn keep_time(layout: Layout, changed: Notify) {

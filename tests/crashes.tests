@@ -67,6 +67,30 @@ test "a timed step's panic leaves its key's other steps and the director's route
   expect Tally.light.calls.size == 1 and sim.panic_count() == 1
 }
 
+test "a step that panics at the press leaves the next to fire, and is tried once for each press" {
+  sim.allow_panics(2)
+  expect rehearse(
+    () => studio_with([bad_step(0s), at_once(() => [route("producer", "presenter")])]),
+    () => {
+      press(interrupt)
+      expect Matrix.level("producer", "presenter") == :on
+
+      press(interrupt)
+      expect Tally.light.calls.size == 1
+
+      release(interrupt)
+      expect Matrix.level("producer", "presenter") == :off
+
+      press(interrupt)
+      expect Matrix.level("producer", "presenter") == :on
+      expect Tally.light.calls.size == 2
+
+      press(cameras)
+      expect Matrix.level("director", "cameras") == :on
+    },
+  ) fails :crashed
+}
+
 test "the other steps of a moment reach the matrix in one call, however many of its steps panic" {
   panics = each(1, 200)
   sim.allow_panics(panics)
@@ -106,7 +130,7 @@ test "a step that would panic does no harm if its key is released first" {
 
 test "a matrix that can't be cleared is reported ahead of a step's panic" {
   sim.allow_panics(1)
-  delay = 100ms
+  delay = each(0ms, 100ms)
   expect rehearse(
     () => studio_with([bad_step(delay)]),
     () => {
@@ -120,7 +144,7 @@ test "a matrix that can't be cleared is reported ahead of a step's panic" {
 
 test "so is a broken call to the panels" {
   sim.allow_panics(1)
-  delay = 100ms
+  delay = each(0ms, 100ms)
   expect rehearse(
     () => studio_with([bad_step(delay)]),
     () => {
@@ -134,7 +158,7 @@ test "so is a broken call to the panels" {
 test "a step's panic is reported however soon after it the run is closed or canceled" {
   sim.allow_panics(1)
   sim.set_max_delay(0ms)
-  delay = 100ms
+  delay = each(0ms, 100ms)
   is_closed = each(true, false)
   KeyEvents.send(:pressed(cameras))
   KeyEvents.send(:pressed(interrupt))
@@ -159,4 +183,22 @@ test "a step's panic is reported however soon after it the run is closed or canc
 
 test "the error's text doesn't say that the keys were released" {
   expect "{intercom.RunError.crashed}" == "a step or the panels' driver crashed"
+}
+
+test "running out of memory in the middle of a step still ends the run, so no half of it stays" {
+  delay = each(0ms, 100ms)
+  start = Clock.monotonic()
+  feeds = [route("producer", "presenter"), route("producer", "guest")]
+  expect simulate(replay: "task_panic(Desk.apply, 2)", () => {
+    rehearse(
+      () => studio_with([after(delay, () => feeds)]),
+      () => {
+        press(interrupt)
+        wait(1h)
+      },
+    )
+  }) fails :crashed
+
+  expect Clock.monotonic() - start == delay
+  expect has_only_the_program()
 }

@@ -98,3 +98,24 @@ test "wherever a step or the panels' driver panics, the run clears the matrix an
 
   expect Matrix.levels.size == 1 and Matrix.level("program", "presenter") == :on
 }
+
+test "a panic in the panels' driver ends the run at once, even after a step's panic" {
+  sim.allow_panics(2)
+  has_bad_step = each(false, true)
+  Fader.depth.answer_next(if has_bad_step { 0 } else { 6 })
+  start = Clock.monotonic()
+  with Panels = BuggyPanels { last: 3 } {
+    expect rehearse(with_a_fader, () => {
+      press(cameras)
+      press(interrupt)
+      wait(1s)
+      expect Matrix.level("director", "cameras") == :on
+
+      press(key_of(2))
+      wait(1h)
+    }) fails :crashed
+  }
+
+  expect Clock.monotonic() - start == 1s
+  expect Matrix.level("director", "cameras") == :off
+}

@@ -1,10 +1,11 @@
 // README.md promises a driver 8 turns to pass on a release before an overdue step fires. The number
 // is written out here, so that a change to the code's own is noticed.
 
-import intercom { KeyEvents, Layout, Panels, after, press, rehearse, route, wait }
+import intercom { KeyEvents, Layout, Panels, after, at_once, press, rehearse, route, wait }
+import sim
 import tasks
 import ./machine { BusyMachine, Machine }
-import ./studio { interrupt }
+import ./studio { cameras, interrupt }
 
 with intercom
 with Machine = BusyMachine {}
@@ -65,5 +66,57 @@ test "the driver has all of those turns, however soon after the press the machin
     })
   }
 
+  expect Tally.light never called
+}
+
+// Panels that take some turns over each event, and panic if it's a release.
+type LosingPanels { turns: Int }
+
+LosingPanels is Panels {
+  fn next(self) -> Panels.next {
+    event = Panels.next()
+    take_turns(@turns)
+    if event is :released(_) { panic("a bug in the importer's driver") }
+    event
+  }
+}
+
+test "an overdue step doesn't fire once the driver has panicked over its release" {
+  sim.allow_panics(1)
+  with Panels = LosingPanels { turns: each(0..=8) } {
+    expect rehearse(with_tally, () => {
+      press(interrupt)
+      KeyEvents.send(:released(interrupt))
+      Machine.stall(1s)
+      wait(1m)
+    }) fails :crashed
+  }
+
+  expect Tally.light never called
+}
+
+test "a release goes ahead of an overdue step, even if it's behind presses whose steps panic" {
+  presses = each(1, 50)
+  sim.allow_panics(presses)
+  expect rehearse(
+    () => {
+      var layout = with_tally()
+      layout.assign(cameras, [at_once(() => panic("a bug in the importer's code"))])
+      layout
+    },
+    () => {
+      press(interrupt)
+      for _ in 0..presses {
+        KeyEvents.send(:pressed(cameras))
+        KeyEvents.send(:released(cameras))
+      }
+
+      KeyEvents.send(:released(interrupt))
+      Machine.stall(1s)
+      wait(1m)
+    },
+  ) fails :crashed
+
+  expect sim.panic_count() == presses
   expect Tally.light never called
 }
