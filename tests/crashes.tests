@@ -1,14 +1,14 @@
 // One step's panic mustn't silence the show. All else goes on as if it had returned no actions.
 
-import intercom {
-  Crosspoint, KeyEvents, Layout, Matrix, PanelKey, Step, after, at_once, duck, route,
-}
-import intercom { press, rehearse, release, run, wait }
+import intercom { Crosspoint, KeyEvents, Layout, Matrix, PanelKey, Panels, Step }
+import intercom { after, at_once, duck, press, rehearse, release, route, run, wait }
 import sim
 import tasks
+import ./machine { BusyMachine, Machine }
 import ./studio { cameras, interrupt, studio }
 
 with intercom
+with Machine = BusyMachine {}
 
 const to_cameras = Crosspoint { source: "director", destination: "cameras" }
 
@@ -114,6 +114,62 @@ test "the other steps of a moment reach the matrix in one call, however many of 
   expect Tally.light.calls.size == panics
 }
 
+// Panels that hold each event for 10 ms before they return it.
+type SlowPanels {}
+
+SlowPanels is Panels {
+  fn next(self) -> Panels.next {
+    event = Panels.next()
+    _ = tasks.sleep(10ms)
+    event
+  }
+}
+
+test "a release isn't lost if the driver has it in hand when a step panics" {
+  sim.allow_panics(1)
+  with Panels = SlowPanels {} {
+    expect rehearse(
+      () => studio_with([bad_step(100ms)]),
+      () => {
+        press(cameras)
+        press(interrupt)
+        wait(115ms)
+        release(cameras)
+        expect Tally.light never called and Matrix.level("director", "cameras") == :on
+
+        wait(10ms)
+        expect Tally.light called and Matrix.level("director", "cameras") == :off
+      },
+    ) fails :crashed
+  }
+}
+
+// It lights the tally if the director's microphone is open as it begins.
+fn slow_bad_step() -> Step {
+  after(10ms, () => {
+    if Matrix.level("director", "cameras") == :on { Tally.light() }
+    Machine.stall(20ms)
+    panic("a bug in the importer's code")
+  })
+}
+
+test "slow steps that all panic don't keep a release from the matrix" {
+  sim.allow_panics(100)
+  expect rehearse(
+    () => studio_with(List.filled_by(100, _ => slow_bad_step())),
+    () => {
+      press(cameras)
+      press(interrupt)
+      _ = tasks.sleep(40ms)
+      release(cameras)
+      wait(1m)
+    },
+  ) fails :crashed
+
+  // These are the steps that began at 10 ms and 30 ms.
+  expect Tally.light.calls.size == 2 and sim.panic_count() == 100
+}
+
 test "a step that would panic does no harm if its key is released first" {
   rehearse(
     () => studio_with([bad_step(200ms)]),
@@ -200,5 +256,43 @@ test "running out of memory in the middle of a step still ends the run, so no ha
   }) fails :crashed
 
   expect Clock.monotonic() - start == delay
+  expect has_only_the_program()
+}
+
+test "in any order of tasks, the held keys get their routes, and the released one leaves none" {
+  sim.allow_panics(9)
+  expect simulate(
+    only: [],
+    () => rehearse(
+      () => {
+        var layout = studio()
+        for number in 0..3 {
+          layout.assign(key_of(number), [
+            bad_step(0s),
+            at_once(() => [route("crew {number}", "left")]),
+            bad_step(100ms),
+            at_once(() => [route("crew {number}", "right")]),
+            bad_step(0s),
+          ])
+        }
+
+        layout
+      },
+      () => {
+        tasks.each_index(3, number => {
+          press(key_of(number))
+          _ = tasks.sleep(sim.one_of([0ms, 100ms]))
+          if number == 0 { release(key_of(number)) }
+        })
+
+        wait(1s)
+        expect Matrix.levels.size == 5
+        for number in 1..3 {
+          expect ["left", "right"].all(side => Matrix.level("crew {number}", side) == :on)
+        }
+      },
+    ),
+  ) fails :crashed
+
   expect has_only_the_program()
 }
