@@ -20,7 +20,7 @@ None.
   someone made by hand, if the key's macro also routes it.
 - A run doesn't read the matrix. The importer resets it first.
 - A step that panics counts as fired, sets up nothing, and isn't tried again in that press. All else
-  goes on as if it had returned no actions.
+  goes on as if it had returned no actions. A step that runs out of memory ends the run instead.
 - A step's delay counts from when the step before it fell due, so lateness doesn't add up.
 - A key counts as released once the package is told. That cancels even a step that's overdue.
 - Steps that fall due at the same moment fire together. Before each such moment, the panels and the

@@ -31,7 +31,8 @@ pub fn studio() -> Layout {
 ```
 A step's code runs when the step fires, so it can use your own ports, say to ask who's on air. It
 can't wait or fail, and a release undoes only the routes and ducks that it returned. Keep it quick,
-since no key is heard while it runs.
+since no key is heard while it runs. If it panics, the step counts as fired and sets up nothing, and
+all else goes on as if it had returned no actions.
 
 The package never reads the matrix. Declare with `keep_up` each route that's up without a key, if a
 macro ducks it or also routes it.
@@ -71,8 +72,11 @@ inside `sockets.until_signal`, or Ctrl-C will leave the held keys' microphones o
 A change that the matrix misses is sent again for as long as it's still wanted. When the panels close
 or the task is canceled, every key counts as released. If the matrix won't confirm that, `run` fails
 with `:not_cleared` and the crosspoints in doubt. If a call to the panels breaks, it releases every
-key and fails with `:panels_broke`. If a step's code or your driver for the panels panics, that's
-logged, and it releases every key and fails with `:crashed`.
+key and fails with `:panels_broke`. If your driver for the panels panics, or it or a step runs out of
+memory, that's logged, and it releases every key and fails with `:crashed`.
+
+A step's panic is logged too, but the show goes on. The run fails with `:crashed` when it does end,
+unless it has another error to report. In a flood of panics, Stet's log leaves some out.
 
 The matrix is left as it was if the process dies, or if a panic comes from anywhere else, such as
 your driver for the matrix. A panic in a method that edits a shared value ends the process, even if a
@@ -88,8 +92,10 @@ These hold for the package's record of keys and crosspoints, whatever the keys d
 - A step is only handed out to fire while its key is held, once, in its macro's order, and when its
   time has come. A release discards the rest, and pressing the key again doesn't bring them back.
 - A duck never opens or cuts a route, and the deepest duck among the held keys applies.
-- The changes worked out for the matrix are exactly the crosspoints that it hasn't confirmed to be at
-  their right level.
+- The step that's found to be next is one that falls due first.
+- Each crosspoint whose level changes is noted until the matrix's task takes it. If that task passes
+  on all that it takes, the changes worked out for the matrix are exactly the crosspoints that it
+  hasn't confirmed to be at their right level.
 
 These hold for the code around that record, whatever the panels and the matrix answer:
 - Assigning a key replaces its macro and no other. A press gets its own key's steps, each due its
@@ -99,29 +105,34 @@ These hold for the code around that record, whatever the panels and the matrix a
 - A press fires no step of an earlier press. Timed steps fire one moment's worth at a time.
 - Each step that's handed out is fired once, and its key comes to own just the routes and ducks that
   it returned. The compiler refuses a wait in the middle of that, so no release can come there.
-- Each call to the matrix has just the levels that it lacks, and a retry reads the record again. A
-  change counts as made only if the matrix gave a whole answer that says so.
+- The matrix's task passes on each level that it takes, and takes them again before a retry. Each
+  call to the matrix has just the levels that it lacks. A change counts as made only if the matrix
+  gave a whole answer that says so.
 - A run succeeds only once the matrix has confirmed that the standing routes are at full level, and
   that all else it was sent is off. `:not_cleared` lists exactly the crosspoints that it hasn't.
 
 ### Where the proofs stop
 - They take the matrix at its word. They assume that it starts with everything off, that nothing
   else changes it, and that your driver keeps its calls in order.
-- They don't show that a task wakes when it should, or that a run ends. Nor do they say what's left
-  on the matrix after a panic, which is only tested.
+- They don't show that a task wakes when it should, or that a run ends. Nor do they say how the rest
+  of a press or a moment is taken up after a panic, or what's left on the matrix, which is only
+  tested.
 - The second list is proved a function at a time. That the tasks share one record, that its standing
   routes are the layout's, and that the end of a run remembers what the matrix was sent before, is
   only tested.
 
 ## What's checked at run time
-A negative delay, or a duck of less than 1 dB, panics. In a step, that ends the run with `:crashed`.
-So if a step works out a depth, have it leave out a duck of 0 dB. The package also checks that a step
-which fires belongs to its key's macro, and that the key is held.
+A negative delay, or a duck of less than 1 dB, panics. In a step, that loses all of the step's
+actions. So if a step works out a depth, have it leave out a duck of 0 dB. The package also checks
+that a step which fires belongs to its key's macro, and that the key is held.
 
 ## What's only tested
-- That a step fires on time, and that each change then reaches the matrix.
+- That a step fires on time, and that each change then reaches the matrix. On the real clock,
+  test/load.stet requires that within 20 ms, with 2,000 standing routes or 2,000 keys down.
+- That a step's panic changes nothing else, and loses no press or release.
 - That a release which is waiting to be reported is heard before an overdue step fires. The package
-  gives your drivers 8 turns for that, and can't see a release that they haven't passed on by then.
+  gives your drivers 8 turns for that, once the step is due, and can't see a release that they
+  haven't passed on by then.
 - The times: a retry after 250 ms, 2 s for a call, and 4 s to clear the matrix, however a run ends.
 - That `after`, `at_once`, `route` and `duck` build what they're given, and that firing a step runs
   that step's own code.
@@ -130,4 +141,5 @@ which fires belongs to its key's macro, and that the key is held.
 
 The tests compare generated layouts and key presses on two panels with a plain model, also on a slow
 matrix that makes only some changes. They simulate lost calls, outages, a stalled machine, slow
-steps and several keys at once.
+steps and several keys at once. They also compare shows whose steps panic with the same shows
+without the panics.

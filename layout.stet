@@ -6,6 +6,7 @@ pub type Delay = Duration where it >= 0s
 
 // One step of a macro. Its code runs when the step fires, so it can use your ports to choose its
 // actions then. It can't wait, which is why a release can never come in the middle of a step.
+// If it panics, the step sets up nothing, and the rest of the macro goes on.
 pub type Step { delay: Delay, actions: later nonblocking fn() -> List<Action> }
 
 // A step that fires right after the one before it, or at the press if it's the first.
