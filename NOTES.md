@@ -5,7 +5,7 @@ None.
 
 ## What must always hold
 1. Releasing my key takes down what my press set up, and nothing else.
-2. A route stays up for as long as any held key holds it.
+2. An ordinary route stays up for as long as any held key holds it.
 3. A step that hasn't fired when I release my key never fires, even if I press the key again. No
    release comes in the middle of a step.
 4. While I hold my key, each of its steps fires once, in order, and never early.
@@ -13,6 +13,12 @@ None.
    whichever steps have panicked.
 6. Ducking never opens a route or cuts one.
 7. A step that panics never cuts or changes what any other step sets up.
+8. An interrupt is heard whenever nothing outranks it. While something does, it's heard only if
+   something else holds that same crosspoint up.
+9. An interrupt whose key I've released never comes on later, and never keeps anyone else out.
+10. Once things settle, my lamp is lit exactly when my key is busy.
+11. A lamp driver that's slow, down or panics never delays or changes the audio, a step or a
+    release, and never ends the run or makes it fail.
 
 ## Other rules
 - A press shares a route that's already up, and the last key to let go takes it down.
@@ -38,3 +44,17 @@ None.
 - If the matrix couldn't be cleared, the run fails with `:not_cleared`, whatever else went wrong.
   A step's panic is reported as `:crashed` when the run ends, unless there's another error.
 - Standing routes are put up when a run starts, and left up when it ends.
+- An interrupt's priority is a whole number from 1 up. It's outranked while any held key, even its
+  own, holds a higher one into the same destination. Equals are heard together.
+- An interrupt ranks from when its step fires until its key's release, whatever the matrix has
+  confirmed. An outranked key keeps its interrupt, its ducks apply, and its steps go on firing.
+- When the winner lets go, the highest that are still held come on, and no step runs again. A
+  takeover or a handback is one call to the matrix. The end of a run hands nothing back.
+- Ordinary and standing routes have no rank, and keep up a crosspoint whose interrupt is outranked.
+- If a press interrupts on one crosspoint twice, the later priority replaces the earlier, up or down.
+- A key is busy while it holds an outranked interrupt whose crosspoint is therefore off.
+- Lamps start dark, and are sent only their latest states. As with the matrix, a call has 2 s, and a
+  missed change is sent again after 250 ms, or sooner with the next change. A driver's panic is
+  logged, and counts as a call with no answer.
+- A run that's ending tries once, for up to 2 s, to darken the lamps that may be lit. It does so
+  while it clears the matrix, and doesn't report a lamp that it couldn't darken.
