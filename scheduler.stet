@@ -100,12 +100,13 @@ pub fn run(make_layout: scope fn() -> Layout) fails RunError uses Clock, Matrix,
   })
 }
 
-// The clock has reached the time, either as it was read or when the steps that are firing began.
 spec fn has_come(time: MonotonicTime) -> Bool {
-  (any Clock.monotonic returned now { time <= now })
-    or (any Batches.press returned some((_, pressed_at)) { time == pressed_at })
-    or Batches.moment returned some(time)
+  any Clock.monotonic returned now { time <= now }
 }
+
+// Only the clock can make a step due. So a batch that's taken up after a panic goes by the time
+// that was kept for it only as far as the clock agrees.
+fn resuming_time(kept: MonotonicTime) -> MonotonicTime { min(kept, Clock.monotonic()) }
 
 // Follows the keys and fires their steps, and returns what went wrong, if anything did. It's
 // isolated so that a panic in the importer's code leaves the mirror, to clear the matrix by.
@@ -119,7 +120,10 @@ fn run_macros(layout: Layout, changed: Notify) -> RunError? {
       tasks.race(
         () => run_timer(layout, changed),
         () => {
-          if Firing.press() is some((key, pressed_at)) { fire_press(layout, key, pressed_at) }
+          if Firing.press() is some((key, pressed_at)) {
+            fire_press(layout, key, resuming_time(pressed_at))
+          }
+
           changed.wake_all()
           follow_panels(layout, changed)
         },
@@ -148,7 +152,7 @@ fn run_timer(layout: Layout, changed: Notify) -> TimerEnd {
   var end = TimerEnd.untroubled
   while not tasks.is_canceled() {
     tasks.isolated(() => {
-      if Firing.moment() is some(moment) { fire_moment(layout, moment) }
+      if Firing.moment() is some(moment) { fire_moment(layout, resuming_time(moment)) }
       changed.wake_all()
       keep_time(layout, changed)
     }) catch report {
