@@ -9,6 +9,9 @@ pub data Crosspoint { source: Text, destination: Text }
 // How far a duck turns audio down.
 pub type Decibels = Int where it > 0
 
+// How urgent an interrupt is. It outranks the lower ones into the same destination.
+pub type Priority = Int where it >= 1
+
 // What a crosspoint passes.
 pub type Level = off | on | ducked(Decibels)
 
