@@ -6,7 +6,8 @@ must only panic explicitly
 
 import idmap { Id, ManyToMany, NamedIdMap }
 import sorted { SortedMap }
-import ./terms { Action, Crosspoint, Level, PanelKey }
+import ./ranks { Bid, Ranks }
+import ./terms { Action, Crosspoint, Level, PanelKey, Priority }
 
 // Says when a step of a key's macro falls due. Steps are numbered from 0.
 pub data Cue { step: Size, due: MonotonicTime }
@@ -21,8 +22,9 @@ type Slot = (MonotonicTime, u64)
 // A crosspoint that's in use. Its name and its owners are all that's known about it.
 type Point {}
 
-// What one press asks of one crosspoint. A duck of 0 dB is no duck.
-pub data Hold { is_routed: Bool = false, duck: Int = 0 }
+// What one press asks of one crosspoint. A duck of 0 dB is no duck, and a priority of 0 is no
+// interrupt. Only an ordinary route sets `is_routed`.
+pub data Hold { is_routed: Bool = false, duck: Int = 0, priority: Int = 0 }
 
 pub type Board {
   pub readonly standing: Set<Crosspoint>,  // These are up with or without an owner.
@@ -30,6 +32,7 @@ pub type Board {
   points: NamedIdMap<Crosspoint, Point> = NamedIdMap.new(),
   holds: ManyToMany<Press, Point, Hold> = ManyToMany.new(),
   agenda: SortedMap<Slot, Id<Press>> = SortedMap.new(),  // Each press that has a cue left.
+  ranks: Ranks = Ranks.new(),  // Each hold that has an interrupt.
   pub readonly touched: Set<Crosspoint>,  // These may have changed since they were last taken.
 }
   // No crosspoint ever has an owner whose key is up.
@@ -141,6 +144,7 @@ pub fn Board.apply(edit self, key: PanelKey, action: Action) {
   claim match action {
     :route(crosspoint) => @hold_of(key, crosspoint) == Hold { ..before, is_routed: true }
     :duck(crosspoint, depth) => @hold_of(key, crosspoint) == Hold { ..before, duck: depth }
+    :interrupt(crosspoint, priority) => @hold_of(key, crosspoint) == Hold { ..before, priority }
   }
 
   claim every other: PanelKey { @has_same_press(old self, other) }
@@ -157,6 +161,13 @@ pub fn Board.apply(edit self, key: PanelKey, action: Action) {
   match action {
     :route(_) => hold.is_routed = true
     :duck(_, depth) => hold.duck = depth
+    :interrupt(crosspoint, priority) => {
+      earlier = replace(edit hold.priority, priority)
+      @touched.extend(@ranks.add(Bid { key, crosspoint, priority }))
+      if earlier > 0 and earlier != priority {
+        @touched.extend(@ranks.remove(Bid { key, crosspoint, priority: earlier }))
+      }
+    }
   }
 }
 
@@ -168,13 +179,24 @@ pub fn Board.release(edit self, key: PanelKey) {
 
   press = @presses.find(key) else return
   points = @holds.rights_of(press)
+  bids = @bids_of(key)
   @touched.extend(points.map(point => @points.name_of(point)))
+  for bid in bids { @touched.extend(@ranks.remove(bid)) }
   @holds.remove_left(press)
   if @presses.at(press).slot(press) is some(slot) { _ = @agenda.remove(slot) }
   _ = @presses.remove(press)
   for point in points {
     if @holds.lefts_of(point).is_empty() { _ = @points.remove(point) }
   }
+}
+
+// Returns the interrupts that a key holds.
+fn Board.bids_of(self, key: PanelKey) -> List<Bid> {
+  press = @presses.find(key) else return []
+  @holds.rights_of(press).filter_map(point => {
+    priority = try Priority.of(@holds.at(press, point).priority)
+    Bid { key, crosspoint: @points.name_of(point), priority }
+  })
 }
 
 // Returns the level of each crosspoint that may have changed since the last call. So the work of
@@ -200,10 +222,10 @@ pub fn Board.levels(self) -> Map<Crosspoint, Level> {
   Map.of(in_use, crosspoint => (crosspoint, @level(crosspoint)))
 }
 
-// A crosspoint is up if it's standing or any press routes it, and then its deepest duck applies.
+// A crosspoint is up if it's standing or any press holds it up, and then its deepest duck applies.
 pub fn Board.level(self, crosspoint: Crosspoint) -> Level {
   claim (result != :off)
-    == (@standing.has(crosspoint) or any key: PanelKey { @hold_of(key, crosspoint).is_routed })
+    == (@standing.has(crosspoint) or any key: PanelKey { @holds_up(key, crosspoint) })
   claim if result == :on {
     every key: PanelKey { @hold_of(key, crosspoint).duck <= 0 }
   }
@@ -214,7 +236,9 @@ pub fn Board.level(self, crosspoint: Crosspoint) -> Level {
   }
 
   holds = @holds_on(crosspoint)
-  if not @standing.has(crosspoint) and not holds.any(hold => hold.is_routed) { return :off }
+  top = @ranks.top(crosspoint.destination)
+  is_held_up = holds.any(hold => hold.is_routed or (hold.priority > 0 and hold.priority == top))
+  if not @standing.has(crosspoint) and not is_held_up { return :off }
   if holds.max_by(hold => hold.duck) is some(deepest) and deepest.duck > 0 {
     :ducked(deepest.duck)
   } else {
@@ -245,6 +269,19 @@ pub spec fn Board.hold_of(self, key: PanelKey, crosspoint: Crosspoint) -> Hold {
   press = @presses.find(key) else return Hold {}
   point = @points.find(crosspoint) else return Hold {}
   @holds.get(press, point) else Hold {}
+}
+
+// A key holds a crosspoint up by an ordinary route, or by an interrupt that isn't outranked.
+pub spec fn Board.holds_up(self, key: PanelKey, crosspoint: Crosspoint) -> Bool {
+  hold = @hold_of(key, crosspoint)
+  hold.is_routed or (hold.priority > 0 and not @outranks(crosspoint.destination, hold.priority))
+}
+
+// Some key has an interrupt into the destination that's higher than this priority.
+pub spec fn Board.outranks(self, destination: Str, priority: Int) -> Bool {
+  any key: PanelKey, crosspoint: Crosspoint {
+    crosspoint.destination == destination and @hold_of(key, crosspoint).priority > priority
+  }
 }
 
 pub spec fn Board.has_same_holds(self, before: Board, key: PanelKey) -> Bool {

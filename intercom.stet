@@ -16,5 +16,6 @@ import ./terms
 pub type PanelKey = terms.PanelKey
 pub type Crosspoint = terms.Crosspoint
 pub type Decibels = terms.Decibels
+pub type Priority = terms.Priority
 pub type Level = terms.Level
 pub type Action = terms.Action

@@ -20,6 +20,12 @@ pub fn after(delay: Delay, take actions: later nonblocking fn() -> List<Action>)
 // Sends a source's audio to a destination.
 pub fn route(source: Str, destination: Str) -> Action { :route(Crosspoint { source, destination }) }
 
+// A route that's off while any held key has an interrupt of higher priority into the same
+// destination. It comes back by itself when the last of those lets go. Equals are heard together.
+pub fn interrupt(source: Str, destination: Str, priority: Priority) -> Action {
+  :interrupt(Crosspoint { source, destination }, priority)
+}
+
 // Turns a source down in a destination, whenever that route is up. It doesn't open the route.
 pub fn duck(source: Str, destination: Str, depth: Decibels) -> Action {
   :duck(Crosspoint { source, destination }, depth)

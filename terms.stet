@@ -16,10 +16,10 @@ pub type Priority = Int where it >= 1
 pub type Level = off | on | ducked(Decibels)
 
 // What a macro's step asks for. It lasts until the macro's key is released.
-pub type Action = route(Crosspoint) | duck(Crosspoint, Decibels)
+pub type Action = route(Crosspoint) | duck(Crosspoint, Decibels) | interrupt(Crosspoint, Priority)
 
 pub fn Action.crosspoint(self) -> Crosspoint {
   match self {
-    :route(crosspoint) | :duck(crosspoint, _) => crosspoint
+    :route(crosspoint) | :duck(crosspoint, _) | :interrupt(crosspoint, _) => crosspoint
   }
 }

@@ -19,14 +19,16 @@ table Button | panel: Str | number: Int {
 }
 
 type Channel = cameras | sound | presenter
+type Source = mic | phone
 type Ticks = Int where 0 <= it <= 3
 type Depth = Int where 1 <= it <= 3
-type Deed = route(Channel) | duck(Channel, Depth)
+type Rank = Int where 1 <= it <= 3
+type Deed = route(Source, Channel) | duck(Source, Channel, Depth) | interrupt(Source, Channel, Rank)
 type Event = press(Button) | release(Button) | wait(Ticks) | outage(Button)
 
 data Line { button: Button, delay: Ticks, deeds: List<Deed> }
 
-// Only the presenter has a standing route.
+// The only standing route is from the mic to the presenter.
 fn layout_of(lines: [Line]) -> Layout {
   var layout = Layout.new()
   layout.keep_up("mic", "presenter")
@@ -44,26 +46,46 @@ fn key_of(button: Button) -> PanelKey { PanelKey { panel: button.panel, number: 
 
 fn action_of(deed: Deed) -> intercom.Action {
   match deed {
-    :route(channel) => intercom.route("mic", channel.name)
-    :duck(channel, depth) => intercom.duck("mic", channel.name, depth)
+    :route(source, channel) => intercom.route(source.name, channel.name)
+    :duck(source, channel, depth) => intercom.duck(source.name, channel.name, depth)
+    :interrupt(source, channel, rank) => intercom.interrupt(source.name, channel.name, rank)
   }
 }
 
+// What a key has asked of a crosspoint so far. A 0 stands for no duck, or no interrupt.
+data Asked { is_routed: Bool = false, duck: Int = 0, rank: Int = 0 }
+
 // The model keeps no owners and no timers. It only knows how long each key has been held.
-fn expected_level(lines: [Line], held_for: Map<Button, Int>, channel: Channel) -> Level {
-  var is_up = channel == :presenter, deepest = 0
-  for button, ticks in held_for {
-    var due = 0, duck = 0
-    for line in lines.filter(line => line.button == button) {
-      due += line.delay
-      if due > ticks { break }
-      for deed in line.deeds {
-        if deed == :route(channel) { is_up = true }
-        if deed is :duck(target, depth) and target == channel { duck = depth }
+fn asked_of(lines: [Line], button: Button, ticks: Int, path: (Source, Channel)) -> Asked {
+  var due = 0, asked = Asked {}
+  for line in lines.filter(line => line.button == button) {
+    due += line.delay
+    if due > ticks { break }
+    for deed in line.deeds {
+      match deed {
+        :route(source, channel) => if (source, channel) == path { asked.is_routed = true }
+        :duck(source, channel, depth) => if (source, channel) == path { asked.duck = depth }
+        :interrupt(source, channel, rank) => if (source, channel) == path { asked.rank = rank }
       }
     }
+  }
 
-    deepest = max(deepest, duck)
+  asked
+}
+
+fn is_outranked(lines: [Line], held_for: Map<Button, Int>, channel: Channel, rank: Int) -> Bool {
+  held_for.any((button, ticks) => {
+    Source.all.any(source => asked_of(lines, button, ticks, (source, channel)).rank > rank)
+  })
+}
+
+fn expected_level(lines: [Line], held_for: Map<Button, Int>, path: (Source, Channel)) -> Level {
+  var is_up = path == (:mic, :presenter), deepest = 0
+  for button, ticks in held_for {
+    asked = asked_of(lines, button, ticks, path)
+    if asked.is_routed { is_up = true }
+    if asked.rank > 0 and not is_outranked(lines, held_for, path.1, asked.rank) { is_up = true }
+    deepest = max(deepest, asked.duck)
   }
 
   if not is_up { :off } else if deepest == 0 { :on } else { :ducked(deepest) }
@@ -98,7 +120,10 @@ fn pass_time(ticks: Int, edit held_for: Map<Button, Int>) {
 
 fn expect_model_levels(lines: [Line], held_for: Map<Button, Int>) {
   for channel in Channel.all {
-    expect Matrix.level("mic", channel.name) == expected_level(lines, held_for, channel)
+    for source in Source.all {
+      expected = expected_level(lines, held_for, (source, channel))
+      expect Matrix.level(source.name, channel.name) == expected
+    }
   }
 }
 

@@ -1,0 +1,223 @@
+// An urgent interrupt takes over an earpiece, and hands it back when its key is released.
+
+import intercom { Crosspoint, Layout, Level, Matrix, PanelKey, after, at_once, duck, interrupt }
+import intercom { press, rehearse, release, route, wait }
+import sim
+import ./gallery { director, gallery, heard_by, producer, to_presenter }
+
+with intercom
+
+port Tally {
+  light()
+}
+
+fn key_of(panel: Str) -> PanelKey { PanelKey { panel, number: 2 } }
+
+fn presenter_hears() -> List<Text> { heard_by("presenter", Matrix.levels) }
+
+// Returns the calls to the matrix after the first few, each with its changes in order.
+fn calls_after(earlier: Size) -> List<List<(Text, Level)>> {
+  Matrix.set.calls[earlier..].map(
+    call => call.args.levels.map((path, level) => (path.source, level))
+  )
+}
+
+fn was_producer_sent_on(earlier: Size) -> Bool {
+  calls_after(earlier).any(changes => changes.has(("producer", :on)))
+}
+
+fn let_the_director_take_over() {
+  press(producer)
+  press(director)
+  wait(200ms)
+}
+
+fn with_tally() -> Layout {
+  var layout = gallery()
+  layout.assign(producer, [
+    at_once(() => {
+      Tally.light()
+      [interrupt("producer", "presenter", 1), duck("program", "presenter", 12)]
+    }),
+  ])
+
+  layout
+}
+
+test "a takeover and a handback are one call each, and a brushed key cuts nobody" {
+  rehearse(with_tally, () => {
+    press(producer)
+    press(director)
+    wait(199ms)
+    expect presenter_hears() == ["producer", "program"]
+
+    calls = Matrix.set.calls.size
+    wait(1ms)
+    expect calls_after(calls) == [[("producer", :off), ("director", :on)]]
+    expect Matrix.level("program", "presenter") == :ducked(12)
+
+    release(director)
+    expect calls_after(calls + 1) == [[("director", :off), ("producer", :on)]]
+    expect Tally.light.calls.size == 1
+
+    press(director)
+    wait(199ms)
+    release(director)
+    wait(1s)
+    expect Matrix.set.calls.size == calls + 2
+  })
+}
+
+test "an interrupt that's outranked from the start ducks the program, and is never sent as on" {
+  rehearse(gallery, () => {
+    press(director)
+    wait(1s)
+    press(producer)
+    expect Matrix.level("program", "presenter") == :ducked(12)
+
+    release(producer)
+    expect Matrix.level("program", "presenter") == :on
+
+    release(director)
+    expect Matrix.levels == Map.of_pairs([(to_presenter("program"), Level.on)])
+  })
+
+  expect not was_producer_sent_on(0)
+}
+
+fn with_four_keys() -> Layout {
+  var layout = gallery()
+  layout.assign(key_of("a"), [
+    at_once(() => [interrupt("a", "presenter", 1), interrupt("a", "guest", 1)]),
+  ])
+
+  layout.assign(key_of("b"), [at_once(() => [interrupt("b", "presenter", 2)])])
+  layout.assign(key_of("c"), [at_once(() => [interrupt("c", "presenter", 2)])])
+  layout.assign(key_of("d"), [at_once(() => [interrupt("d", "presenter", 3)])])
+  layout
+}
+
+test "equals are heard together, and each destination is settled apart from the others" {
+  rehearse(with_four_keys, () => {
+    for name in each(["a", "b", "c", "d"], ["d", "c", "b", "a"]) { press(key_of(name)) }
+    expect presenter_hears() == ["d", "program"] and Matrix.level("a", "guest") == :on
+
+    release(key_of("d"))
+    expect presenter_hears() == ["b", "c", "program"]
+
+    release(key_of("b"))
+    expect presenter_hears() == ["c", "program"]
+
+    release(key_of("c"))
+    expect presenter_hears() == ["a", "program"] and Matrix.level("a", "guest") == :on
+  })
+}
+
+fn with_helpers() -> Layout {
+  var layout = gallery()
+  layout.assign(key_of("third"), [at_once(() => [route("producer", "presenter")])])
+  layout.assign(key_of("fourth"), [at_once(() => [interrupt("producer", "presenter", 3)])])
+  layout
+}
+
+test "an outranked interrupt is heard while something else holds its crosspoint up" {
+  rehearse(with_helpers, () => {
+    let_the_director_take_over()
+    press(key_of("third"))
+    expect presenter_hears() == ["director", "producer", "program"]
+
+    release(key_of("third"))
+    expect presenter_hears() == ["director", "program"]
+
+    press(key_of("fourth"))
+    expect presenter_hears() == ["producer", "program"]
+  })
+}
+
+fn with_a_floor_manager() -> Layout {
+  var layout = gallery()
+  steps = [(0s, 1), (1s, 3), (1s, 0), (1s, 2)].map(((delay, priority)) => {
+    after(delay, () => [interrupt("floor", "presenter", priority)])
+  })
+
+  layout.assign(key_of("floor"), steps)
+  layout
+}
+
+test "a later priority replaces the earlier, up or down, and one below 1 panics" {
+  sim.allow_panics(1)
+  expect rehearse(with_a_floor_manager, () => {
+    press(director)
+    wait(1s)
+    press(key_of("floor"))
+    wait(999ms)
+    expect presenter_hears() == ["director", "program"]
+
+    wait(1ms)
+    expect presenter_hears() == ["floor", "program"]
+
+    wait(1999ms)
+    expect presenter_hears() == ["floor", "program"] and sim.panic_count() == 1
+
+    wait(1ms)
+    expect presenter_hears() == ["director", "floor", "program"]
+  }) fails :crashed
+}
+
+test "a step that panics cuts nobody, even by an interrupt that it had made" {
+  sim.allow_panics(1)
+  priorities = [Int.max_value(), each(0, -1)]
+  expect rehearse(
+    () => {
+      var layout = gallery()
+      layout.assign(director, [
+        at_once(() => priorities.map(priority => interrupt("director", "presenter", priority))),
+      ])
+
+      layout
+    },
+    () => {
+      let_the_director_take_over()
+      expect presenter_hears() == ["producer", "program"]
+    },
+  ) fails :crashed
+}
+
+test "a key outranks itself, and its own ordinary route stays up" {
+  rehearse(
+    () => {
+      var layout = gallery()
+      layout.assign(director, [
+        at_once(() => [route("a", "presenter"), interrupt("a", "presenter", 1)]),
+        at_once(() => [interrupt("b", "presenter", 1), interrupt("program", "presenter", 1)]),
+        at_once(() => [interrupt("c", "presenter", Int.max_value())]),
+      ])
+
+      layout
+    },
+    () => {
+      press(director)
+      expect presenter_hears() == ["a", "c", "program"]
+    },
+  )
+}
+
+test "an outranked interrupt doesn't come on after its release, or as the run ends" {
+  rehearse(gallery, () => {
+    let_the_director_take_over()
+    Matrix.is_down = true
+    release(director)
+    release(producer)
+    calls = Matrix.set.calls.size
+    Matrix.is_down = false
+    wait(250ms)
+    expect Matrix.levels == Map.of_pairs([(to_presenter("program"), Level.on)])
+    expect not was_producer_sent_on(calls)
+
+    let_the_director_take_over()
+    wait(800ms)
+  })
+
+  expect calls_after(0).last_items(2)
+    == [[("producer", :off), ("director", :on)], [("program", :on), ("director", :off)]]
+}
