@@ -10,7 +10,7 @@ import runs
 import tasks { Notify }
 import ./board { Board, Cue }
 import ./firing { Batches }
-import ./mirror { Mirror }
+import ./mirror { MatrixMirror, Mirror }
 import ./terms
 
 pub type PanelKey = terms.PanelKey

@@ -16,7 +16,7 @@ pub port Matrix {
 }
 
 // Sends the matrix what it lacks of the wanted levels. Returns true if it's known to have them all.
-fn update_matrix(edit mirror: Mirror) -> Bool {
+fn update_matrix(edit mirror: MatrixMirror) -> Bool {
   claim result == is_confirmed(mirror)
   claim every crosspoint: Crosspoint {
     mirror.wanted(crosspoint) == (old mirror).wanted(crosspoint)
@@ -58,6 +58,6 @@ fn update_matrix(edit mirror: Mirror) -> Bool {
 }
 
 // The matrix has confirmed each wanted level.
-spec fn is_confirmed(mirror: Mirror) -> Bool {
+spec fn is_confirmed(mirror: MatrixMirror) -> Bool {
   every crosspoint: Crosspoint { mirror.level(crosspoint) == mirror.wanted(crosspoint) }
 }

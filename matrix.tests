@@ -7,19 +7,19 @@ fn all_on(crosspoints: [Crosspoint]) -> Map<Crosspoint, Level> {
   Map.of(crosspoints, crosspoint => (crosspoint, Level.on))
 }
 
-fn update_to(edit mirror: Mirror, levels: Map<Crosspoint, Level>) -> Bool {
+fn update_to(edit mirror: MatrixMirror, levels: Map<Crosspoint, Level>) -> Bool {
   mirror.want_only(levels)
   update_matrix(edit mirror)
 }
 
 test "a matrix that's up to date isn't called" {
-  var mirror = Mirror.new()
+  var mirror = MatrixMirror.new()
   for _ in 0..2 { expect update_to(edit mirror, all_on([to_sound])) }
   expect Matrix.level("director", "sound") == :on and Matrix.set.calls.size == 1
 }
 
 test "a refused crosspoint doesn't hold up the others" {
-  var mirror = Mirror.new()
+  var mirror = MatrixMirror.new()
   Matrix.refuses.add(to_nowhere)
   expect not update_to(edit mirror, all_on([to_nowhere, to_sound]))
   expect Matrix.levels == all_on([to_sound])
@@ -39,7 +39,7 @@ const doubtful: List<Matrix.set> = [
 ]
 
 test "a route whose reply was lost is still taken down" {
-  var mirror = Mirror.new()
+  var mirror = MatrixMirror.new()
   Matrix.set.answer_next(each(doubtful))
   expect not update_to(edit mirror, all_on([to_sound]))
 
@@ -49,7 +49,7 @@ test "a route whose reply was lost is still taken down" {
 }
 
 test "a microphone isn't taken to be off until the matrix says so" {
-  var mirror = Mirror.new()
+  var mirror = MatrixMirror.new()
   expect update_to(edit mirror, all_on([to_sound]))
 
   Matrix.set.answer_next(each(doubtful))
@@ -59,7 +59,7 @@ test "a microphone isn't taken to be off until the matrix says so" {
 }
 
 test "a route that may have been cut is sent again if it's wanted back" {
-  var mirror = Mirror.new()
+  var mirror = MatrixMirror.new()
   expect update_to(edit mirror, all_on([to_sound]))
 
   Matrix.set.answer_next(each(doubtful))

@@ -1,103 +1,107 @@
-// Remembers what the matrix has confirmed, and works out what it still has to be told. A change is
-// never queued: it's sent for as long as the matrix differs from what's wanted now. So a retry
-// can't open a route whose key has been released since.
+// Remembers what a device has confirmed, and works out what it still has to be told. The device is
+// the matrix, with a level for each crosspoint, or the lamps, with one for each key.
+//
+// A change is never queued: it's sent for as long as the device differs from what's wanted now. So
+// a retry can't open a route whose key has been released since.
 
 import ./terms { Crosspoint, Level }
 
-pub type Mirror {
-  // A crosspoint that isn't here is off. One whose level is none was sent a change that the matrix
-  // may or may not have made.
-  levels: Map<Crosspoint, Level?> = Map(),
+// What each part of a device can be set to. They all start off.
+pub trait Setting: Equal + Copy + Owned { const off: Self }
 
-  // The wanted level of each crosspoint that isn't known to have it. An update only looks at these.
-  lacking: Map<Crosspoint, Level> = Map(),
+pub Level is Setting { off = :off }
+
+pub type MatrixMirror = Mirror<Crosspoint, Level>
+
+pub type Mirror<Name: Key + Copy + Owned, State: Setting> {
+  // Whatever isn't here is off. One whose level is none was sent a change that the device may or
+  // may not have made.
+  levels: Map<Name, State?> = Map(),
+
+  // The wanted level of each one that isn't known to have it. An update only looks at these.
+  lacking: Map<Name, State> = Map(),
 }
-  claim every crosspoint: Crosspoint { @lacking.get(crosspoint) != @level(crosspoint) }
+  claim every name: Name { @lacking.get(name) != @level(name) }
 
-pub fn Mirror.new() -> Mirror {
-  claim every crosspoint: Crosspoint {
-    result.level(crosspoint) == some(:off) and result.wanted(crosspoint) == :off
+pub fn Mirror.new() -> Mirror<Name, State> {
+  claim every name: Name {
+    result.level(name) == some(State.off) and result.wanted(name) == State.off
   }
 
   Mirror {}
 }
 
 // Returns none if the level is in doubt.
-pub fn Mirror.level(self, crosspoint: Crosspoint) -> Level? {
-  if @levels.get(crosspoint) is some(level) { level } else { :off }
+pub fn Mirror.level(self, name: Name) -> State? {
+  if @levels.get(name) is some(level) { level } else { State.off }
 }
 
-// Returns the level that the matrix should have.
-pub fn Mirror.wanted(self, crosspoint: Crosspoint) -> Level {
-  @lacking.get(crosspoint) else @level(crosspoint) else panic("a level that's in doubt is lacking")
+// Returns the level that the device should have.
+pub fn Mirror.wanted(self, name: Name) -> State {
+  @lacking.get(name) else @level(name) else panic("a level that's in doubt is lacking")
 }
 
-// Sets the wanted levels of these crosspoints, and returns true if any was wanted at another.
-pub fn Mirror.want(edit self, levels: Map<Crosspoint, Level>) -> Bool {
-  claim every crosspoint: Crosspoint {
-    @wanted(crosspoint) == (levels.get(crosspoint) else (old self).wanted(crosspoint))
+// Sets the wanted levels of these names, and returns true if any was wanted at another.
+pub fn Mirror.want(edit self, levels: Map<Name, State>) -> Bool {
+  claim every name: Name {
+    @wanted(name) == (levels.get(name) else (old self).wanted(name))
   }
 
-  claim every crosspoint: Crosspoint { @level(crosspoint) == (old self).level(crosspoint) }
-  claim result == any crosspoint, level in levels { level != (old self).wanted(crosspoint) }
+  claim every name: Name { @level(name) == (old self).level(name) }
+  claim result == any name, level in levels { level != (old self).wanted(name) }
 
-  is_new = levels.any((crosspoint, level) => level != @wanted(crosspoint))
-  for crosspoint, level in levels {
-    if @level(crosspoint) == level {
-      _ = @lacking.swap_remove(crosspoint)
-    } else {
-      @lacking[crosspoint] = level
-    }
+  is_new = levels.any((name, level) => level != @wanted(name))
+  for name, level in levels {
+    if @level(name) == level { _ = @lacking.swap_remove(name) } else { @lacking[name] = level }
   }
 
   is_new
 }
 
-// Sets the wanted levels of these crosspoints, and wants all the others off.
-pub fn Mirror.want_only(edit self, levels: Map<Crosspoint, Level>) {
-  claim every crosspoint: Crosspoint { @wanted(crosspoint) == (levels.get(crosspoint) else :off) }
-  claim every crosspoint: Crosspoint { @level(crosspoint) == (old self).level(crosspoint) }
+// Sets the wanted levels of these names, and wants all the others off.
+pub fn Mirror.want_only(edit self, levels: Map<Name, State>) {
+  claim every name: Name { @wanted(name) == (levels.get(name) else State.off) }
+  claim every name: Name { @level(name) == (old self).level(name) }
 
   in_use = @levels.keys() + @lacking.keys() + levels.keys()
-  _ = @want(Map.of(in_use, crosspoint => (crosspoint, levels.get(crosspoint) else :off)))
+  _ = @want(Map.of(in_use, name => (name, levels.get(name) else State.off)))
 }
 
-// Returns the changes that bring the matrix to the wanted levels. Those to crosspoints that may be
-// up come before the new routes.
-pub fn Mirror.changes(self) -> Map<Crosspoint, Level> {
-  claim every crosspoint: Crosspoint {
-    level = @wanted(crosspoint)
-    result.get(crosspoint) == if @level(crosspoint) == level { none } else { some(level) }
+// Returns the changes that bring the device to the wanted levels. Those to whatever may be on come
+// first, so a route is cut before the one that takes over is opened.
+pub fn Mirror.changes(self) -> Map<Name, State> {
+  claim every name: Name {
+    level = @wanted(name)
+    result.get(name) == if @level(name) == level { none } else { some(level) }
   }
 
-  wrong = @lacking.keys().sorted_by(crosspoint => @levels.position(crosspoint) else @levels.size)
-  Map.of(wrong, crosspoint => (crosspoint, @wanted(crosspoint)))
+  wrong = @lacking.keys().sorted_by(name => @levels.position(name) else @levels.size)
+  Map.of(wrong, name => (name, @wanted(name)))
 }
 
-// Records that the matrix made the changes, apart from those that it refused.
-pub fn Mirror.confirm(edit self, refused: Set<Crosspoint>) {
-  claim every crosspoint: Crosspoint {
-    @level(crosspoint)
-      == if refused.has(crosspoint) { (old self).level(crosspoint) } else { @wanted(crosspoint) }
+// Records that the device made the changes, apart from those that it refused.
+pub fn Mirror.confirm(edit self, refused: Set<Name>) {
+  claim every name: Name {
+    @level(name) == if refused.has(name) { (old self).level(name) } else { @wanted(name) }
   }
 
-  claim every crosspoint: Crosspoint { @wanted(crosspoint) == (old self).wanted(crosspoint) }
+  claim every name: Name { @wanted(name) == (old self).wanted(name) }
 
-  for crosspoint, level in @changes() {
-    if refused.has(crosspoint) { continue }
-    if level == :off { _ = @levels.swap_remove(crosspoint) } else { @levels[crosspoint] = level }
-    _ = @lacking.swap_remove(crosspoint)
+  for name, level in @changes() {
+    if refused.has(name) { continue }
+    if level == State.off { _ = @levels.swap_remove(name) } else { @levels[name] = level }
+    _ = @lacking.swap_remove(name)
   }
 }
 
 // Records that the changes were sent, and got no answer.
 pub fn Mirror.doubt(edit self) {
-  claim every crosspoint: Crosspoint {
-    before = (old self).level(crosspoint)
-    @level(crosspoint) == if before == @wanted(crosspoint) { before } else { none }
+  claim every name: Name {
+    before = (old self).level(name)
+    @level(name) == if before == @wanted(name) { before } else { none }
   }
 
-  claim every crosspoint: Crosspoint { @wanted(crosspoint) == (old self).wanted(crosspoint) }
+  claim every name: Name { @wanted(name) == (old self).wanted(name) }
 
-  for crosspoint, _ in @lacking { @levels[crosspoint] = none }
+  for name, _ in @lacking { @levels[name] = none }
 }

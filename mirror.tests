@@ -2,13 +2,13 @@ const to_sound = Crosspoint { source: "director", destination: "sound" }
 
 fn only(level: Level) -> Map<Crosspoint, Level> { Map.of_pairs([(to_sound, level)]) }
 
-fn Mirror.changes_for(edit self, wanted: Map<Crosspoint, Level>) -> Map<Crosspoint, Level> {
+fn Mirror.changes_for(edit self, wanted: Map<Name, State>) -> Map<Name, State> {
   @want_only(wanted)
   @changes()
 }
 
 test "a confirmed change isn't sent again, and is undone once it's no longer wanted" {
-  var mirror = Mirror.new()
+  var mirror = MatrixMirror.new()
   expect mirror.changes_for(only(:on)) == only(:on)
 
   mirror.confirm(Set())
@@ -20,7 +20,7 @@ test "a confirmed change isn't sent again, and is undone once it's no longer wan
 }
 
 test "a refused route is tried again while it's wanted, and needs no undoing" {
-  var mirror = Mirror.new()
+  var mirror = MatrixMirror.new()
   _ = mirror.want(only(:on))
   mirror.confirm(Set.of([to_sound]))
   expect mirror.changes_for(only(:on)) == only(:on)
@@ -28,7 +28,7 @@ test "a refused route is tried again while it's wanted, and needs no undoing" {
 }
 
 test "a route that got no answer may be up or down, so either level has to be sent" {
-  var mirror = Mirror.new()
+  var mirror = MatrixMirror.new()
   _ = mirror.want(only(:on))
   mirror.doubt()
   expect mirror.changes_for(only(:on)) == only(:on)

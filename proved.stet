@@ -2,7 +2,7 @@
 // proofs, and the package's users can't import it.
 
 import ./board { Board, Cue }
-import ./mirror { Mirror }
+import ./mirror { MatrixMirror }
 import ./terms { Crosspoint, Decibels, PanelKey }
 
 // A release cuts a route unless it's standing or another key holds it, and cuts no other.
@@ -54,22 +54,22 @@ pub fn duck_opens_and_cuts_nothing(
 }
 
 // The mirror wants the board's level for each crosspoint, or else has yet to hear of it.
-spec fn follows(mirror: Mirror, board: Board) -> Bool {
+spec fn follows(mirror: MatrixMirror, board: Board) -> Bool {
   every path: Crosspoint {
     board.touched.has(path) or mirror.wanted(path) == board.level(path)
   }
 }
 
-pub fn a_new_mirror_follows(standing: Set<Crosspoint>) -> (Mirror, Board) {
+pub fn a_new_mirror_follows(standing: Set<Crosspoint>) -> (MatrixMirror, Board) {
   claim follows(result.0, result.1)
 
-  (Mirror.new(), Board.new(standing))
+  (MatrixMirror.new(), Board.new(standing))
 }
 
 // The Board's other methods keep that true by its own claim, and the Mirror's leave what's wanted
 // alone. So whatever was refused or left in doubt before, one confirmed update brings every
 // crosspoint to the board's level.
-pub fn one_update_settles(edit mirror: Mirror, edit board: Board, path: Crosspoint) {
+pub fn one_update_settles(edit mirror: MatrixMirror, edit board: Board, path: Crosspoint) {
   proved require follows(mirror, board)
   claim follows(mirror, board)
   claim mirror.level(path) == (old board).level(path)

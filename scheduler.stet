@@ -90,7 +90,7 @@ pub fn run(make_layout: scope fn() -> Layout) fails RunError uses Clock, Matrix,
     layout = make_layout()
     idle = Board.new(layout.standing)
     changed = Notify.new()
-    var mirror = Mirror.new()
+    var mirror = MatrixMirror.new()
     (_, problem) = with Desk = copy idle, Firing = Batches.new() {
       tasks.race(() => drive_matrix(edit mirror, changed), () => run_macros(layout, changed))
     }
@@ -312,7 +312,7 @@ fn fire_step(layout: Layout, key: PanelKey, cue: Cue) {
 // Has the compiler check that `work` can't wait, so that no other task runs in the middle of it.
 fn without_waiting(work: nonblocking fn()) { work() }
 
-fn drive_matrix(edit mirror: Mirror, changed: Notify) {
+fn drive_matrix(edit mirror: MatrixMirror, changed: Notify) {
   // Each update, even a retry, is of levels that were read for it.
   claim before update_matrix(_) {
     catch_up called and after update_matrix(_) returned _ { catch_up called }
@@ -331,7 +331,7 @@ fn drive_matrix(edit mirror: Mirror, changed: Notify) {
 }
 
 // Tells the mirror of the levels that the keys have touched. Returns true if any has changed.
-fn catch_up(edit mirror: Mirror) -> Bool {
+fn catch_up(edit mirror: MatrixMirror) -> Bool {
   claim Desk.take_touched.calls.size == 1
   claim last Desk.take_touched returned levels and every crosspoint: Crosspoint {
     mirror.wanted(crosspoint) == (levels.get(crosspoint) else (old mirror).wanted(crosspoint))
@@ -340,7 +340,7 @@ fn catch_up(edit mirror: Mirror) -> Bool {
   mirror.want(Desk.take_touched())
 }
 
-fn clear_matrix(edit mirror: Mirror, standing: Map<Crosspoint, Level>) fails RunError {
+fn clear_matrix(edit mirror: MatrixMirror, standing: Map<Crosspoint, Level>) fails RunError {
   // It reports exactly the crosspoints that may be wrong, if there are any.
   claim succeeds == every crosspoint: Crosspoint {
     mirror.level(crosspoint) == (standing.get(crosspoint) else :off)
