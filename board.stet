@@ -7,7 +7,7 @@ must only panic explicitly
 import idmap { Id, ManyToMany, NamedIdMap }
 import sorted { SortedMap }
 import ./ranks { Bid, Ranks }
-import ./terms { Action, Crosspoint, Level, PanelKey, Priority }
+import ./terms { Action, Crosspoint, Lamp, Level, PanelKey, Priority }
 
 // Says when a step of a key's macro falls due. Steps are numbered from 0.
 pub data Cue { step: Size, due: MonotonicTime }
@@ -34,6 +34,12 @@ pub type Board {
   agenda: SortedMap<Slot, Id<Press>> = SortedMap.new(),  // Each press that has a cue left.
   ranks: Ranks = Ranks.new(),  // Each hold that has an interrupt.
   pub readonly touched: Set<Crosspoint>,  // These may have changed since they were last taken.
+
+  // The lamps are worked out only when they're taken, so that no step or release waits for that.
+  cut: Set<Crosspoint> = Set(),        // Those that were off despite an interrupt.
+  unchecked: Set<Crosspoint> = Set(),  // These may have joined or left `cut` since.
+  // These have gained or lost an interrupt since.
+  pub readonly touched_keys: Set<PanelKey> = Set(),
 }
   // No crosspoint ever has an owner whose key is up.
   claim @holds.joins(@presses.by_id, @points.by_id)
@@ -155,7 +161,7 @@ pub fn Board.apply(edit self, key: PanelKey, action: Action) {
 
   press = @presses.find(key) else panic("the key is held")
   point = @points.find_or_add_by(action.crosspoint(), _ => Point {})
-  @touched.add(action.crosspoint())
+  var changed: List<Crosspoint> = [action.crosspoint()]
   _ = @holds.add(press, point, Hold {})
   edit hold = @holds.at(press, point)
   match action {
@@ -163,12 +169,16 @@ pub fn Board.apply(edit self, key: PanelKey, action: Action) {
     :duck(_, depth) => hold.duck = depth
     :interrupt(crosspoint, priority) => {
       earlier = replace(edit hold.priority, priority)
-      @touched.extend(@ranks.add(Bid { key, crosspoint, priority }))
+      @touched_keys.add(key)
+      changed.append(@ranks.add(Bid { key, crosspoint, priority }))
       if earlier > 0 and earlier != priority {
-        @touched.extend(@ranks.remove(Bid { key, crosspoint, priority: earlier }))
+        changed.append(@ranks.remove(Bid { key, crosspoint, priority: earlier }))
       }
     }
   }
+
+  @touched.extend(changed)
+  @unchecked.extend(changed)
 }
 
 // Ends a key's press, with its cues and all that it holds. It does nothing if the key is up.
@@ -180,8 +190,11 @@ pub fn Board.release(edit self, key: PanelKey) {
   press = @presses.find(key) else return
   points = @holds.rights_of(press)
   bids = @bids_of(key)
-  @touched.extend(points.map(point => @points.name_of(point)))
-  for bid in bids { @touched.extend(@ranks.remove(bid)) }
+  var changed: List<Crosspoint> = points.map(point => @points.name_of(point))
+  for bid in bids { changed.append(@ranks.remove(bid)) }
+  @touched.extend(changed)
+  @unchecked.extend(changed)
+  if not bids.is_empty() { @touched_keys.add(key) }
   @holds.remove_left(press)
   if @presses.at(press).slot(press) is some(slot) { _ = @agenda.remove(slot) }
   _ = @presses.remove(press)
@@ -211,6 +224,35 @@ pub fn Board.take_touched(edit self) -> Map<Crosspoint, Level> {
 
   touched = replace(edit @touched, Set())
   Map.of(touched.keys(), crosspoint => (crosspoint, @level(crosspoint)))
+}
+
+// Returns the lamp of each key that may have become busy, or stopped being so, since the last call.
+pub fn Board.take_lamps(edit self) -> Map<PanelKey, Lamp> {
+  var keys = replace(edit @touched_keys, Set())
+  for crosspoint in replace(edit @unchecked, Set()) {
+    is_cut = @is_cut(crosspoint)
+    if is_cut == @cut.has(crosspoint) { continue }
+    if is_cut { @cut.add(crosspoint) } else { _ = @cut.swap_remove(crosspoint) }
+    keys.extend(@owners_of(crosspoint))
+  }
+
+  Map.of(keys.keys(), key => (key, @lamp(key)))
+}
+
+// A key's lamp, by the crosspoints that were cut when the lamps were last taken.
+pub fn Board.lamp(self, key: PanelKey) -> Lamp {
+  if @bids_of(key).any(bid => @cut.has(bid.crosspoint)) { :lit } else { :dark }
+}
+
+fn Board.is_cut(self, crosspoint: Crosspoint) -> Bool {
+  @ranks.top(crosspoint.destination) > 0
+    and @holds_on(crosspoint).any(hold => hold.priority > 0)
+    and @level(crosspoint) == :off
+}
+
+fn Board.owners_of(self, crosspoint: Crosspoint) -> List<PanelKey> {
+  point = @points.find(crosspoint) else return []
+  @holds.lefts_of(point).map(press => @presses.name_of(press))
 }
 
 // Returns the level of each crosspoint that's in use. All the others are off.

@@ -123,3 +123,44 @@ test "pressing a held key doesn't start its macro again" {
   expect not board.press(left, [Cue { step: 0, due: now }])
   expect board.take_due(left, now) is none
 }
+
+const producer_feed = Crosspoint { source: "producer", destination: "presenter" }
+const director_feed = Crosspoint { source: "director", destination: "presenter" }
+
+// The left key is outranked by the right.
+fn after_a_takeover() -> Board {
+  var board = Board.new(Set())
+  expect board.press(left, []) and board.press(right, [])
+  board.apply(left, :interrupt(producer_feed, 1))
+  board.apply(right, :interrupt(director_feed, 2))
+  expect board.take_lamps() == Map.of_pairs([(left, Lamp.lit), (right, Lamp.dark)])
+  board
+}
+
+test "a key stops being busy when it or the winner lets go" {
+  var board = after_a_takeover()
+  expect board.take_lamps().is_empty()
+
+  board.release(each(left, right))
+  expect board.take_lamps().get(left) == :dark
+  expect board.cut.is_empty()
+}
+
+test "an outranked key isn't busy while an ordinary route holds its crosspoint up" {
+  var board = after_a_takeover()
+  board.apply(right, :route(producer_feed))
+  expect board.take_lamps().get(left) == :dark
+}
+
+test "a key that only ducks a crosspoint that's cut isn't busy" {
+  var board = after_a_takeover()
+  board.apply(right, :duck(producer_feed, 6))
+  _ = board.take_lamps()
+  expect board.lamp(right) == :dark and board.lamp(left) == :lit
+}
+
+test "a key that joins a crosspoint that's cut is busy, and the other owners aren't looked at" {
+  var board = after_a_takeover()
+  board.apply(right, :interrupt(producer_feed, 1))
+  expect board.take_lamps() == Map.of_pairs([(right, Lamp.lit)])
+}

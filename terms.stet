@@ -15,6 +15,9 @@ pub type Priority = Int where it >= 1
 // What a crosspoint passes.
 pub type Level = off | on | ducked(Decibels)
 
+// What a key's busy lamp shows.
+pub type Lamp = dark | lit
+
 // What a macro's step asks for. It lasts until the macro's key is released.
 pub type Action = route(Crosspoint) | duck(Crosspoint, Decibels) | interrupt(Crosspoint, Priority)
 
