@@ -3,6 +3,7 @@
 import sim
 
 with Matrix = replaceable(FakeMatrix {})
+with Lamps = replaceable(FakeLamps {})
 with KeyEvents = EventQueue { notify: Notify.new() }, Panels = FakePanels {}
 
 // Runs a layout while `script` works the keys, and ends the run when the script returns. Time is
@@ -10,7 +11,7 @@ with KeyEvents = EventQueue { notify: Notify.new() }, Panels = FakePanels {}
 pub fn rehearse(make_layout: scope fn() -> Layout, script: concurrent fn()) fails RunError {
   sim.set_max_delay(0ms)
   _ = tasks.all(
-    () => run(make_layout),
+    () => run_with_lamps(make_layout),
     () => {
       wait(0s)
       script()
@@ -29,19 +30,19 @@ fn drop_unread_events() {
   while KeyEvents.next() is not none {}
 }
 
-// Presses a key, and returns once the matrix has heard of what that did.
+// Presses a key, and returns once the matrix and the lamps have heard of what that did.
 pub fn press(key: PanelKey) {
   KeyEvents.send(:pressed(key))
   wait(0s)
 }
 
-// Releases a key, and returns once the matrix has heard of what that did.
+// Releases a key, and returns once the matrix and the lamps have heard of what that did.
 pub fn release(key: PanelKey) {
   KeyEvents.send(:released(key))
   wait(0s)
 }
 
-// Lets time pass, and returns once the matrix has heard of each step that fell due.
+// Lets time pass, and returns once the matrix and the lamps have heard of each step that fell due.
 pub fn wait(time: Duration) {
   _ = tasks.sleep(time)
 
@@ -81,6 +82,26 @@ pub FakeMatrix is Matrix {
     }
 
     if refused.is_empty() { :done } else { :refused(refused) }
+  }
+}
+
+// Busy lamps in memory, which all start dark.
+pub shared type FakeLamps {
+  pub lit: Set<PanelKey> = Set(),
+  pub is_down: Bool = false,  // While this is true, nothing is set or confirmed.
+}
+
+pub fn FakeLamps.is_lit(self, key: PanelKey) -> Bool { @lit.has(key) }
+
+pub FakeLamps is Lamps {
+  fn set(edit self, lamps: Map<PanelKey, Lamp>) -> Lamps.set {
+    if @is_down { return :unconfirmed }
+
+    for key, lamp in lamps {
+      if lamp == :lit { @lit.add(key) } else { _ = @lit.swap_remove(key) }
+    }
+
+    :done
   }
 }
 

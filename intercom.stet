@@ -1,16 +1,17 @@
 // Runs the macros on an intercom's panel keys. Pressing a key starts its macro, whose steps route
 // and duck audio in a crosspoint matrix. Releasing the key cancels the steps that haven't fired,
-// and takes down whatever no other key still holds.
+// and takes down whatever no other key still holds. An urgent interrupt can take over an earpiece,
+// and a busy lamp shows whoever it cuts out.
 
 pub module
 
-part layout, matrix, scheduler
+part lamps, layout, matrix, scheduler
 
 import runs
 import tasks { Notify }
 import ./board { Board, Cue }
 import ./firing { Batches }
-import ./mirror { MatrixMirror, Mirror }
+import ./mirror { LampMirror, MatrixMirror, Mirror }
 import ./terms
 
 pub type PanelKey = terms.PanelKey
@@ -18,4 +19,5 @@ pub type Crosspoint = terms.Crosspoint
 pub type Decibels = terms.Decibels
 pub type Priority = terms.Priority
 pub type Level = terms.Level
+pub type Lamp = terms.Lamp
 pub type Action = terms.Action

@@ -4,14 +4,16 @@
 // A change is never queued: it's sent for as long as the device differs from what's wanted now. So
 // a retry can't open a route whose key has been released since.
 
-import ./terms { Crosspoint, Level }
+import ./terms { Crosspoint, Lamp, Level, PanelKey }
 
 // What each part of a device can be set to. They all start off.
 pub trait Setting: Equal + Copy + Owned { const off: Self }
 
 pub Level is Setting { off = :off }
+pub Lamp is Setting { off = :dark }
 
 pub type MatrixMirror = Mirror<Crosspoint, Level>
+pub type LampMirror = Mirror<PanelKey, Lamp>
 
 pub type Mirror<Name: Key + Copy + Owned, State: Setting> {
   // Whatever isn't here is off. One whose level is none was sent a change that the device may or

@@ -1,9 +1,10 @@
-// Runs a layout. Three tasks share a Board: one follows the panels, one fires steps on time, and
-// one keeps the matrix up to date. So a slow matrix delays neither a release nor a step.
+// Runs a layout. Four tasks share a Board: one follows the panels, one fires steps on time, one
+// keeps the matrix up to date, and one the lamps. So a slow matrix delays neither a release nor a
+// step, and slow lamps delay nothing.
 
 part of intercom
 
-// How long the matrix is left alone after it has missed a change, unless there's a new one.
+// How long the matrix or the lamps are left alone after missing a change, unless there's a new one.
 const retry_delay = 250ms
 
 // How long a run that's ending tries to clear the matrix. A canceled task only has 5 s to clean up.
@@ -39,7 +40,7 @@ RunError is Shown {
   }
 }
 
-shared port Desk = Board { press, release, apply, take_due, next_cue, take_touched }
+shared port Desk = Board { press, release, apply, take_due, next_cue, take_touched, take_lamps }
 
 shared port Firing = Batches {
   is_idle,
@@ -56,6 +57,17 @@ shared port Firing = Batches {
 //
 // Call it inside the `with` that provides Panels, Matrix and any ports that the steps use.
 pub fn run(make_layout: scope fn() -> Layout) fails RunError uses Clock, Matrix, Panels, tasks {
+  // So all that's claimed of that holds of this too.
+  claim run_with_lamps.calls.size == 1
+  claim if succeeds { run_with_lamps never failed }
+
+  with Lamps = NoLamps {} { run_with_lamps(make_layout) }
+}
+
+// Does what `run` does, and also lights the lamp of each key that's busy, which is one that holds
+// an outranked interrupt whose crosspoint is therefore off. Provide Lamps as well.
+pub fn run_with_lamps(make_layout: scope fn() -> Layout) fails RunError
+    uses Clock, Lamps, Matrix, Panels, tasks {
   // Only the panels work the keys.
   claim never uses Desk.press except [follow_panels]
   claim never uses Desk.release except [follow_panels]
@@ -72,7 +84,7 @@ pub fn run(make_layout: scope fn() -> Layout) fails RunError uses Clock, Matrix,
   claim before Firing.begin_moment(time) { has_come(time) }
 
   // The mirror sees every call to the matrix.
-  claim never uses Matrix except [update_matrix, make_layout, Panels.next]
+  claim never uses Matrix except [update_matrix, make_layout, Panels.next, Lamps.set]
 
   // It also hears of every level that the keys have touched.
   claim never uses Desk.take_touched except [catch_up]
@@ -90,13 +102,23 @@ pub fn run(make_layout: scope fn() -> Layout) fails RunError uses Clock, Matrix,
     layout = make_layout()
     idle = Board.new(layout.standing)
     changed = Notify.new()
+    ended = Notify.new()
     var mirror = MatrixMirror.new()
-    (_, problem) = with Desk = copy idle, Firing = Batches.new() {
-      tasks.race(() => drive_matrix(edit mirror, changed), () => run_macros(layout, changed))
-    }
+    with Desk = copy idle, Firing = Batches.new() {
+      // The lamps start first, so they can't miss the end. They're outside the race, which would
+      // wait for their driver before the matrix could be cleared.
+      _ = tasks.all(
+        () => {
+          (_, problem) =
+            tasks.race(() => drive_matrix(edit mirror, changed), () => run_macros(layout, changed))
 
-    as_cleanup(() => clear_matrix(edit mirror, idle.levels()))
-    if problem is some(error) { fail error }
+          ended.wake_all()
+          as_cleanup(() => clear_matrix(edit mirror, idle.levels()))
+          if problem is some(error) { fail error }
+        },
+        () => run_lamps(changed, ended),
+      )
+    }
   })
 }
 

@@ -1,6 +1,7 @@
-// Plays generated key presses on generated layouts, and compares the matrix with a plain model.
+// Plays generated key presses on generated layouts, and compares the matrix and the lamps with a
+// plain model.
 
-import intercom { Crosspoint, Layout, Level, Matrix, PanelKey, after, run }
+import intercom { Crosspoint, Lamps, Layout, Level, Matrix, PanelKey, after, run_with_lamps }
 import intercom { press, rehearse, release, wait }
 import sim
 import tasks
@@ -91,6 +92,16 @@ fn expected_level(lines: [Line], held_for: Map<Button, Int>, path: (Source, Chan
   if not is_up { :off } else if deepest == 0 { :on } else { :ducked(deepest) }
 }
 
+fn is_busy(lines: [Line], held_for: Map<Button, Int>, button: Button) -> Bool {
+  ticks = held_for.get(button) else return false
+  Channel.all.any(channel => Source.all.any(source => {
+    rank = asked_of(lines, button, ticks, (source, channel)).rank
+    rank > 0
+      and is_outranked(lines, held_for, channel, rank)
+      and expected_level(lines, held_for, (source, channel)) == :off
+  }))
+}
+
 // Plays an event, and keeps track of how long each key has been held.
 fn play(event: Event, edit held_for: Map<Button, Int>) {
   match event {
@@ -125,9 +136,16 @@ fn expect_model_levels(lines: [Line], held_for: Map<Button, Int>) {
       expect Matrix.level(source.name, channel.name) == expected
     }
   }
+
+  for button in Button.all {
+    expect Lamps.is_lit(key_of(button)) == is_busy(lines, held_for, button)
+  }
 }
 
-test "the matrix always agrees with the model" (lines: List<Line>, events: List<Event>) {
+test "the matrix and the lamps always agree with the model" (
+  lines: List<Line>,
+  events: List<Event>,
+) {
   rehearse(
     () => layout_of(lines),
     () => {
@@ -140,6 +158,7 @@ test "the matrix always agrees with the model" (lines: List<Line>, events: List<
   )
 
   expect Matrix.levels.size == 1 and Matrix.level("mic", "presenter") == :on
+  expect Lamps.lit.is_empty()
 }
 
 // A call that takes a while, skips some of its changes, and may or may not say which.
@@ -178,7 +197,7 @@ test "a slow matrix that makes only some changes settles on the model's levels" 
   settling_ticks = 3 * lines.size + 25 * (mishaps.size + 1)
   sim.set_max_delay(0ms)
   tasks.cancel_when(
-    () => with Matrix = ErraticMatrix { mishaps } { run(() => layout_of(lines)) },
+    () => with Matrix = ErraticMatrix { mishaps } { run_with_lamps(() => layout_of(lines)) },
     () => {
       var held_for = Map<Button, Int>()
       for event in events { play(event, edit held_for) }

@@ -1,6 +1,7 @@
-// An urgent interrupt takes over an earpiece, and hands it back when its key is released.
+// An urgent interrupt takes over an earpiece, and hands it back when its key is released. Whoever
+// it cuts out has a lamp lit.
 
-import intercom { Crosspoint, Layout, Level, Matrix, PanelKey, after, at_once, duck, interrupt }
+import intercom { Lamps, Layout, Level, Matrix, PanelKey, after, at_once, duck, interrupt }
 import intercom { press, rehearse, release, route, wait }
 import sim
 import ./gallery { director, gallery, heard_by, producer, to_presenter }
@@ -14,6 +15,8 @@ port Tally {
 fn key_of(panel: Str) -> PanelKey { PanelKey { panel, number: 2 } }
 
 fn presenter_hears() -> List<Text> { heard_by("presenter", Matrix.levels) }
+
+fn lit_panels() -> List<Text> { Lamps.lit.keys().map(key => key.panel).sorted() }
 
 // Returns the calls to the matrix after the first few, each with its changes in order.
 fn calls_after(earlier: Size) -> List<List<(Text, Level)>> {
@@ -49,22 +52,23 @@ test "a takeover and a handback are one call each, and a brushed key cuts nobody
     press(producer)
     press(director)
     wait(199ms)
-    expect presenter_hears() == ["producer", "program"]
+    expect presenter_hears() == ["producer", "program"] and Lamps.set never called
 
     calls = Matrix.set.calls.size
     wait(1ms)
     expect calls_after(calls) == [[("producer", :off), ("director", :on)]]
     expect Matrix.level("program", "presenter") == :ducked(12)
+    expect Lamps.is_lit(producer) and not Lamps.is_lit(director)
 
     release(director)
     expect calls_after(calls + 1) == [[("director", :off), ("producer", :on)]]
-    expect Tally.light.calls.size == 1
+    expect Tally.light.calls.size == 1 and lit_panels().is_empty()
 
     press(director)
     wait(199ms)
     release(director)
     wait(1s)
-    expect Matrix.set.calls.size == calls + 2
+    expect Matrix.set.calls.size == calls + 2 and Lamps.set.calls.size == 2
   })
 }
 
@@ -73,10 +77,10 @@ test "an interrupt that's outranked from the start ducks the program, and is nev
     press(director)
     wait(1s)
     press(producer)
-    expect Matrix.level("program", "presenter") == :ducked(12)
+    expect Matrix.level("program", "presenter") == :ducked(12) and lit_panels() == ["producer"]
 
     release(producer)
-    expect Matrix.level("program", "presenter") == :on
+    expect Matrix.level("program", "presenter") == :on and lit_panels().is_empty()
 
     release(director)
     expect Matrix.levels == Map.of_pairs([(to_presenter("program"), Level.on)])
@@ -101,15 +105,17 @@ test "equals are heard together, and each destination is settled apart from the 
   rehearse(with_four_keys, () => {
     for name in each(["a", "b", "c", "d"], ["d", "c", "b", "a"]) { press(key_of(name)) }
     expect presenter_hears() == ["d", "program"] and Matrix.level("a", "guest") == :on
+    expect lit_panels() == ["a", "b", "c"]
 
     release(key_of("d"))
-    expect presenter_hears() == ["b", "c", "program"]
+    expect presenter_hears() == ["b", "c", "program"] and lit_panels() == ["a"]
 
     release(key_of("b"))
-    expect presenter_hears() == ["c", "program"]
+    expect presenter_hears() == ["c", "program"] and lit_panels() == ["a"]
 
     release(key_of("c"))
     expect presenter_hears() == ["a", "program"] and Matrix.level("a", "guest") == :on
+    expect lit_panels().is_empty()
   })
 }
 
@@ -124,13 +130,13 @@ test "an outranked interrupt is heard while something else holds its crosspoint 
   rehearse(with_helpers, () => {
     let_the_director_take_over()
     press(key_of("third"))
-    expect presenter_hears() == ["director", "producer", "program"]
+    expect presenter_hears() == ["director", "producer", "program"] and lit_panels().is_empty()
 
     release(key_of("third"))
-    expect presenter_hears() == ["director", "program"]
+    expect presenter_hears() == ["director", "program"] and lit_panels() == ["producer"]
 
     press(key_of("fourth"))
-    expect presenter_hears() == ["producer", "program"]
+    expect presenter_hears() == ["producer", "program"] and lit_panels() == ["director"]
   })
 }
 
@@ -150,17 +156,20 @@ test "a later priority replaces the earlier, up or down, and one below 1 panics"
     press(director)
     wait(1s)
     press(key_of("floor"))
+    expect lit_panels() == ["floor"]
+
     wait(999ms)
-    expect presenter_hears() == ["director", "program"]
+    expect presenter_hears() == ["director", "program"] and lit_panels() == ["floor"]
 
     wait(1ms)
-    expect presenter_hears() == ["floor", "program"]
+    expect presenter_hears() == ["floor", "program"] and lit_panels() == ["director"]
 
     wait(1999ms)
-    expect presenter_hears() == ["floor", "program"] and sim.panic_count() == 1
+    expect presenter_hears() == ["floor", "program"] and lit_panels() == ["director"]
+    expect sim.panic_count() == 1
 
     wait(1ms)
-    expect presenter_hears() == ["director", "floor", "program"]
+    expect presenter_hears() == ["director", "floor", "program"] and lit_panels().is_empty()
   }) fails :crashed
 }
 
@@ -197,7 +206,7 @@ test "a key outranks itself, and its own ordinary route stays up" {
     },
     () => {
       press(director)
-      expect presenter_hears() == ["a", "c", "program"]
+      expect presenter_hears() == ["a", "c", "program"] and lit_panels() == ["director"]
     },
   )
 }
@@ -206,7 +215,11 @@ test "an outranked interrupt doesn't come on after its release, or as the run en
   rehearse(gallery, () => {
     let_the_director_take_over()
     Matrix.is_down = true
+    expect lit_panels() == ["producer"]
+
     release(director)
+    expect lit_panels().is_empty()
+
     release(producer)
     calls = Matrix.set.calls.size
     Matrix.is_down = false
@@ -216,8 +229,10 @@ test "an outranked interrupt doesn't come on after its release, or as the run en
 
     let_the_director_take_over()
     wait(800ms)
+    expect lit_panels() == ["producer"]
   })
 
+  expect lit_panels().is_empty()
   expect calls_after(0).last_items(2)
     == [[("producer", :off), ("director", :on)], [("program", :on), ("director", :off)]]
 }
