@@ -1,0 +1,250 @@
+// Whatever goes wrong with the lamps, the show is as it would be without them. The times are those
+// of NOTES.md, written out so that a change to the code's own is noticed.
+
+import intercom { Crosspoint, KeyEvents, Lamp, Lamps, Level, Matrix, PanelKey }
+import intercom { press, rehearse, release, run, run_with_lamps, wait }
+import sim
+import tasks
+import ./gallery { director, gallery, heard_by, producer, to_presenter }
+import ./machine { BusyMachine, Machine }
+
+with intercom
+with Machine = BusyMachine {}
+
+port Calls {
+  to_matrix(at: MonotonicTime, levels: Map<Crosspoint, Level>)
+  to_lamps(at: MonotonicTime, lamps: Map<PanelKey, Lamp>)
+}
+
+type TimedMatrix {}
+
+TimedMatrix is Matrix {
+  fn set(self, levels: Map<Crosspoint, Level>) -> Matrix.set {
+    Calls.to_matrix(Clock.monotonic(), levels)
+    Matrix.set(levels)
+  }
+}
+
+type Fault = unconfirmed | refused | silent | panics | slow | answer_lost | slow_to_stop | stalls
+
+// Has its fault in every call until the given time.
+type FaultyLamps { fault: Fault, until: MonotonicTime }
+
+FaultyLamps is Lamps {
+  fn set(self, lamps: Map<PanelKey, Lamp>) -> Lamps.set {
+    now = Clock.monotonic()
+    Calls.to_lamps(now, lamps)
+    if now >= @until { return Lamps.set(lamps) }
+
+    match @fault {
+      :unconfirmed => return :unconfirmed
+      :refused => return :refused(Set.of(lamps.keys()))
+      :silent => {
+        _ = tasks.sleep(forever)
+        return :timed_out
+      }
+      :panics => panic("a bug in the importer's driver")
+      :slow => _ = tasks.sleep(1s)
+      :answer_lost => {
+        _ = Lamps.set(lamps)
+        return :unconfirmed
+      }
+      :slow_to_stop => {
+        _ = tasks.sleep(forever)
+        _ = as_cleanup(() => tasks.sleep(1s))
+        return :timed_out
+      }
+      :stalls => Machine.stall(1s)
+    }
+
+    Lamps.set(lamps)
+  }
+}
+
+// These return how long after `start` each call began, leaving out the earlier ones.
+fn matrix_calls_since(start: MonotonicTime) -> List<(Duration, Map<Crosspoint, Level>)> {
+  calls = Calls.to_matrix.calls.filter(call => call.args.at >= start)
+  calls.map(call => (call.args.at - start, copy call.args.levels))
+}
+
+fn lamp_calls_since(start: MonotonicTime) -> List<Duration> {
+  Calls.to_lamps.calls.map(call => call.args.at - start).filter(time => time >= 0s)
+}
+
+fn take_over() {
+  press(producer)
+  press(director)
+  wait(200ms)
+}
+
+fn take_over_and_hand_back() {
+  take_over()
+  release(director)
+  press(director)
+  wait(199ms)
+  release(director)
+}
+
+test "the matrix gets the same calls at the same times with faulty lamps, or with none" {
+  sim.allow_panics(3)
+  fault: Fault? = each(none, :unconfirmed, :refused, :silent, :panics, :slow, :slow_to_stop)
+  with Matrix = TimedMatrix {} {
+    first = Clock.monotonic()
+    rehearse(gallery, take_over_and_hand_back)
+    expected = matrix_calls_since(first)
+    expect expected.map(call => call.0) == [0ms, 0ms, 200ms, 200ms, 399ms]
+
+    wait(1s)
+    second = Clock.monotonic()
+    if fault is some(kind) {
+      with Lamps = FaultyLamps { fault: kind, until: second + 1h } {
+        rehearse(gallery, take_over_and_hand_back)
+      }
+    } else {
+      tasks.cancel_when(
+        () => run(gallery),
+        () => {
+          wait(0s)
+          take_over_and_hand_back()
+        },
+      )
+    }
+
+    expect matrix_calls_since(second) == expected
+  }
+
+  expect sim.panic_count() == if fault == :panics { Calls.to_lamps.calls.size } else { 0 }
+}
+
+test "a takeover reaches the matrix first, even if the lamps' driver blocks every task" {
+  start = Clock.monotonic()
+  with Matrix = TimedMatrix {}, Lamps = FaultyLamps { fault: :stalls, until: start + 1s } {
+    rehearse(gallery, take_over)
+  }
+
+  expect matrix_calls_since(start).filter(call => call.1.get(to_presenter("director")) == :on)[0].0
+    == 200ms
+}
+
+test "lamps that are down for a second are right within 250 ms of coming back" {
+  rehearse(gallery, () => {
+    Lamps.is_down = true
+    take_over()
+    wait(800ms)
+    expect not Lamps.is_lit(producer)
+
+    Lamps.is_down = false
+    wait(250ms)
+    expect Lamps.is_lit(producer) and not Lamps.is_lit(director)
+  })
+}
+
+test "a missed change is sent again after 250 ms until it's made, and a call is given 2 s" {
+  sim.allow_panics(3)
+  start = Clock.monotonic() + 200ms
+  fault: Fault = each(:unconfirmed, :refused, :panics, :silent)
+  with Lamps = FaultyLamps { fault, until: start + 600ms } {
+    rehearse(gallery, () => {
+      take_over()
+      wait(1h)
+      expect lamp_calls_since(start)
+        == if fault == :silent { [0ms, 2250ms] } else { [0ms, 250ms, 500ms, 750ms] }
+    })
+  }
+
+  expect Lamps.set.calls.map(call => call.args.lamps.get(producer)) == [some(Lamp.lit), some(:dark)]
+}
+
+test "a missed change isn't sent again once it's no longer wanted" {
+  rehearse(gallery, () => {
+    Lamps.is_down = true
+    take_over()
+    release(each(producer, director))
+    calls = Lamps.set.calls.size
+    Lamps.is_down = false
+    wait(1h)
+    expect Lamps.set.calls[calls..].map(call => call.args.lamps.get(producer)) == [some(Lamp.dark)]
+  })
+}
+
+type Ending = closed | broke | canceled | deadline
+
+// Runs for 1 s, with the producer busy from 200 ms, and then ends in the given way.
+fn run_until(ending: Ending) {
+  sim.set_max_delay(0ms)
+  for key in [producer, director] { KeyEvents.send(:pressed(key)) }
+  match ending {
+    :closed => rehearse(gallery, () => wait(1s))
+    :broke => rehearse(gallery, () => {
+      wait(1s)
+      KeyEvents.send(:malformed)
+    }) catch :panels_broke {}
+    :canceled => tasks.cancel_when(() => run_with_lamps(gallery), () => wait(1s))
+    :deadline => tasks.limit_waits(1s, () => run_with_lamps(gallery))
+  }
+}
+
+test "however a run ends, it darkens a lamp that's lit or in doubt" {
+  end = Clock.monotonic() + 1s
+  until = end - each(1s, 1ms)
+  with Lamps = FaultyLamps { fault: :answer_lost, until } { run_until(each(Ending.all)) }
+  expect Lamps.set.calls[0].args.lamps.get(producer) == :lit and Lamps.lit.is_empty()
+  expect lamp_calls_since(end) == [0ms]
+}
+
+test "however a run ends, it tries the lamps once, for at most 2 s, and clears the matrix at once" {
+  sim.allow_panics(5)
+  end = Clock.monotonic() + 1s
+  fault: Fault = each(:unconfirmed, :panics, :silent)
+  with Matrix = TimedMatrix {}, Lamps = FaultyLamps { fault, until: end + 1h } {
+    run_until(each(Ending.all))
+  }
+
+  expect lamp_calls_since(end) == [0ms]
+  expect Clock.monotonic() - end == if fault == :silent { 2s } else { 0s }
+  expect matrix_calls_since(end).map(call => call.0) == [0ms]
+  expect heard_by("presenter", Matrix.levels) == ["program"]
+}
+
+test "a matrix that can't be cleared doesn't keep the lamps lit" {
+  end = Clock.monotonic() + 1s
+  ending = each(Ending.all)
+  with Lamps = FaultyLamps { fault: :slow, until: end + 1h } {
+    Matrix.refuses.add(to_presenter("program"))
+    expect run_until(ending) fails :not_cleared([to_presenter("program")])
+  }
+
+  expect lamp_calls_since(end) == [0ms] and Clock.monotonic() - end == 4s
+  expect Lamps.set.calls.last()?.args.lamps.get(producer) == :dark
+}
+
+test "a run that ends as it begins doesn't wait for the lamps, or call them" {
+  KeyEvents.send(:closed)
+  simulate(only: [], () => run_with_lamps(gallery))
+  expect Lamps.set never called
+}
+
+const outlast_any_outage = 35m  // A simulation may string together three of 10 minutes.
+
+test "whatever calls are lost, the earpiece and the lamps settle on what the held keys ask for" {
+  keys = [producer, director]
+  is_handed_back = each(false, true)
+
+  // No caller could tell that a late request had undone a later one, so the ports rule those out.
+  simulate(except: [:late_request], () => rehearse(gallery, () => {
+    tasks.each_index(keys.size, person => {
+      press(keys[person])
+      wait(sim.one_of([0ms, 200ms, 300ms]))
+      if keys[person] == director and is_handed_back { release(director) }
+    })
+
+    wait(outlast_any_outage)
+    if tasks.is_canceled() { return }  // A fault has ended the run.
+
+    expect heard_by("presenter", Matrix.levels)
+      == [if is_handed_back { "producer" } else { "director" }, "program"]
+    expect Lamps.lit.keys() == if is_handed_back { [] } else { [producer] }
+  })) catch _ {
+    expect sim.had_generated_fault()
+  }
+}
