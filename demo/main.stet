@@ -1,14 +1,16 @@
-// Plays a few seconds of a show, and prints each change that the matrix is sent. To drive real
-// hardware, replace `play_show` and PrintingMatrix.
+// Plays a few seconds of a show, and prints each change that the matrix and the lamps are sent. To
+// drive real hardware, replace `play_show`, PrintingMatrix and PrintingLamps.
 
-import intercom { Crosspoint, Layout, Level, Matrix, PanelKey, Panels, after, at_once, duck, route }
+import intercom { Crosspoint, Lamp, Lamps, Layout, Level, Matrix, PanelKey, Panels }
+import intercom { after, at_once, duck, interrupt, route }
 import queue
 import sockets
 import tasks
 
 const all_call = PanelKey { panel: "director", number: 1 }
 const cameras = PanelKey { panel: "director", number: 2 }
-const interrupt = PanelKey { panel: "producer", number: 1 }
+const urgent = PanelKey { panel: "director", number: 3 }
+const feed = PanelKey { panel: "producer", number: 1 }
 
 fn studio() -> Layout {
   var layout = Layout.new()
@@ -18,8 +20,9 @@ fn studio() -> Layout {
   ])
 
   layout.assign(cameras, [at_once(() => [route("director", "cameras")])])
-  layout.assign(interrupt, [
-    after(200ms, () => [route("producer", "presenter")]),
+  layout.assign(urgent, [at_once(() => [interrupt("director", "presenter", 2)])])
+  layout.assign(feed, [
+    after(200ms, () => [interrupt("producer", "presenter", 1)]),
     after(50ms, () => [duck("program", "presenter", 12)]),
   ])
 
@@ -56,15 +59,29 @@ PrintingMatrix is Matrix {
   }
 }
 
+type PrintingLamps {}
+
+PrintingLamps is Lamps {
+  fn set(self, lamps: Map<PanelKey, Lamp>) -> Lamps.set {
+    for key, lamp in lamps {
+      Console.print("  busy lamp of {key.panel} {key.number}: {lamp}")
+    }
+
+    :done
+  }
+}
+
 fn play_show() {
   play(100ms, :pressed(all_call), "The director calls everyone.")
   play(100ms, :pressed(cameras), "She holds the cameras key as well.")
   play(100ms, :released(all_call), "She lets go of the all-call.")
   play(100ms, :released(cameras), "She lets go of the cameras key.")
-  play(100ms, :pressed(interrupt), "The producer brushes his key.")
-  play(50ms, :released(interrupt), "He lets go before the feed opens.")
-  play(300ms, :pressed(interrupt), "He presses it again, and holds it.")
-  play(600ms, :released(interrupt), "He lets go.")
+  play(100ms, :pressed(feed), "The producer brushes his key.")
+  play(50ms, :released(feed), "He lets go before the feed opens.")
+  play(300ms, :pressed(feed), "He presses it again, and holds it.")
+  play(600ms, :pressed(urgent), "The director takes over the earpiece.")
+  play(300ms, :released(urgent), "She hands it back.")
+  play(300ms, :released(feed), "He lets go.")
   play(100ms, :closed, "The show ends.")
 }
 
@@ -74,7 +91,9 @@ fn play(pause: Duration, take event: Panels.next, caption: Str) {
 
 fn run_show() {
   with Inbox = queue.Queue<Panels.next>.new(64), Panels = QueuedPanels {} {
-    with Matrix = PrintingMatrix {} { _ = tasks.all(() => intercom.run(studio), play_show) }
+    with Matrix = PrintingMatrix {}, Lamps = PrintingLamps {} {
+      _ = tasks.all(() => intercom.run_with_lamps(studio), play_show)
+    }
   }
 }
 

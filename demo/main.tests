@@ -23,6 +23,14 @@ test "the demo prints each change under the key that caused it" {
     He presses it again, and holds it.
       producer -> presenter: on
       program -> presenter: ducked(12)
+    The director takes over the earpiece.
+      producer -> presenter: off
+      director -> presenter: on
+      busy lamp of producer 1: lit
+    She hands it back.
+      director -> presenter: off
+      producer -> presenter: on
+      busy lamp of producer 1: dark
     He lets go.
       program -> presenter: on
       producer -> presenter: off
@@ -41,4 +49,15 @@ test "a signal releases the keys that are held, and then ends the demo" {
     "  producer -> presenter: off",
   ]
   expect Signals.exit_signal == signal
+}
+
+test "a signal during the takeover darkens the lamp, and hands nothing back" {
+  Signals.after(1600ms, :int)
+  _ = main()
+  expect Console.out.utf8_lossy().trim_end().lines().last_items(4).sorted() == [
+    "  busy lamp of producer 1: dark",
+    "  busy lamp of producer 1: lit",
+    "  director -> presenter: off",
+    "  program -> presenter: on",
+  ]
 }
