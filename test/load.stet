@@ -1,13 +1,13 @@
 // Times an interrupt key on the real clock while the system is busy. Simulated time can't show
 // this, since the package's own work takes none of it.
 
-import intercom { Crosspoint, Layout, Level, Matrix, PanelKey, Panels, Step }
+import intercom { Crosspoint, Lamp, Lamps, Layout, Level, Matrix, PanelKey, Panels, Step }
 import intercom { after, at_once, route }
 import queue
 import tasks
 
-const interrupt = PanelKey { panel: "producer", number: 1 }
-const feed = Crosspoint { source: "producer", destination: "presenter" }
+const interrupt = PanelKey { panel: "director", number: 1 }
+const feed = Crosspoint { source: "director", destination: "presenter" }
 const delay = 200ms
 const tolerance = 20ms
 
@@ -15,15 +15,47 @@ const tolerance = 20ms
 const tries = 3
 
 // The keys go down together. Each has two routes at once, and then its steps, 20 ms apart. The
-// interrupt is pressed after the pause.
-data Load { standing: Size, keys: Size, steps: Size, pause: Duration }
+// interrupt is pressed after the pause. Or, if there are rivals, each key interrupts a destination
+// of its own, and the rivals go down with them, and interrupt the presenter until they're cut out.
+data Load {
+  standing: Size = 0,
+  keys: Size,
+  steps: Size = 0,
+  pause: Duration,
+  rivals: Size = 0,
+  rivalry: Rivalry = :equals,
+}
+
+// Rivals are equals with a source each, or each outranks the last, or they all share one source.
+type Rivalry = equals | rising | one_source
 
 const loads = [
   Load { standing: 2000, keys: 50, steps: 12, pause: 0s },
-  Load { standing: 0, keys: 2000, steps: 1, pause: 1s },
+  Load { keys: 2000, steps: 1, pause: 1s },
+  Load { keys: 2000, pause: 1s, rivals: 200 },
+  Load { keys: 0, pause: 300ms, rivals: 2000, rivalry: :rising },
+  Load { keys: 0, pause: 300ms, rivals: 2000, rivalry: :one_source },
 ]
 
 fn key_of(number: Int) -> PanelKey { PanelKey { panel: "crew", number } }
+
+fn takeover_layout(load: Load) -> Layout {
+  var layout = Layout.new()
+  for number in 0..load.keys {
+    action = intercom.interrupt("crew {number}", "listener {number}", 1)
+    layout.assign(key_of(number), [at_once(() => [action])])
+  }
+
+  for number in 0..load.rivals {
+    source = if load.rivalry == :one_source { "rival" } else { "rival {number}" }
+    action =
+      intercom.interrupt(source, "presenter", if load.rivalry == :rising { number + 1 } else { 1 })
+    layout.assign(key_of(load.keys + number), [at_once(() => [action])])
+  }
+
+  layout.assign(interrupt, [after(delay, () => [:interrupt(feed, load.rivals + 1)])])
+  layout
+}
 
 fn layout_of(load: Load) -> Layout {
   var layout = Layout.new()
@@ -57,13 +89,14 @@ QueuedPanels is Panels {
   }
 }
 
-// Answers at once, and ends the run when the interrupt's feed opens.
+// Answers at once until the interrupt's feed opens. It then gives the lamps time, and ends the run.
 type WatchingMatrix { opened_at: MonotonicTime? = none }
 
 WatchingMatrix is Matrix {
   fn set(edit self, levels: Map<Crosspoint, Level>) -> Matrix.set {
     if levels.get(feed) == :on {
       @opened_at = Clock.monotonic()
+      _ = tasks.sleep(100ms)
       queue.close(inbox)
     }
 
@@ -71,10 +104,41 @@ WatchingMatrix is Matrix {
   }
 }
 
+// Remembers each key whose lamp has been lit.
+shared port EverLit = KeySet { add, keys }
+
+type KeySet { all: Set<PanelKey> = Set() }
+
+fn KeySet.add(edit self, key: PanelKey) { @all.add(key) }
+
+fn KeySet.keys(self) -> Set<PanelKey> { @all }
+
+type WatchingLamps {}
+
+WatchingLamps is Lamps {
+  fn set(self, lamps: Map<PanelKey, Lamp>) -> Lamps.set {
+    for key, lamp in lamps {
+      if lamp == :lit { EverLit.add(key) }
+    }
+
+    :done
+  }
+}
+
+fn run_under(load: Load) {
+  if load.rivals == 0 { return intercom.run(() => layout_of(load)) }
+
+  with EverLit = KeySet {}, Lamps = WatchingLamps {} {
+    intercom.run_with_lamps(() => takeover_layout(load))
+    rivals = List.filled_by(load.rivals, number => key_of(load.keys + number))
+    if EverLit.keys() != Set.of(rivals) { panic("the lamps that lit weren't just the rivals'") }
+  }
+}
+
 // Returns when the interrupt was pressed.
 fn press_keys(load: Load) -> MonotonicTime {
   _ = tasks.sleep(100ms)  // The run starts in this time.
-  for number in 0..load.keys { _ = queue.put(inbox, :pressed(key_of(number))) }
+  for number in 0..load.keys + load.rivals { _ = queue.put(inbox, :pressed(key_of(number))) }
   if load.pause > 0s { _ = tasks.sleep(load.pause) }
   _ = queue.put(inbox, :pressed(interrupt))
   Clock.monotonic()
@@ -82,11 +146,9 @@ fn press_keys(load: Load) -> MonotonicTime {
 
 fn lateness_under(load: Load) -> Duration {
   var matrix = WatchingMatrix {}
-  (_, pressed_at) = with Inbox = queue.Queue<Panels.next>.new(load.keys + 1) {
+  (_, pressed_at) = with Inbox = queue.Queue<Panels.next>.new(load.keys + load.rivals + 1) {
     with Panels = QueuedPanels {}, Matrix = edit matrix {
-      tasks.limit_waits(1m, () => {
-        tasks.all(() => intercom.run(() => layout_of(load)), () => press_keys(load))
-      })
+      tasks.limit_waits(1m, () => { tasks.all(() => run_under(load), () => press_keys(load)) })
     }
   }
 

@@ -1,7 +1,7 @@
 // Steps run late if each one's work grows with the size of the show. That work takes no simulated
 // time, so it's measured here by what it allocates. test/load.stet uses the real clock.
 
-import intercom { KeyEvents, Layout, Matrix, PanelKey, after, at_once, route }
+import intercom { KeyEvents, Layout, Matrix, PanelKey, after, at_once, duck, route }
 import intercom { press, rehearse, release, wait }
 import sim
 import ./studio { interrupt, studio }
@@ -28,15 +28,12 @@ fn with_crowd(crowd: Crowd, size: Size) -> Layout {
 
 // Returns the least that a press, its two timed steps and its release allocate. Some tries take
 // more, when a table happens to grow.
-fn cost_of_an_interrupt(crowd: Crowd, size: Size) -> Int {
-  rehearse(
-    () => with_crowd(crowd, size),
-    () => {
-      for number in 0..size { KeyEvents.send(:pressed(key_of(number))) }
-      wait(1s)
-      for _ in 0..4 { Meter.record(sim.bytes_allocated(use_the_interrupt)) }
-    },
-  )
+fn cost_of_an_interrupt(make_layout: scope fn() -> Layout, size: Size) -> Int {
+  rehearse(make_layout, () => {
+    for number in 0..size { KeyEvents.send(:pressed(key_of(number))) }
+    wait(1s)
+    for _ in 0..4 { Meter.record(sim.bytes_allocated(use_the_interrupt)) }
+  })
 
   Meter.record.calls.last_items(4).map(call => call.args.bytes).min() else panic("there were tries")
 }
@@ -55,6 +52,33 @@ fn use_the_interrupt() {
 
 test "a key's work doesn't grow with the routes and the keys that are in use" {
   crowd = each(Crowd.all)
-  alone = cost_of_an_interrupt(crowd, 0)
-  expect cost_of_an_interrupt(crowd, 2000) <= alone + alone / 10
+  alone = cost_of_an_interrupt(() => with_crowd(crowd, 0), 0)
+  expect cost_of_an_interrupt(() => with_crowd(crowd, 2000), 2000) <= alone + alone / 10
+}
+
+// The crowd interrupts destinations of its own, or has lost the presenter's earpiece, or holds it.
+type Rivals = elsewhere | outranked | outranking
+
+fn with_rivals(rivals: Rivals, size: Size) -> Layout {
+  var layout = studio()
+  for number in 0..size {
+    destination = if rivals == :elsewhere { "listener {number}" } else { "presenter" }
+    priority = if rivals == :outranking { 4 } else { 1 }
+    action = intercom.interrupt("crew {number}", destination, priority)
+    layout.assign(key_of(number), [at_once(() => [action])])
+  }
+
+  layout.assign(key_of(size), [at_once(() => [intercom.interrupt("floor", "presenter", 2)])])
+  layout.assign(interrupt, [
+    after(200ms, () => [intercom.interrupt("producer", "presenter", 3)]),
+    after(50ms, () => [duck("program", "presenter", 12)]),
+  ])
+
+  layout
+}
+
+test "nor does an interrupt's, with the interrupts that it leaves as they were" {
+  rivals = each(Rivals.all)
+  alone = cost_of_an_interrupt(() => with_rivals(rivals, 1), 2)
+  expect cost_of_an_interrupt(() => with_rivals(rivals, 2000), 2001) <= alone + alone / 10
 }
