@@ -58,6 +58,9 @@ pub type Board {
     }
   }
 
+  // The ranks have just the interrupts that the keys hold.
+  claim every bid: Bid { @ranks.has(bid) == @holds_bid(bid) }
+
   claim every method { identical(@standing, old @standing) }
 
   // No change of level goes unnoticed.
@@ -69,12 +72,26 @@ pub type Board {
     }
   }
 
+  // Nor does a change of lamp.
+  claim every method {
+    if (old self).knows_its_cuts() { @knows_its_cuts() }
+  }
+  claim every method except [take_lamps] {
+    every key: PanelKey {
+      @touched_keys.has(key)
+        or (not (old @touched_keys).has(key) and @lamp(key) == (old self).lamp(key))
+    }
+  }
+
 pub fn Board.new(take standing: Set<Crosspoint>) -> Board {
   claim result.standing == old standing
   claim every key: PanelKey { not result.is_held(key) }
   claim every crosspoint: Crosspoint {
     result.touched.has(crosspoint) or result.level(crosspoint) == :off
   }
+
+  claim result.knows_its_cuts()
+  claim every key: PanelKey { result.lamp(key) == :dark }
 
   Board { standing, touched: standing }
 }
@@ -169,16 +186,14 @@ pub fn Board.apply(edit self, key: PanelKey, action: Action) {
     :duck(_, depth) => hold.duck = depth
     :interrupt(crosspoint, priority) => {
       earlier = replace(edit hold.priority, priority)
+      changed.append(@ranks.replace(Bid { key, crosspoint, priority }, earlier))
       @touched_keys.add(key)
-      changed.append(@ranks.add(Bid { key, crosspoint, priority }))
-      if earlier > 0 and earlier != priority {
-        changed.append(@ranks.remove(Bid { key, crosspoint, priority: earlier }))
-      }
     }
   }
 
   @touched.extend(changed)
   @unchecked.extend(changed)
+  proof rest_is_unchanged(old self, self, changed)
 }
 
 // Ends a key's press, with its cues and all that it holds. It does nothing if the key is up.
@@ -191,7 +206,15 @@ pub fn Board.release(edit self, key: PanelKey) {
   points = @holds.rights_of(press)
   bids = @bids_of(key)
   var changed: List<Crosspoint> = points.map(point => @points.name_of(point))
-  for bid in bids { changed.append(@ranks.remove(bid)) }
+  prove every crosspoint: Crosspoint {
+    changed.has(crosspoint) or @hold_of(key, crosspoint) == Hold {}
+  }
+
+  changed.append(@ranks.remove_all(bids))
+  prove every bid: Bid {
+    @ranks.has(bid) == (bid.key != key and (old self).holds_bid(bid))
+  }
+
   @touched.extend(changed)
   @unchecked.extend(changed)
   if not bids.is_empty() { @touched_keys.add(key) }
@@ -199,12 +222,21 @@ pub fn Board.release(edit self, key: PanelKey) {
   if @presses.at(press).slot(press) is some(slot) { _ = @agenda.remove(slot) }
   _ = @presses.remove(press)
   for point in points {
+    invariant every other: PanelKey, crosspoint: Crosspoint {
+      @hold_of(other, crosspoint)
+        == if other == key { Hold {} } else { (old self).hold_of(other, crosspoint) }
+    }
+
     if @holds.lefts_of(point).is_empty() { _ = @points.remove(point) }
   }
+
+  proof rest_is_unchanged(old self, self, changed)
 }
 
 // Returns the interrupts that a key holds.
 fn Board.bids_of(self, key: PanelKey) -> List<Bid> {
+  claim every bid: Bid { result.has(bid) == (bid.key == key and @holds_bid(bid)) }
+
   press = @presses.find(key) else return []
   @holds.rights_of(press).filter_map(point => {
     priority = try Priority.of(@holds.at(press, point).priority)
@@ -228,29 +260,91 @@ pub fn Board.take_touched(edit self) -> Map<Crosspoint, Level> {
 
 // Returns the lamp of each key that may have become busy, or stopped being so, since the last call.
 pub fn Board.take_lamps(edit self) -> Map<PanelKey, Lamp> {
-  var keys = replace(edit @touched_keys, Set())
-  for crosspoint in replace(edit @unchecked, Set()) {
-    is_cut = @is_cut(crosspoint)
-    if is_cut == @cut.has(crosspoint) { continue }
-    if is_cut { @cut.add(crosspoint) } else { _ = @cut.swap_remove(crosspoint) }
-    keys.extend(@owners_of(crosspoint))
+  claim if (old self).knows_its_cuts() {
+    every key: PanelKey { (@lamp(key) == :lit) == @is_busy(key) }
   }
 
-  Map.of(keys.keys(), key => (key, @lamp(key)))
+  claim every key: PanelKey {
+    if result.get(key) is some(lamp) {
+      lamp == @lamp(key)
+    } else {
+      not (old @touched_keys).has(key) and @lamp(key) == (old self).lamp(key)
+    }
+  }
+
+  claim identical(self, Board {
+    ..old self,
+    cut: @cut,
+    unchecked: @unchecked,
+    touched_keys: @touched_keys,
+  })
+
+  silenced = @unchecked.keys().filter(path => @is_cut(path) and not @cut.has(path))
+  restored = @unchecked.keys().filter(path => @cut.has(path) and not @is_cut(path))
+  keys = @touched_keys.keys() + (silenced + restored).flat_map(path => @owners_of(path))
+  prove every key: PanelKey, path: Crosspoint {
+    if @hold_of(key, path).priority > 0 and (silenced + restored).has(path) { keys.has(key) }
+  }
+
+  prove every key: PanelKey { keys.has(key) or not @touched_keys.has(key) }
+  prove every path: Crosspoint {
+    silenced.has(path) == (@unchecked.has(path) and @is_cut(path) and not @cut.has(path))
+  }
+
+  prove every path: Crosspoint {
+    restored.has(path) == (@unchecked.has(path) and @cut.has(path) and not @is_cut(path))
+  }
+
+  @cut.extend(silenced)
+  for done, restoring in restored {
+    invariant every path: Crosspoint {
+      @cut.has(path)
+        == (((old @cut).has(path) or silenced.has(path)) and not restored[..done].has(path))
+    }
+
+    _ = @cut.swap_remove(restoring)
+  }
+
+  @unchecked = Set()
+  @touched_keys = Set()
+  prove every path: Crosspoint {
+    @cut.has(path)
+      == if (old @unchecked).has(path) { (old self).is_cut(path) } else { (old @cut).has(path) }
+  }
+
+  prove every path: Crosspoint {
+    @cut.has(path) == (old @cut).has(path) or (silenced + restored).has(path)
+  }
+
+  proof rest_is_unchanged(old self, self, [])
+  prove every key: PanelKey { keys.has(key) or @lamp(key) == (old self).lamp(key) }
+  prove if (old self).knows_its_cuts() { @knows_its_cuts() }
+  proof lamps_show_busy_keys(self)
+  Map.of(keys, key => (key, @lamp(key)))
 }
 
 // A key's lamp, by the crosspoints that were cut when the lamps were last taken.
 pub fn Board.lamp(self, key: PanelKey) -> Lamp {
+  claim (result == :lit) == any crosspoint: Crosspoint {
+    @hold_of(key, crosspoint).priority > 0 and @cut.has(crosspoint)
+  }
+
   if @bids_of(key).any(bid => @cut.has(bid.crosspoint)) { :lit } else { :dark }
 }
 
 fn Board.is_cut(self, crosspoint: Crosspoint) -> Bool {
+  claim result
+    == (@level(crosspoint) == :off and any key: PanelKey { @hold_of(key, crosspoint).priority > 0 })
+
+  proof top_is_highest(self, crosspoint.destination)
   @ranks.top(crosspoint.destination) > 0
     and @holds_on(crosspoint).any(hold => hold.priority > 0)
     and @level(crosspoint) == :off
 }
 
 fn Board.owners_of(self, crosspoint: Crosspoint) -> List<PanelKey> {
+  claim every key: PanelKey { @hold_of(key, crosspoint) == Hold {} or result.has(key) }
+
   point = @points.find(crosspoint) else return []
   @holds.lefts_of(point).map(press => @presses.name_of(press))
 }
@@ -279,6 +373,7 @@ pub fn Board.level(self, crosspoint: Crosspoint) -> Level {
 
   holds = @holds_on(crosspoint)
   top = @ranks.top(crosspoint.destination)
+  proof top_is_highest(self, crosspoint.destination)
   is_held_up = holds.any(hold => hold.is_routed or (hold.priority > 0 and hold.priority == top))
   if not @standing.has(crosspoint) and not is_held_up { return :off }
   if holds.max_by(hold => hold.duck) is some(deepest) and deepest.duck > 0 {
@@ -326,6 +421,25 @@ pub spec fn Board.outranks(self, destination: Str, priority: Int) -> Bool {
   }
 }
 
+// A key is busy while it holds an outranked interrupt whose crosspoint is therefore off.
+pub spec fn Board.is_busy(self, key: PanelKey) -> Bool {
+  any crosspoint: Crosspoint {
+    priority = @hold_of(key, crosspoint).priority
+    priority > 0 and @outranks(crosspoint.destination, priority) and @level(crosspoint) == :off
+  }
+}
+
+// `cut` is right about each crosspoint that isn't waiting to be checked.
+pub spec fn Board.knows_its_cuts(self) -> Bool {
+  every crosspoint: Crosspoint {
+    @unchecked.has(crosspoint) or @cut.has(crosspoint) == @is_cut(crosspoint)
+  }
+}
+
+spec fn Board.holds_bid(self, bid: Bid) -> Bool {
+  @hold_of(bid.key, bid.crosspoint).priority == bid.priority
+}
+
 pub spec fn Board.has_same_holds(self, before: Board, key: PanelKey) -> Bool {
   every crosspoint: Crosspoint { @hold_of(key, crosspoint) == before.hold_of(key, crosspoint) }
 }
@@ -338,4 +452,70 @@ pub spec fn Board.waiting(self, key: PanelKey) -> [Cue] {
 
 pub spec fn Board.has_same_press(self, before: Board, key: PanelKey) -> Bool {
   @is_held(key) == before.is_held(key) and @waiting(key) == before.waiting(key)
+}
+
+// The ranks' top is the highest priority that any key holds into a destination.
+proof fn top_is_highest(board: Board, destination: Str) {
+  spec top = board.ranks.top(destination)
+
+  claim every key: PanelKey, crosspoint: Crosspoint {
+    if crosspoint.destination == destination { board.hold_of(key, crosspoint).priority <= top }
+  } by {
+    priority = board.hold_of(key, crosspoint).priority
+    prove if priority > 0 { board.ranks.has(Bid { key, crosspoint, priority }) }
+  }
+
+  claim every priority: Priority { board.outranks(destination, priority) == (priority < top) }
+}
+
+// A crosspoint is as it was if its holds are, and none of its interrupts has won or lost.
+proof fn rest_is_unchanged(before: Board, after: Board, changed: [Crosspoint]) {
+  require identical(after.standing, before.standing)
+  require after.ranks.differs_only_at(before.ranks, changed)
+  require every key: PanelKey, crosspoint: Crosspoint {
+    changed.has(crosspoint) or after.hold_of(key, crosspoint) == before.hold_of(key, crosspoint)
+  }
+
+  claim every crosspoint: Crosspoint {
+    changed.has(crosspoint)
+      or (after.level(crosspoint) == before.level(crosspoint)
+        and after.is_cut(crosspoint) == before.is_cut(crosspoint))
+  }
+
+  prove every key: PanelKey, crosspoint: Crosspoint {
+    if not changed.has(crosspoint) {
+      after.holds_up(key, crosspoint) == before.holds_up(key, crosspoint)
+    }
+  } by {
+    top_is_highest(before, crosspoint.destination)
+    top_is_highest(after, crosspoint.destination)
+    priority = before.hold_of(key, crosspoint).priority
+    prove if priority > 0 {
+      bid = Bid { key, crosspoint, priority }
+      before.ranks.has(bid)
+        and after.ranks.has(bid)
+        and after.ranks.is_winning(bid) == before.ranks.is_winning(bid)
+    }
+  }
+}
+
+// An interrupt's crosspoint can only be off if it's outranked.
+proof fn lamps_show_busy_keys(board: Board) {
+  require board.unchecked.is_empty()
+  claim if board.knows_its_cuts() {
+    every key: PanelKey { (board.lamp(key) == :lit) == board.is_busy(key) }
+  }
+
+  prove every key: PanelKey, crosspoint: Crosspoint {
+    priority = board.hold_of(key, crosspoint).priority
+    if priority > 0 {
+      board.is_cut(crosspoint) == (board.level(crosspoint) == :off)
+        and (board.level(crosspoint) != :off or board.outranks(crosspoint.destination, priority))
+    }
+  } by {
+    prove board.holds_up(key, crosspoint)
+      == (board.hold_of(key, crosspoint).is_routed
+        or (board.hold_of(key, crosspoint).priority > 0
+          and not board.outranks(crosspoint.destination, board.hold_of(key, crosspoint).priority)))
+  }
 }

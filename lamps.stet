@@ -23,6 +23,14 @@ NoLamps is Lamps {
 
 // Keeps the lamps up to date until it's canceled.
 fn drive_lamps(edit mirror: LampMirror, changed: Notify) {
+  // Each update, even a retry, is of lamps that were read for it, and never in the middle of a
+  // batch.
+  claim before update_lamps(_) {
+    catch_up_lamps called and after update_lamps(_) returned _ { catch_up_lamps called }
+  }
+
+  claim before catch_up_lamps(_) { last Firing.is_idle returned true }
+
   while changed.wait_until(forever, () => Firing.is_idle()) and not tasks.is_canceled() {
     _ = catch_up_lamps(edit mirror)
     timeout = if update_lamps(edit mirror) { forever } else { retry_delay }
@@ -31,10 +39,41 @@ fn drive_lamps(edit mirror: LampMirror, changed: Notify) {
 }
 
 // Tells the mirror of the lamps that may have changed. Returns true if any has.
-fn catch_up_lamps(edit mirror: LampMirror) -> Bool { mirror.want(Desk.take_lamps()) }
+fn catch_up_lamps(edit mirror: LampMirror) -> Bool {
+  claim Desk.take_lamps.calls.size == 1
+  claim last Desk.take_lamps returned lamps and every key: PanelKey {
+    mirror.wanted(key) == (lamps.get(key) else (old mirror).wanted(key))
+  }
+
+  mirror.want(Desk.take_lamps())
+}
 
 // Sends the lamps what they lack. Returns true if they're known to have it all.
 fn update_lamps(edit mirror: LampMirror) -> Bool {
+  claim result == every key: PanelKey { mirror.level(key) == mirror.wanted(key) }
+  claim every key: PanelKey { mirror.wanted(key) == (old mirror).wanted(key) }
+
+  // A call has all that's lacking and nothing else.
+  claim before set_lamps(lamps) {
+    every key: PanelKey {
+      lamp = (old mirror).wanted(key)
+      lamps.get(key) == if (old mirror).level(key) != lamp { some(lamp) } else { none }
+    }
+  }
+
+  // A change counts as made only on the driver's word.
+  claim every key: PanelKey {
+    lamp = (old mirror).wanted(key)
+    before = (old mirror).level(key)
+    if before == lamp or last set_lamps returned :done {
+      mirror.level(key) == lamp
+    } else if last set_lamps returned :refused(refused) {
+      mirror.level(key) == if refused.has(key) { before } else { some(lamp) }
+    } else {
+      mirror.level(key) is none
+    }
+  }
+
   changes = mirror.changes()
   if changes.is_empty() { return true }
 
@@ -49,12 +88,19 @@ fn update_lamps(edit mirror: LampMirror) -> Bool {
 
 // A panic in the driver is logged, and stops only this call.
 fn set_lamps(changes: Map<PanelKey, Lamp>) -> Lamps.set {
+  claim before Lamps.set(lamps) { identical(lamps, changes) }
+  claim result == :unconfirmed or any Lamps.set returned answer { identical(answer, result) }
+
   tasks.isolated(() => Lamps.set(changes)) catch _ { :unconfirmed }
 }
 
 // Shows the busy keys until `ended` is woken or the task is canceled, and then tries once to darken
 // each lamp that may be lit.
 fn run_lamps(changed: Notify, ended: Notify) {
+  // Of the shared record, the lamps change only their own part.
+  claim never uses Desk except [Desk.take_lamps]
+  claim never uses Firing except [Firing.is_idle]
+
   var mirror = LampMirror.new()
   tasks.cancel_on_wake(ended, () => drive_lamps(edit mirror, changed))
   mirror.want_only(Map())

@@ -1,27 +1,104 @@
 // The harms that must never happen, stated by what people hear. This file is only here for its
 // proofs, and the package's users can't import it.
 
-import ./board { Board, Cue }
-import ./mirror { MatrixMirror }
-import ./terms { Crosspoint, Decibels, PanelKey }
+import ./board { Board, Cue, Hold }
+import ./mirror { LampMirror, MatrixMirror }
+import ./terms { Crosspoint, Decibels, PanelKey, Priority }
 
-// A release cuts a route unless it's standing or another key holds it, and cuts no other.
+// After a release, a crosspoint is up just if it's standing, or another key routes it, or another
+// key's interrupt there is outranked by none that's left. So a released interrupt is neither heard
+// nor keeps anyone out.
 pub fn release_cuts_only_its_own(edit board: Board, key: PanelKey, path: Crosspoint) {
-  spec is_held_otherwise = (old board).standing.has(path)
-    or any other: PanelKey { other != key and (old board).hold_of(other, path).is_routed }
+  spec is_held_otherwise = (old board).standing.has(path) or any other: PanelKey {
+    hold = (old board).hold_of(other, path)
+    other != key
+      and (hold.is_routed
+        or (hold.priority > 0 and every rival: PanelKey, way: Crosspoint {
+          rival == key
+            or way.destination != path.destination
+            or (old board).hold_of(rival, way).priority <= hold.priority
+        }))
+  }
 
   claim (board.level(path) != :off) == is_held_otherwise
 
   board.release(key)
 }
 
-// A key doesn't change what's heard on a crosspoint that it never touched.
+// A key doesn't change what's heard on a crosspoint that it never touched, except that its release
+// may bring on one that's off, into a destination that it interrupted.
 pub fn release_leaves_the_rest(edit board: Board, key: PanelKey, path: Crosspoint) {
-  spec hold = (old board).hold_of(key, path)
+  spec may_hand_back = (old board).level(path) == :off and any way: Crosspoint {
+    way.destination == path.destination and (old board).hold_of(key, way).priority > 0
+  }
 
-  claim if not hold.is_routed and hold.duck == 0 { board.level(path) == (old board).level(path) }
+  claim if (old board).hold_of(key, path) == Hold {} and not may_hand_back {
+    board.level(path) == (old board).level(path)
+  }
 
   board.release(key)
+  prove every other: PanelKey {
+    board.holds_up(other, path) or other == key or not (old board).holds_up(other, path)
+  }
+
+  prove every other: PanelKey {
+    may_hand_back or (old board).level(path) != :off or not board.holds_up(other, path)
+  }
+
+  proof only_ducks_set_a_level(old board, board, path)
+}
+
+// However many keys interrupt an earpiece, they never all lose: the most urgent is heard.
+pub proof fn the_most_urgent_is_heard(board: Board, key: PanelKey, path: Crosspoint) {
+  require board.hold_of(key, path).priority > 0
+  require every rival: PanelKey, way: Crosspoint {
+    way.destination != path.destination
+      or board.hold_of(rival, way).priority <= board.hold_of(key, path).priority
+  }
+
+  claim board.level(path) != :off
+}
+
+// Nobody is heard on top of a more urgent interrupt, unless their route has no rank.
+pub proof fn nobody_talks_over(board: Board, key: PanelKey, urgent: Crosspoint, path: Crosspoint) {
+  require path.destination == urgent.destination and not board.standing.has(path)
+  require board.hold_of(key, urgent).priority > 0
+  require every other: PanelKey {
+    hold = board.hold_of(other, path)
+    not hold.is_routed and hold.priority < board.hold_of(key, urgent).priority
+  }
+
+  claim board.level(path) == :off
+}
+
+// An interrupt changes nothing in another earpiece, and cuts no ordinary or standing route.
+pub fn interrupt_cuts_only_its_rivals(
+  edit board: Board,
+  key: PanelKey,
+  urgent: Crosspoint,
+  priority: Priority,
+  path: Crosspoint,
+) {
+  require board.is_held(key)
+  spec has_no_rank = (old board).standing.has(path)
+    or any other: PanelKey { (old board).hold_of(other, path).is_routed }
+
+  claim if has_no_rank or path.destination != urgent.destination {
+    board.level(path) == (old board).level(path)
+  }
+
+  board.apply(key, :interrupt(urgent, priority))
+  prove every other: PanelKey {
+    board.hold_of(other, path).is_routed == (old board).hold_of(other, path).is_routed
+      and board.hold_of(other, path).duck == (old board).hold_of(other, path).duck
+  }
+
+  prove every other: PanelKey {
+    path.destination == urgent.destination
+      or board.holds_up(other, path) == (old board).holds_up(other, path)
+  }
+
+  proof only_ducks_set_a_level(old board, board, path)
 }
 
 // With every key up, only the standing routes are heard, at full level, and no step is to come.
@@ -34,7 +111,7 @@ pub proof fn all_keys_up(board: Board, path: Crosspoint) {
 // No step of an earlier press fires after its release, even if the key is pressed again.
 pub fn press_again(edit board: Board, key: PanelKey, cues: [Cue]) {
   claim board.waiting(key) == cues
-  claim every path: Crosspoint { not board.hold_of(key, path).is_routed }
+  claim every path: Crosspoint { board.hold_of(key, path) == Hold {} }
 
   board.release(key)
   _ = board.press(key, cues)
@@ -51,6 +128,21 @@ pub fn duck_opens_and_cuts_nothing(
   claim (board.level(path) == :off) == ((old board).level(path) == :off)
 
   board.apply(key, :duck(ducked, depth))
+  prove every other: PanelKey, way: Crosspoint {
+    board.hold_of(other, way).priority == (old board).hold_of(other, way).priority
+  }
+
+  prove every other: PanelKey {
+    board.holds_up(other, path) == (old board).holds_up(other, path)
+  }
+}
+
+proof fn only_ducks_set_a_level(before: Board, after: Board, path: Crosspoint) {
+  claim if (after.level(path) == :off) == (before.level(path) == :off) and every key: PanelKey {
+    after.hold_of(key, path).duck == before.hold_of(key, path).duck
+  } {
+    after.level(path) == before.level(path)
+  }
 }
 
 // The mirror wants the board's level for each crosspoint, or else has yet to hear of it.
@@ -75,5 +167,33 @@ pub fn one_update_settles(edit mirror: MatrixMirror, edit board: Board, path: Cr
   claim mirror.level(path) == (old board).level(path)
 
   _ = mirror.want(board.take_touched())
+  mirror.confirm(Set())
+}
+
+// The lamps' mirror wants the board's lamp for each key, or else has yet to hear of it.
+spec fn lamps_follow(mirror: LampMirror, board: Board) -> Bool {
+  board.knows_its_cuts() and every key: PanelKey {
+    board.touched_keys.has(key) or mirror.wanted(key) == board.lamp(key)
+  }
+}
+
+pub fn new_lamps_follow(standing: Set<Crosspoint>) -> (LampMirror, Board) {
+  claim lamps_follow(result.0, result.1)
+
+  (LampMirror.new(), Board.new(standing))
+}
+
+// That's kept true in the same way. So after one confirmed update, nobody talks on unheard with a
+// dark lamp, and nobody whose interrupts are all heard has a lit one.
+pub fn one_update_settles_the_lamps(edit mirror: LampMirror, edit board: Board, key: PanelKey) {
+  proved require lamps_follow(mirror, board)
+  spec is_unheard = any path: Crosspoint {
+    (old board).hold_of(key, path).priority > 0 and (old board).level(path) == :off
+  }
+
+  claim lamps_follow(mirror, board)
+  claim mirror.level(key) == some(if is_unheard { :lit } else { :dark })
+
+  _ = mirror.want(board.take_lamps())
   mirror.confirm(Set())
 }

@@ -20,17 +20,69 @@ pub type Ranks {
   bids: Map<Tier, Set<Bid>> = Map(),
   ladders: Map<Text, SortedMap<Int, ()>> = Map(),  // The priorities in use at each destination.
 }
+  // Each tier has just its own bids, and is kept only while it has some.
+  claim every tier, equals in @bids {
+    not equals.is_empty() and every bid in equals { bid.tier() == tier }
+  }
 
-pub fn Ranks.new() -> Ranks { Ranks {} }
+  // The ladders have just the tiers that are kept.
+  claim every _, ladder in @ladders { ladder.is_valid() }
+  claim every tier: Tier {
+    @bids.has(tier)
+      == (@ladders.get(tier.destination) is some(ladder) and ladder.has(tier.priority))
+  }
+
+pub fn Ranks.new() -> Ranks {
+  claim every bid: Bid { not result.has(bid) }
+
+  Ranks {}
+}
+
+pub spec fn Ranks.has(self, bid: Bid) -> Bool {
+  opaque
+
+  @bids.get(bid.tier()) is some(equals) and equals.has(bid)
+}
+
+// The bid is held, and nothing outranks it.
+pub spec fn Ranks.is_winning(self, bid: Bid) -> Bool {
+  @has(bid) and bid.priority == @top(bid.crosspoint.destination)
+}
+
+// A bid that's been held throughout has won or lost only if it's for one of these crosspoints.
+pub spec fn Ranks.differs_only_at(self, before: Ranks, crosspoints: [Crosspoint]) -> Bool {
+  every bid: Bid {
+    if @has(bid) and before.has(bid) {
+      @is_winning(bid) == before.is_winning(bid) or crosspoints.has(bid.crosspoint)
+    }
+  }
+}
 
 // Returns the highest priority into a destination, or 0 if nobody interrupts it.
 pub fn Ranks.top(self, destination: Str) -> Int {
+  claim every bid: Bid {
+    if @has(bid) and bid.crosspoint.destination == destination { bid.priority <= result }
+  }
+
+  claim result == 0 or any bid: Bid {
+    @has(bid) and bid.crosspoint.destination == destination and bid.priority == result
+  }
+
   ladder = @ladders.get(destination) else return 0
-  ladder.last()?.key else 0
+  top = ladder.last() else return 0
+  spec tier = Tier { destination, priority: top.key }
+  prove @bids.get(tier) is some(equals)
+    and equals.keys().first() is some(bid)
+    and @has(bid)
+    and bid.tier() == tier
+  top.key
 }
 
 // Adds a bid, and returns the crosspoints of those that it newly outranks.
-pub fn Ranks.add(edit self, bid: Bid) -> List<Crosspoint> {
+fn Ranks.add(edit self, bid: Bid) -> List<Crosspoint> {
+  claim every other: Bid { @has(other) == (other == bid or (old self).has(other)) }
+  claim @differs_only_at(old self, result)
+
   tier = bid.tier()
   top = @top(tier.destination)
   losers = if top < tier.priority { @winners(tier.destination) } else { [] }
@@ -40,7 +92,10 @@ pub fn Ranks.add(edit self, bid: Bid) -> List<Crosspoint> {
 }
 
 // Removes a bid, and returns the crosspoints of those that only it outranked.
-pub fn Ranks.remove(edit self, bid: Bid) -> List<Crosspoint> {
+fn Ranks.remove(edit self, bid: Bid) -> List<Crosspoint> {
+  claim every other: Bid { @has(other) == (other != bid and (old self).has(other)) }
+  claim @differs_only_at(old self, result)
+
   tier = bid.tier()
   edit equals = @bids.get(tier) else return []
   _ = equals.swap_remove(bid)
@@ -53,8 +108,50 @@ pub fn Ranks.remove(edit self, bid: Bid) -> List<Crosspoint> {
   if @top(tier.destination) < tier.priority { @winners(tier.destination) } else { [] }
 }
 
+// Adds a bid in place of the one with an earlier priority, which is 0 if there was none. Returns
+// the crosspoints of those that win or lose by that.
+pub fn Ranks.replace(edit self, bid: Bid, earlier: Int) -> List<Crosspoint> {
+  claim every other: Bid {
+    is_replaced =
+      other.key == bid.key and other.crosspoint == bid.crosspoint and other.priority == earlier
+    @has(other) == (other == bid or ((old self).has(other) and not is_replaced))
+  }
+
+  claim @differs_only_at(old self, result)
+
+  losers = @add(bid)
+  if earlier < 1 or earlier == bid.priority { return losers }
+  losers + @remove(Bid { ..bid, priority: earlier })
+}
+
+// Removes some bids, and returns the crosspoints of those that only they outranked.
+pub fn Ranks.remove_all(edit self, bids: [Bid]) -> List<Crosspoint> {
+  claim every other: Bid {
+    @has(other) == ((old self).has(other) and not bids.has(other))
+  }
+
+  claim @differs_only_at(old self, result)
+
+  var winners = List<Crosspoint>()
+  for done, bid in bids {
+    invariant every other: Bid {
+      @has(other) == ((old self).has(other) and not bids[..done].has(other))
+    }
+
+    invariant @differs_only_at(old self, winners)
+
+    winners.append(@remove(bid))
+  }
+
+  winners
+}
+
 // Returns the crosspoints of the bids into a destination that nothing outranks.
 fn Ranks.winners(self, destination: Str) -> List<Crosspoint> {
+  claim every bid: Bid {
+    if @is_winning(bid) and bid.crosspoint.destination == destination { result.has(bid.crosspoint) }
+  }
+
   equals = @bids.get(Tier { destination, priority: @top(destination) }) else return []
   equals.keys().map(bid => bid.crosspoint)
 }

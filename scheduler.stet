@@ -89,6 +89,10 @@ pub fn run_with_lamps(make_layout: scope fn() -> Layout) fails RunError
   // It also hears of every level that the keys have touched.
   claim never uses Desk.take_touched except [catch_up]
 
+  // The same goes for the lamps' mirror.
+  claim never uses Lamps except [update_lamps, make_layout, Panels.next, Matrix.set]
+  claim never uses Desk.take_lamps except [catch_up_lamps]
+
   // However a run ends, it clears all but the standing routes, or else it fails.
   claim clear_matrix called
   claim if succeeds { clear_matrix never failed }
