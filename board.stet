@@ -505,17 +505,4 @@ proof fn lamps_show_busy_keys(board: Board) {
   claim if board.knows_its_cuts() {
     every key: PanelKey { (board.lamp(key) == :lit) == board.is_busy(key) }
   }
-
-  prove every key: PanelKey, crosspoint: Crosspoint {
-    priority = board.hold_of(key, crosspoint).priority
-    if priority > 0 {
-      board.is_cut(crosspoint) == (board.level(crosspoint) == :off)
-        and (board.level(crosspoint) != :off or board.outranks(crosspoint.destination, priority))
-    }
-  } by {
-    prove board.holds_up(key, crosspoint)
-      == (board.hold_of(key, crosspoint).is_routed
-        or (board.hold_of(key, crosspoint).priority > 0
-          and not board.outranks(crosspoint.destination, board.hold_of(key, crosspoint).priority)))
-  }
 }

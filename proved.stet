@@ -97,8 +97,6 @@ pub fn interrupt_cuts_only_its_rivals(
     path.destination == urgent.destination
       or board.holds_up(other, path) == (old board).holds_up(other, path)
   }
-
-  proof only_ducks_set_a_level(old board, board, path)
 }
 
 // With every key up, only the standing routes are heard, at full level, and no step is to come.

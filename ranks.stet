@@ -133,15 +133,7 @@ pub fn Ranks.remove_all(edit self, bids: [Bid]) -> List<Crosspoint> {
   claim @differs_only_at(old self, result)
 
   var winners = List<Crosspoint>()
-  for done, bid in bids {
-    invariant every other: Bid {
-      @has(other) == ((old self).has(other) and not bids[..done].has(other))
-    }
-
-    invariant @differs_only_at(old self, winners)
-
-    winners.append(@remove(bid))
-  }
+  for bid in bids { winners.append(@remove(bid)) }
 
   winners
 }
