@@ -36,10 +36,10 @@ pub type Board {
   pub readonly touched: Set<Crosspoint>,  // These may have changed since they were last taken.
 
   // The lamps are worked out only when they're taken, so that no step or release waits for that.
-  cut: Set<Crosspoint> = Set(),        // Those that were off despite an interrupt.
+  // With no interrupts there's nothing to note for them, and a show pays almost nothing.
+  cut: Set<Crosspoint> = Set(),  // These were off despite an interrupt, when last checked.
   unchecked: Set<Crosspoint> = Set(),  // These may have joined or left `cut` since.
-  // These have gained or lost an interrupt since.
-  pub readonly touched_keys: Set<PanelKey> = Set(),
+  pub readonly touched_keys: Set<PanelKey> = Set(),  // These keys' lamps may have changed.
 }
   // No crosspoint ever has an owner whose key is up.
   claim @holds.joins(@presses.by_id, @points.by_id)
@@ -192,7 +192,16 @@ pub fn Board.apply(edit self, key: PanelKey, action: Action) {
   }
 
   @touched.extend(changed)
-  @unchecked.extend(changed)
+  if not @ranks.is_empty() { @unchecked.extend(changed) }
+
+  // Only this one hold has changed, so the ranks still match the others.
+  prove every other: PanelKey, crosspoint: Crosspoint {
+    (other == key and crosspoint == action.crosspoint())
+      or @hold_of(other, crosspoint) == (old self).hold_of(other, crosspoint)
+  }
+
+  prove @hold_of(key, action.crosspoint()).priority
+    == if action is :interrupt(_, priority) { priority } else { before.priority }
   proof rest_is_unchanged(old self, self, changed)
 }
 
@@ -204,7 +213,8 @@ pub fn Board.release(edit self, key: PanelKey) {
 
   press = @presses.find(key) else return
   points = @holds.rights_of(press)
-  bids = @bids_of(key)
+  has_interrupts = not @ranks.is_empty()
+  bids = if has_interrupts { @bids_of(key) } else { [] }
   var changed: List<Crosspoint> = points.map(point => @points.name_of(point))
   prove every crosspoint: Crosspoint {
     changed.has(crosspoint) or @hold_of(key, crosspoint) == Hold {}
@@ -216,7 +226,7 @@ pub fn Board.release(edit self, key: PanelKey) {
   }
 
   @touched.extend(changed)
-  @unchecked.extend(changed)
+  if has_interrupts { @unchecked.extend(changed) }
   if not bids.is_empty() { @touched_keys.add(key) }
   @holds.remove_left(press)
   if @presses.at(press).slot(press) is some(slot) { _ = @agenda.remove(slot) }
@@ -279,48 +289,46 @@ pub fn Board.take_lamps(edit self) -> Map<PanelKey, Lamp> {
     touched_keys: @touched_keys,
   })
 
+  if not @unchecked.is_empty() { @check_cuts() }
+  spec checked = self
+  keys = replace(edit @touched_keys, Set())
+  proof rest_is_unchanged(checked, self, [])
+  proof lamps_show_busy_keys(self)
+  Map.of(keys.keys(), key => (key, @lamp(key)))
+}
+
+// Brings `cut` up to date, and notes the owners of each crosspoint that joins it or leaves it.
+fn Board.check_cuts(edit self) {
+  claim @unchecked.is_empty()
+  claim identical(self, Board {
+    ..old self,
+    cut: @cut,
+    unchecked: @unchecked,
+    touched_keys: @touched_keys,
+  })
+
   silenced = @unchecked.keys().filter(path => @is_cut(path) and not @cut.has(path))
   restored = @unchecked.keys().filter(path => @cut.has(path) and not @is_cut(path))
-  keys = @touched_keys.keys() + (silenced + restored).flat_map(path => @owners_of(path))
+  owners = (silenced + restored).flat_map(path => @owners_of(path))
   prove every key: PanelKey, path: Crosspoint {
-    if @hold_of(key, path).priority > 0 and (silenced + restored).has(path) { keys.has(key) }
+    if @hold_of(key, path).priority > 0 and (silenced + restored).has(path) { owners.has(key) }
   }
 
-  prove every key: PanelKey { keys.has(key) or not @touched_keys.has(key) }
   prove every path: Crosspoint {
     silenced.has(path) == (@unchecked.has(path) and @is_cut(path) and not @cut.has(path))
-  }
-
-  prove every path: Crosspoint {
-    restored.has(path) == (@unchecked.has(path) and @cut.has(path) and not @is_cut(path))
+      and restored.has(path) == (@unchecked.has(path) and @cut.has(path) and not @is_cut(path))
   }
 
   @cut.extend(silenced)
-  for done, restoring in restored {
-    invariant every path: Crosspoint {
-      @cut.has(path)
-        == (((old @cut).has(path) or silenced.has(path)) and not restored[..done].has(path))
-    }
-
-    _ = @cut.swap_remove(restoring)
-  }
-
+  for path in restored { _ = @cut.swap_remove(path) }
   @unchecked = Set()
-  @touched_keys = Set()
+  @touched_keys.extend(owners)
   prove every path: Crosspoint {
-    @cut.has(path)
-      == if (old @unchecked).has(path) { (old self).is_cut(path) } else { (old @cut).has(path) }
-  }
-
-  prove every path: Crosspoint {
-    @cut.has(path) == (old @cut).has(path) or (silenced + restored).has(path)
+    @cut.has(path) == (((old @cut).has(path) or silenced.has(path)) and not restored.has(path))
   }
 
   proof rest_is_unchanged(old self, self, [])
-  prove every key: PanelKey { keys.has(key) or @lamp(key) == (old self).lamp(key) }
-  prove if (old self).knows_its_cuts() { @knows_its_cuts() }
-  proof lamps_show_busy_keys(self)
-  Map.of(keys, key => (key, @lamp(key)))
+  prove every key: PanelKey { owners.has(key) or @lamp(key) == (old self).lamp(key) }
 }
 
 // A key's lamp, by the crosspoints that were cut when the lamps were last taken.
@@ -335,6 +343,7 @@ pub fn Board.lamp(self, key: PanelKey) -> Lamp {
 fn Board.is_cut(self, crosspoint: Crosspoint) -> Bool {
   claim result
     == (@level(crosspoint) == :off and any key: PanelKey { @hold_of(key, crosspoint).priority > 0 })
+  claim not (result and @ranks.is_empty())
 
   proof top_is_highest(self, crosspoint.destination)
   @ranks.top(crosspoint.destination) > 0

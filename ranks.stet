@@ -38,6 +38,14 @@ pub fn Ranks.new() -> Ranks {
   Ranks {}
 }
 
+pub fn Ranks.is_empty(self) -> Bool {
+  claim if result {
+    every bid: Bid { not @has(bid) }
+  }
+
+  @bids.is_empty()
+}
+
 pub spec fn Ranks.has(self, bid: Bid) -> Bool {
   opaque
 
