@@ -1,8 +1,8 @@
 // Whatever goes wrong with the lamps, the show is as it would be without them. The times are those
 // of NOTES.md, written out so that a change to the code's own is noticed.
 
-import intercom { Crosspoint, KeyEvents, Lamp, Lamps, Level, Matrix, PanelKey }
-import intercom { press, rehearse, release, run, run_with_lamps, wait }
+import intercom { Crosspoint, KeyEvents, Lamp, Lamps, Level, Matrix, PanelKey, Panels }
+import intercom { after, at_once, interrupt, press, rehearse, release, run, run_with_lamps, wait }
 import sim
 import tasks
 import ./gallery { director, gallery, heard_by, producer, to_presenter }
@@ -221,6 +221,49 @@ test "a matrix that can't be cleared doesn't keep the lamps lit" {
 test "a run that ends as it begins doesn't wait for the lamps, or call them" {
   KeyEvents.send(:closed)
   simulate(only: [], () => run_with_lamps(gallery))
+  expect Lamps.set never called
+}
+
+test "a lamp driver that runs out of memory doesn't end the run either" {
+  simulate(replay: "task_panic(Lamps.set, 1)", () => rehearse(gallery, () => {
+    take_over()
+    expect not Lamps.is_lit(producer)
+
+    wait(250ms)
+    expect Lamps.is_lit(producer)
+  }))
+}
+
+test "a run that the panels' driver ends by a panic darkens the lamps too" {
+  sim.allow_panics(1)
+  with Panels = PanickyPanels {} { expect rehearse(gallery, take_over) fails :crashed }
+  expect Lamps.set.calls.map(call => call.args.lamps.get(producer)) == [some(Lamp.lit), some(:dark)]
+}
+
+type PanickyPanels {}
+
+PanickyPanels is Panels {
+  fn next(self) -> Panels.next {
+    event = Panels.next()
+    if event == :closed { panic("a bug in the importer's driver") }
+    event
+  }
+}
+
+test "the lamps never show half of a batch, even if one of its steps panics" {
+  sim.allow_panics(1)
+  delay = each(0ms, 100ms)
+  expect rehearse(() => {
+    var layout = gallery()
+    layout.assign(director, [
+      after(delay, () => [interrupt("director", "presenter", 2)]),
+      at_once(() => panic("a bug in the importer's code")),
+      at_once(() => [interrupt("director", "presenter", 1)]),
+    ])
+
+    layout
+  }, take_over) fails :crashed
+
   expect Lamps.set never called
 }
 

@@ -1,7 +1,7 @@
 // Plays generated key presses on generated layouts, and compares the matrix and the lamps with a
 // plain model.
 
-import intercom { Crosspoint, Lamps, Layout, Level, Matrix, PanelKey, after, run_with_lamps }
+import intercom { Crosspoint, Lamp, Lamps, Layout, Level, Matrix, PanelKey, after, run_with_lamps }
 import intercom { press, rehearse, release, wait }
 import sim
 import tasks
@@ -136,7 +136,9 @@ fn expect_model_levels(lines: [Line], held_for: Map<Button, Int>) {
       expect Matrix.level(source.name, channel.name) == expected
     }
   }
+}
 
+fn expect_model_lamps(lines: [Line], held_for: Map<Button, Int>) {
   for button in Button.all {
     expect Lamps.is_lit(key_of(button)) == is_busy(lines, held_for, button)
   }
@@ -153,6 +155,7 @@ test "the matrix and the lamps always agree with the model" (
       for event in events {
         play(event, edit held_for)
         expect_model_levels(lines, held_for)
+        expect_model_lamps(lines, held_for)
       }
     },
   )
@@ -203,10 +206,64 @@ test "a slow matrix that makes only some changes settles on the model's levels" 
       for event in events { play(event, edit held_for) }
       pass_time(settling_ticks, edit held_for)
       expect_model_levels(lines, held_for)
+      expect_model_lamps(lines, held_for)
 
       for button in Button.all { play(:release(button), edit held_for) }
       pass_time(settling_ticks, edit held_for)
       expect_model_levels(lines, held_for)
+      expect_model_lamps(lines, held_for)
+    },
+  )
+}
+
+// A call that takes a while and skips some lamps. Then it says which, or panics.
+data LampMishap { takes: Ticks, skipped: List<Button>, panics: Bool }
+
+type LampMishaps = List<LampMishap> where it.size <= 20
+
+type ErraticLamps { mishaps: LampMishaps }
+
+ErraticLamps is Lamps {
+  fn set(self, lamps: Map<PanelKey, Lamp>) -> Lamps.set {
+    mishap = @mishaps.get(Lamps.set.calls.size) else return Lamps.set(lamps)
+    _ = tasks.sleep(tick * mishap.takes)
+
+    var made = copy lamps
+    made.retain((key, _) => not mishap.skipped.map(key_of).has(key))
+    if Lamps.set(made) is not :done { return :unconfirmed }
+    if mishap.panics { panic("a bug in the importer's driver") }
+    :refused(Set.of(lamps.keys().filter(key => not made.has(key))))
+  }
+}
+
+// Every key begins by interrupting the same earpiece, so that most shows have busy keys.
+fn contest() -> List<Line> {
+  Button.all.map(button => {
+    source: Source = if button.panel == "director" { :mic } else { :phone }
+    Line { button, delay: 0, deeds: [:interrupt(source, :sound, 1 + Int(button) % 3)] }
+  })
+}
+
+test "erratic lamps never hold up the matrix, and settle on the model's busy keys" (
+  more_lines: List<Line>,
+  events: List<Event>,
+  mishaps: LampMishaps,
+) {
+  lines = contest() + more_lines
+  sim.allow_panics(mishaps.size)
+  sim.set_max_delay(0ms)
+  tasks.cancel_when(
+    () => with Lamps = ErraticLamps { mishaps } { run_with_lamps(() => layout_of(lines)) },
+    () => {
+      var held_for = Map<Button, Int>()
+      for event in Button.all.map(button => Event.press(button)) + events {
+        play(event, edit held_for)
+        expect_model_levels(lines, held_for)
+      }
+
+      // There's time for every step, and then for every mishap to be retried.
+      pass_time(3 * lines.size + 6 * (mishaps.size + 1), edit held_for)
+      expect_model_lamps(lines, held_for)
     },
   )
 }
