@@ -1,7 +1,9 @@
 # Notes
 
 ## Open questions
-None.
+- Is it enough that a slow lamp driver is one that waits? All tasks share a thread, so a driver that
+  computes or blocks holds up the show, and one that ignores a cancel holds up the run's end. Stet
+  can't stop either. README.md tells importers so.
 
 ## What must always hold
 1. Releasing my key takes down what my press set up, and nothing else.
@@ -51,10 +53,11 @@ None.
 - When the winner lets go, the highest that are still held come on, and no step runs again. A
   takeover or a handback is one call to the matrix. The end of a run hands nothing back.
 - Ordinary and standing routes have no rank, and keep up a crosspoint whose interrupt is outranked.
-- If a press interrupts on one crosspoint twice, the later priority replaces the earlier, up or down.
+- If a press interrupts on one crosspoint twice, the later priority replaces the earlier.
 - A key is busy while it holds an outranked interrupt whose crosspoint is therefore off.
 - Lamps start dark, and are sent only their latest states. As with the matrix, a call has 2 s, and a
   missed change is sent again after 250 ms, or sooner with the next change. A driver's panic is
   logged, and counts as a call with no answer.
 - A run that's ending tries once, for up to 2 s, to darken the lamps that may be lit. It does so
   while it clears the matrix, and doesn't report a lamp that it couldn't darken.
+- A panic in the matrix's driver leaves the lamps as they were, as it does the matrix.

@@ -29,6 +29,7 @@ fn drive_lamps(edit mirror: LampMirror, changed: Notify) {
     catch_up_lamps called and after update_lamps(_) returned _ { catch_up_lamps called }
   }
 
+  claim never uses Mirror.want except [catch_up_lamps]
   claim before catch_up_lamps(_) { last Firing.is_idle returned true }
 
   while changed.wait_until(forever, () => Firing.is_idle()) and not tasks.is_canceled() {
