@@ -1,9 +1,10 @@
 # Notes
 
 ## Open questions
-- Is it enough that a slow lamp driver is one that waits? All tasks share a thread, so a driver that
-  computes or blocks holds up the show, and one that ignores a cancel holds up the run's end. Stet
-  can't stop either. README.md tells importers so.
+- Should a mute also silence a key's route or interrupt on that same crosspoint? "A muted route is
+  sent as off" would break rules 2 and 8 there, so for now it doesn't: the mute takes away only the
+  standing route. So a key that routes the commentator to air puts him on air, even while he's
+  keying the producer. README.md warns importers.
 
 ## What must always hold
 1. Releasing my key takes down what my press set up, and nothing else.
@@ -20,7 +21,9 @@
 9. An interrupt whose key I've released never comes on later, and never keeps anyone else out.
 10. Once things settle, my lamp is lit exactly when my key is busy.
 11. A lamp driver that's slow, down or panics never delays or changes the audio, a step or a
-    release, and never ends the run or makes it fail.
+    release, and never ends the run or makes it fail. A slow driver is one that waits.
+12. A standing route that I've muted comes back once no held key mutes it.
+13. A mute never opens a route, and changes no other crosspoint.
 
 ## Other rules
 - A press shares a route that's already up, and the last key to let go takes it down.
@@ -45,16 +48,30 @@
   keeps trying for 4 s.
 - If the matrix couldn't be cleared, the run fails with `:not_cleared`, whatever else went wrong.
   A step's panic is reported as `:crashed` when the run ends, unless there's another error.
-- Standing routes are put up when a run starts, and left up when it ends.
+- Standing routes are put up when a run starts, and left up when it ends. That puts back the muted
+  ones, and one that the matrix won't confirm is reported as `:not_cleared`.
+- A mute turns a standing route off from when its step fires until its key's release, however it's
+  ducked. The ducks are kept, so it comes back at the deepest that's still held.
+- Muting twice in one press is the same as once. Muting a crosspoint that has no standing route does
+  nothing, even if a key routes it.
+- A mute goes in the same call as its step's other changes, and ends in the same call as the rest of
+  its key's release.
+- A muted crosspoint is still up while a held key has an ordinary route there, or an interrupt that
+  isn't outranked.
 - An interrupt's priority is a whole number from 1 up. It's outranked while any held key, even its
   own, holds a higher one into the same destination. Equals are heard together.
 - An interrupt ranks from when its step fires until its key's release, whatever the matrix has
-  confirmed. An outranked key keeps its interrupt, its ducks apply, and its steps go on firing.
+  confirmed. An outranked key keeps its interrupt, its ducks and mutes apply, and its steps go on
+  firing.
 - When the winner lets go, the highest that are still held come on, and no step runs again. A
   takeover or a handback is one call to the matrix. The end of a run hands nothing back.
-- Ordinary and standing routes have no rank, and keep up a crosspoint whose interrupt is outranked.
+- Ordinary routes, standing routes and mutes have no rank. An ordinary route, or a standing one that
+  isn't muted, keeps up a crosspoint whose interrupt is outranked.
 - If a press interrupts on one crosspoint twice, the later priority replaces the earlier.
-- A key is busy while it holds an outranked interrupt whose crosspoint is therefore off.
+- A key is busy while it holds an outranked interrupt whose crosspoint is therefore off. That
+  includes one on a standing route that's muted. A mute alone makes nobody busy.
+- All tasks share a thread. So a lamp driver that computes or blocks holds up the show, and one that
+  ignores a cancel holds up the run's end. README.md has to warn importers of that.
 - Lamps start dark, and are sent only their latest states. As with the matrix, a call has 2 s, and a
   missed change is sent again after 250 ms, or sooner with the next change. A driver's panic is
   logged, and counts as a call with no answer.
