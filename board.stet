@@ -24,10 +24,10 @@ type Point {}
 
 // What one press asks of one crosspoint. A duck of 0 dB is no duck, and a priority of 0 is no
 // interrupt. Only an ordinary route sets `is_routed`.
-pub data Hold { is_routed: Bool = false, duck: Int = 0, priority: Int = 0 }
+pub data Hold { is_routed: Bool = false, duck: Int = 0, priority: Int = 0, is_muted: Bool = false }
 
 pub type Board {
-  pub readonly standing: Set<Crosspoint>,  // These are up with or without an owner.
+  pub readonly standing: Set<Crosspoint>,  // These need no owner to be up, but can be muted.
   presses: NamedIdMap<PanelKey, Press> = NamedIdMap.new(),
   points: NamedIdMap<Crosspoint, Point> = NamedIdMap.new(),
   holds: ManyToMany<Press, Point, Hold> = ManyToMany.new(),
@@ -168,6 +168,7 @@ pub fn Board.apply(edit self, key: PanelKey, action: Action) {
     :route(crosspoint) => @hold_of(key, crosspoint) == Hold { ..before, is_routed: true }
     :duck(crosspoint, depth) => @hold_of(key, crosspoint) == Hold { ..before, duck: depth }
     :interrupt(crosspoint, priority) => @hold_of(key, crosspoint) == Hold { ..before, priority }
+    :mute(crosspoint) => @hold_of(key, crosspoint) == Hold { ..before, is_muted: true }
   }
 
   claim every other: PanelKey { @has_same_press(old self, other) }
@@ -189,6 +190,7 @@ pub fn Board.apply(edit self, key: PanelKey, action: Action) {
       changed.append(@ranks.replace(Bid { key, crosspoint, priority }, earlier))
       @touched_keys.add(key)
     }
+    :mute(_) => hold.is_muted = true
   }
 
   @touched.extend(changed)
@@ -367,10 +369,11 @@ pub fn Board.levels(self) -> Map<Crosspoint, Level> {
   Map.of(in_use, crosspoint => (crosspoint, @level(crosspoint)))
 }
 
-// A crosspoint is up if it's standing or any press holds it up, and then its deepest duck applies.
+// A crosspoint is up if it's standing and no press mutes it, or if any press holds it up. Then its
+// deepest duck applies.
 pub fn Board.level(self, crosspoint: Crosspoint) -> Level {
   claim (result != :off)
-    == (@standing.has(crosspoint) or any key: PanelKey { @holds_up(key, crosspoint) })
+    == (@stands(crosspoint) or any key: PanelKey { @holds_up(key, crosspoint) })
   claim if result == :on {
     every key: PanelKey { @hold_of(key, crosspoint).duck <= 0 }
   }
@@ -384,7 +387,8 @@ pub fn Board.level(self, crosspoint: Crosspoint) -> Level {
   top = @ranks.top(crosspoint.destination)
   proof top_is_highest(self, crosspoint.destination)
   is_held_up = holds.any(hold => hold.is_routed or (hold.priority > 0 and hold.priority == top))
-  if not @standing.has(crosspoint) and not is_held_up { return :off }
+  stands = @standing.has(crosspoint) and not holds.any(hold => hold.is_muted)
+  if not stands and not is_held_up { return :off }
   if holds.max_by(hold => hold.duck) is some(deepest) and deepest.duck > 0 {
     :ducked(deepest.duck)
   } else {
@@ -415,6 +419,11 @@ pub spec fn Board.hold_of(self, key: PanelKey, crosspoint: Crosspoint) -> Hold {
   press = @presses.find(key) else return Hold {}
   point = @points.find(crosspoint) else return Hold {}
   @holds.get(press, point) else Hold {}
+}
+
+// The crosspoint has a standing route, which no key mutes.
+pub spec fn Board.stands(self, crosspoint: Crosspoint) -> Bool {
+  @standing.has(crosspoint) and every key: PanelKey { not @hold_of(key, crosspoint).is_muted }
 }
 
 // A key holds a crosspoint up by an ordinary route, or by an interrupt that isn't outranked.

@@ -1,7 +1,7 @@
-// Runs the macros on an intercom's panel keys. Pressing a key starts its macro, whose steps route
-// and duck audio in a crosspoint matrix. Releasing the key cancels the steps that haven't fired,
-// and takes down whatever no other key still holds. An urgent interrupt can take over an earpiece,
-// and a busy lamp shows whoever it cuts out.
+// Runs the macros on an intercom's panel keys. Pressing a key starts its macro, whose steps route,
+// duck and mute audio in a crosspoint matrix. Releasing the key cancels the steps that haven't
+// fired, and takes down whatever no other key still holds. An urgent interrupt can take over an
+// earpiece, and a busy lamp shows whoever it cuts out.
 
 pub module
 

@@ -31,6 +31,10 @@ pub fn duck(source: Str, destination: Str, depth: Decibels) -> Action {
   :duck(Crosspoint { source, destination }, depth)
 }
 
+// Turns a standing route off, however it's ducked. It does nothing where there's no standing route,
+// and it doesn't cut a key's route or interrupt, even on the same crosspoint.
+pub fn mute(source: Str, destination: Str) -> Action { :mute(Crosspoint { source, destination }) }
+
 pub type Layout { macros: Map<PanelKey, List<Step>> = Map(), standing: Set<Crosspoint> = Set() }
 
 pub fn Layout.new() -> Layout { Layout {} }
@@ -48,7 +52,7 @@ pub fn Layout.assign(edit self, key: PanelKey, take steps: List<Step>) {
 }
 
 // Adds a standing route, such as a program feed. It's up from the start, and no release takes it
-// down, though a macro can duck it.
+// down, though a macro can duck it or mute it.
 pub fn Layout.keep_up(edit self, source: Str, destination: Str) {
   claim every path: Crosspoint {
     @standing.has(path)

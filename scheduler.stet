@@ -23,7 +23,7 @@ pub port Panels {
 }
 
 pub type RunError =
-  | not_cleared(List<Crosspoint>)  // The matrix didn't confirm these, so they may still be open.
+  | not_cleared(List<Crosspoint>)  // The matrix didn't confirm these, so they may be open or muted.
   | panels_broke                   // A call to the panels broke, so a release may have been missed.
   | crashed                        // A step or the panels' driver panicked, or ran out of memory.
 

@@ -19,10 +19,14 @@ pub type Level = off | on | ducked(Decibels)
 pub type Lamp = dark | lit
 
 // What a macro's step asks for. It lasts until the macro's key is released.
-pub type Action = route(Crosspoint) | duck(Crosspoint, Decibels) | interrupt(Crosspoint, Priority)
+pub type Action =
+  | route(Crosspoint)
+  | duck(Crosspoint, Decibels)
+  | interrupt(Crosspoint, Priority)
+  | mute(Crosspoint)
 
 pub fn Action.crosspoint(self) -> Crosspoint {
   match self {
-    :route(crosspoint) | :duck(crosspoint, _) | :interrupt(crosspoint, _) => crosspoint
+    :route(path) | :duck(path, _) | :interrupt(path, _) | :mute(path) => path
   }
 }
