@@ -2,7 +2,7 @@
 // same steps must fire at the same times, and the matrix must get the same calls.
 
 import intercom { Action, Crosspoint, KeyEvents, Layout, Level, Matrix, PanelKey, Step }
-import intercom { after, duck, rehearse, route, wait }
+import intercom { after, duck, mute, rehearse, route, wait }
 import sim
 
 with intercom
@@ -11,7 +11,7 @@ with intercom
 const tick = 100ms
 
 type Number = Int where 0 <= it <= 2
-type Deed = route(Number) | duck(Number, Number) | bug
+type Deed = route(Number) | duck(Number, Number) | mute(Number) | bug
 
 data Line { key: Number, delay: Number, deed: Deed }
 
@@ -31,6 +31,7 @@ fn perform(deed: Deed, bugs_panic: Bool) -> List<Action> {
   match deed {
     :route(channel) => [route("mic", "{channel}")]
     :duck(channel, depth) => [duck("mic", "{channel}", depth + 1)]
+    :mute(channel) => [mute("mic", "{channel}")]
     :bug => if bugs_panic { panic("a bug in the importer's code") } else { [] }
   }
 }

@@ -1,6 +1,6 @@
 // The rules have to hold when the matrix is slow or unreliable, and when panels act at once.
 
-import intercom { Crosspoint, Layout, Level, Matrix, after, route }
+import intercom { Crosspoint, Layout, Level, Matrix, after, at_once, mute, route }
 import intercom { press, rehearse, release, wait }
 import sim
 import tasks
@@ -89,11 +89,11 @@ fn work_the_keys() {
 }
 
 // Rehearses under faults, and checks that the run reports each crosspoint that it leaves wrong.
-fn rehearse_with_faults(script: concurrent fn()) {
+fn rehearse_with_faults(make_layout: scope fn() -> Layout, script: concurrent fn()) {
   var reported = List<Crosspoint>()
 
   // No caller could tell that a late request had undone a later one, so Matrix rules those out.
-  simulate(except: [:late_request], () => rehearse(studio, script)) catch e {
+  simulate(except: [:late_request], () => rehearse(make_layout, script)) catch e {
     match e {
       :not_cleared(crosspoints) => reported = crosspoints
       :panels_broke | :crashed => expect sim.had_generated_fault()
@@ -106,7 +106,7 @@ fn rehearse_with_faults(script: concurrent fn()) {
 }
 
 test "whatever calls are lost, the matrix settles on just what the held keys own" {
-  rehearse_with_faults(() => {
+  rehearse_with_faults(studio, () => {
     work_the_keys()
     wait(outlast_any_outage)
     if tasks.is_canceled() { return }  // A fault has ended the run.
@@ -118,5 +118,34 @@ test "whatever calls are lost, the matrix settles on just what the held keys own
 }
 
 test "whatever calls are lost, a run that ends in mid-macro leaves nothing open unreported" {
-  rehearse_with_faults(work_the_keys)
+  rehearse_with_faults(studio, work_the_keys)
+}
+
+// All three keys mute the program.
+fn with_mutes() -> Layout {
+  var layout = studio()
+  for key in [all_call, cameras] {
+    layout.assign(key, [at_once(() => [mute("program", "presenter"), route("director", "sound")])])
+  }
+
+  layout.assign(interrupt, [after(200ms, () => [mute("program", "presenter")])])
+  layout
+}
+
+test "whatever calls are lost, a muted route settles off, and comes back after its last muter" {
+  rehearse_with_faults(with_mutes, () => {
+    work_the_keys()
+    wait(outlast_any_outage)
+    if tasks.is_canceled() { return }
+    expect Matrix.level("program", "presenter") == :off
+
+    release(cameras)
+    wait(outlast_any_outage)
+    if tasks.is_canceled() { return }
+    expect Matrix.levels.size == 1 and Matrix.level("program", "presenter") == :on
+  })
+}
+
+test "whatever calls are lost, a run that ends leaves nothing muted unreported" {
+  rehearse_with_faults(with_mutes, work_the_keys)
 }

@@ -24,7 +24,13 @@ type Source = mic | phone
 type Ticks = Int where 0 <= it <= 3
 type Depth = Int where 1 <= it <= 3
 type Rank = Int where 1 <= it <= 3
-type Deed = route(Source, Channel) | duck(Source, Channel, Depth) | interrupt(Source, Channel, Rank)
+
+type Deed =
+  | route(Source, Channel)
+  | duck(Source, Channel, Depth)
+  | interrupt(Source, Channel, Rank)
+  | mute(Source, Channel)
+
 type Event = press(Button) | release(Button) | wait(Ticks) | outage(Button)
 
 data Line { button: Button, delay: Ticks, deeds: List<Deed> }
@@ -50,11 +56,12 @@ fn action_of(deed: Deed) -> intercom.Action {
     :route(source, channel) => intercom.route(source.name, channel.name)
     :duck(source, channel, depth) => intercom.duck(source.name, channel.name, depth)
     :interrupt(source, channel, rank) => intercom.interrupt(source.name, channel.name, rank)
+    :mute(source, channel) => intercom.mute(source.name, channel.name)
   }
 }
 
 // What a key has asked of a crosspoint so far. A 0 stands for no duck, or no interrupt.
-data Asked { is_routed: Bool = false, duck: Int = 0, rank: Int = 0 }
+data Asked { is_routed: Bool = false, duck: Int = 0, rank: Int = 0, is_muted: Bool = false }
 
 // The model keeps no owners and no timers. It only knows how long each key has been held.
 fn asked_of(lines: [Line], button: Button, ticks: Int, path: (Source, Channel)) -> Asked {
@@ -67,6 +74,7 @@ fn asked_of(lines: [Line], button: Button, ticks: Int, path: (Source, Channel)) 
         :route(source, channel) => if (source, channel) == path { asked.is_routed = true }
         :duck(source, channel, depth) => if (source, channel) == path { asked.duck = depth }
         :interrupt(source, channel, rank) => if (source, channel) == path { asked.rank = rank }
+        :mute(source, channel) => if (source, channel) == path { asked.is_muted = true }
       }
     }
   }
@@ -81,7 +89,8 @@ fn is_outranked(lines: [Line], held_for: Map<Button, Int>, channel: Channel, ran
 }
 
 fn expected_level(lines: [Line], held_for: Map<Button, Int>, path: (Source, Channel)) -> Level {
-  var is_up = path == (:mic, :presenter), deepest = 0
+  is_muted = held_for.any((button, ticks) => asked_of(lines, button, ticks, path).is_muted)
+  var is_up = path == (:mic, :presenter) and not is_muted, deepest = 0
   for button, ticks in held_for {
     asked = asked_of(lines, button, ticks, path)
     if asked.is_routed { is_up = true }
@@ -144,10 +153,7 @@ fn expect_model_lamps(lines: [Line], held_for: Map<Button, Int>) {
   }
 }
 
-test "the matrix and the lamps always agree with the model" (
-  lines: List<Line>,
-  events: List<Event>,
-) {
+fn expect_the_model_throughout(lines: [Line], events: [Event]) {
   rehearse(
     () => layout_of(lines),
     () => {
@@ -162,6 +168,31 @@ test "the matrix and the lamps always agree with the model" (
 
   expect Matrix.levels.size == 1 and Matrix.level("mic", "presenter") == :on
   expect Lamps.lit.is_empty()
+}
+
+test "the matrix and the lamps always agree with the model" (
+  lines: List<Line>,
+  events: List<Event>,
+) {
+  expect_the_model_throughout(lines, events)
+}
+
+// Few generated deeds meet on the standing route, so here each key begins with one that does.
+fn standing_contest() -> List<Line> {
+  [
+    Line { button: :director_1, delay: 0, deeds: [:mute(:mic, :presenter)] },
+    Line { button: :director_2, delay: 1, deeds: [:mute(:mic, :presenter)] },
+    Line { button: :producer_1, delay: 0, deeds: [:interrupt(:mic, :presenter, 1)] },
+    Line { button: :producer_2, delay: 0, deeds: [:interrupt(:phone, :presenter, 2)] },
+  ]
+}
+
+test "they also do while keys mute and interrupt the standing route" (
+  more_lines: List<Line>,
+  events: List<Event>,
+) {
+  presses = Button.all.map(button => Event.press(button))
+  expect_the_model_throughout(standing_contest() + more_lines, presses + events)
 }
 
 // A call that takes a while, skips some of its changes, and may or may not say which.
