@@ -5,11 +5,15 @@ import ./board { Board, Cue, Hold }
 import ./mirror { LampMirror, MatrixMirror }
 import ./terms { Crosspoint, Decibels, PanelKey, Priority }
 
-// After a release, a crosspoint is up just if it's standing, or another key routes it, or another
-// key's interrupt there is outranked by none that's left. So a released interrupt is neither heard
-// nor keeps anyone out.
+// After a release, a crosspoint is up just if it's standing and no other key mutes it, or another
+// key routes it, or another key's interrupt there is outranked by none that's left. So a released
+// interrupt is neither heard nor keeps anyone out, and a released mute keeps nothing off.
 pub fn release_cuts_only_its_own(edit board: Board, key: PanelKey, path: Crosspoint) {
-  spec is_held_otherwise = (old board).standing.has(path) or any other: PanelKey {
+  spec is_left_standing = (old board).standing.has(path) and every other: PanelKey {
+    other == key or not (old board).hold_of(other, path).is_muted
+  }
+
+  spec is_held_otherwise = any other: PanelKey {
     hold = (old board).hold_of(other, path)
     other != key
       and (hold.is_routed
@@ -20,7 +24,7 @@ pub fn release_cuts_only_its_own(edit board: Board, key: PanelKey, path: Crosspo
         }))
   }
 
-  claim (board.level(path) != :off) == is_held_otherwise
+  claim (board.level(path) != :off) == (is_left_standing or is_held_otherwise)
 
   board.release(key)
 }
@@ -61,7 +65,7 @@ pub proof fn the_most_urgent_is_heard(board: Board, key: PanelKey, path: Crosspo
 
 // Nobody is heard on top of a more urgent interrupt, unless their route has no rank.
 pub proof fn nobody_talks_over(board: Board, key: PanelKey, urgent: Crosspoint, path: Crosspoint) {
-  require path.destination == urgent.destination and not board.standing.has(path)
+  require path.destination == urgent.destination and not board.stands(path)
   require board.hold_of(key, urgent).priority > 0
   require every other: PanelKey {
     hold = board.hold_of(other, path)
@@ -71,7 +75,8 @@ pub proof fn nobody_talks_over(board: Board, key: PanelKey, urgent: Crosspoint, 
   claim board.level(path) == :off
 }
 
-// An interrupt changes nothing in another earpiece, and cuts no ordinary or standing route.
+// An interrupt changes nothing in another earpiece, and cuts no ordinary route, nor a standing one
+// that isn't muted.
 pub fn interrupt_cuts_only_its_rivals(
   edit board: Board,
   key: PanelKey,
@@ -80,7 +85,7 @@ pub fn interrupt_cuts_only_its_rivals(
   path: Crosspoint,
 ) {
   require board.is_held(key)
-  spec has_no_rank = (old board).standing.has(path)
+  spec has_no_rank = (old board).stands(path)
     or any other: PanelKey { (old board).hold_of(other, path).is_routed }
 
   claim if has_no_rank or path.destination != urgent.destination {
@@ -133,6 +138,44 @@ pub fn duck_opens_and_cuts_nothing(
   prove every other: PanelKey {
     board.holds_up(other, path) == (old board).holds_up(other, path)
   }
+}
+
+// Nobody is left off air by a mute whose key is up.
+pub proof fn an_unmuted_route_is_back(board: Board, path: Crosspoint) {
+  require board.standing.has(path)
+  require every key: PanelKey {
+    not (board.is_held(key) and board.hold_of(key, path).is_muted)
+  }
+
+  claim board.level(path) != :off
+}
+
+// While any key mutes a crosspoint, it's heard only if a key has put it up on purpose.
+pub proof fn a_muted_route_is_silent(board: Board, key: PanelKey, path: Crosspoint) {
+  require board.hold_of(key, path).is_muted
+  require every other: PanelKey {
+    not board.hold_of(other, path).is_routed and board.hold_of(other, path).priority == 0
+  }
+
+  claim board.level(path) == :off
+}
+
+// All that a mute can do is to turn off the standing route that it names, and it doesn't do that to
+// a key that holds the same crosspoint up.
+pub fn mute_cuts_only_its_route(
+  edit board: Board,
+  key: PanelKey,
+  muted: Crosspoint,
+  path: Crosspoint,
+) {
+  require board.is_held(key)
+  spec is_cut = path == muted
+    and (old board).standing.has(path)
+    and every other: PanelKey { not (old board).holds_up(other, path) }
+
+  claim board.level(path) == if is_cut { :off } else { (old board).level(path) }
+
+  board.apply(key, :mute(muted))
 }
 
 proof fn only_ducks_set_a_level(before: Board, after: Board, path: Crosspoint) {
