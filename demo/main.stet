@@ -2,7 +2,7 @@
 // drive real hardware, replace `play_show`, PrintingMatrix and PrintingLamps.
 
 import intercom { Crosspoint, Lamp, Lamps, Layout, Level, Matrix, PanelKey, Panels }
-import intercom { after, at_once, duck, interrupt, route }
+import intercom { after, at_once, duck, interrupt, mute, route }
 import queue
 import sockets
 import tasks
@@ -11,10 +11,12 @@ const all_call = PanelKey { panel: "director", number: 1 }
 const cameras = PanelKey { panel: "director", number: 2 }
 const urgent = PanelKey { panel: "director", number: 3 }
 const feed = PanelKey { panel: "producer", number: 1 }
+const talkback = PanelKey { panel: "commentator", number: 1 }
 
 fn studio() -> Layout {
   var layout = Layout.new()
   layout.keep_up("program", "presenter")
+  layout.keep_up("commentator", "air")
   layout.assign(all_call, [
     at_once(() => ["cameras", "sound", "lights"].map(channel => route("director", channel))),
   ])
@@ -24,6 +26,10 @@ fn studio() -> Layout {
   layout.assign(feed, [
     after(200ms, () => [interrupt("producer", "presenter", 1)]),
     after(50ms, () => [duck("program", "presenter", 12)]),
+  ])
+
+  layout.assign(talkback, [
+    at_once(() => [mute("commentator", "air"), route("commentator", "producer")]),
   ])
 
   layout
@@ -82,6 +88,8 @@ fn play_show() {
   play(600ms, :pressed(urgent), "The director takes over the earpiece.")
   play(300ms, :released(urgent), "She hands it back.")
   play(300ms, :released(feed), "He lets go.")
+  play(100ms, :pressed(talkback), "The commentator has a word with the producer.")
+  play(300ms, :released(talkback), "He goes back on air.")
   play(100ms, :closed, "The show ends.")
 }
 

@@ -8,6 +8,7 @@ test "the demo prints each change under the key that caused it" {
   expect main() == 0
   expect Console.out.utf8_lossy().trim_end() == """
       program -> presenter: on
+      commentator -> air: on
     The director calls everyone.
       director -> cameras: on
       director -> sound: on
@@ -34,6 +35,12 @@ test "the demo prints each change under the key that caused it" {
     He lets go.
       program -> presenter: on
       producer -> presenter: off
+    The commentator has a word with the producer.
+      commentator -> air: off
+      commentator -> producer: on
+    He goes back on air.
+      commentator -> producer: off
+      commentator -> air: on
     The show ends.
     """
 }
@@ -59,5 +66,15 @@ test "a signal during the takeover darkens the lamp, and hands nothing back" {
     "  busy lamp of producer 1: lit",
     "  director -> presenter: off",
     "  program -> presenter: on",
+  ]
+}
+
+test "a signal while the commentator holds his key puts him back on air" {
+  Signals.after(2300ms, :int)
+  _ = main()
+  expect Console.out.utf8_lossy().trim_end().lines().last_items(3) == [
+    "  commentator -> producer: on",
+    "  commentator -> producer: off",
+    "  commentator -> air: on",
   ]
 }
