@@ -2,7 +2,7 @@
 // this, since the package's own work takes none of it.
 
 import intercom { Crosspoint, Lamp, Lamps, Layout, Level, Matrix, PanelKey, Panels, Step }
-import intercom { after, at_once, route }
+import intercom { after, at_once, mute, route }
 import queue
 import tasks
 
@@ -19,6 +19,7 @@ const tries = 3
 // of its own, and the rivals go down with them, and interrupt the presenter until they're cut out.
 data Load {
   standing: Size = 0,
+  muted: Size = 0,  // The interrupt's step also mutes this many of the standing routes.
   keys: Size,
   steps: Size = 0,
   pause: Duration,
@@ -31,6 +32,7 @@ type Rivalry = equals | rising | one_source
 
 const loads = [
   Load { standing: 2000, keys: 50, steps: 12, pause: 0s },
+  Load { standing: 2000, muted: 500, keys: 2000, pause: 1s },
   Load { keys: 2000, steps: 1, pause: 1s },
   Load { keys: 2000, pause: 1s, rivals: 200 },
   Load { keys: 0, pause: 300ms, rivals: 2000, rivalry: :rising },
@@ -70,7 +72,8 @@ fn layout_of(load: Load) -> Layout {
     layout.assign(key_of(number), steps)
   }
 
-  layout.assign(interrupt, [after(delay, () => [:route(feed)])])
+  mutes = List.filled_by(load.muted, number => mute("program", "listener {number}"))
+  layout.assign(interrupt, [after(delay, () => mutes + [:route(feed)])])
   layout
 }
 
@@ -90,12 +93,13 @@ QueuedPanels is Panels {
 }
 
 // Answers at once until the interrupt's feed opens. It then gives the lamps time, and ends the run.
-type WatchingMatrix { opened_at: MonotonicTime? = none }
+type WatchingMatrix { opened_at: MonotonicTime? = none, programs_cut: Size = 0 }
 
 WatchingMatrix is Matrix {
   fn set(edit self, levels: Map<Crosspoint, Level>) -> Matrix.set {
     if levels.get(feed) == :on {
       @opened_at = Clock.monotonic()
+      @programs_cut = levels.count((path, level) => path.source == "program" and level == :off)
       _ = tasks.sleep(100ms)
       queue.close(inbox)
     }
@@ -153,6 +157,7 @@ fn lateness_under(load: Load) -> Duration {
   }
 
   opened_at = matrix.opened_at else panic("the interrupt never reached the matrix")
+  if matrix.programs_cut != load.muted { panic("the mutes weren't all in the interrupt's call") }
   opened_at - pressed_at - delay
 }
 
