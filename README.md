@@ -1,8 +1,8 @@
 # intercom
 A Stet package that runs the macros on an intercom's panel keys. Pressing a key starts its macro,
-whose steps route and duck audio in a crosspoint matrix, at once or after a delay. Releasing the key
-cancels the steps that haven't fired, and takes down whatever no other key still holds. An urgent
-interrupt can take over an earpiece, and a busy lamp shows whoever it cuts out.
+whose steps route, duck and mute audio in a crosspoint matrix, at once or after a delay. Releasing
+the key cancels the steps that haven't fired, and takes down whatever no other key still holds. An
+urgent interrupt can take over an earpiece, and a busy lamp shows whoever it cuts out.
 
 Add it to your program with `stet add PATH_TO_THIS_FOLDER crew/intercom`, and put the line
 `may use Clock, tasks` below its entry in your package.stet.
@@ -36,7 +36,7 @@ since no key is heard while it runs. If it panics, the step counts as fired and 
 all else goes on as if it had returned no actions.
 
 The package never reads the matrix. Declare with `keep_up` each route that's up without a key, if a
-macro ducks it or also routes it.
+macro ducks it, mutes it or also routes it.
 
 ## Rank the interrupts
 An `interrupt` is a route with a priority, from 1 up. With these keys, the director takes over the
@@ -61,14 +61,45 @@ pub fn gallery() -> Layout {
 ```
 - An interrupt is *outranked* while any held key, even its own, has a higher one into the same
   destination. Equals are heard together. It ranks from when its step fires until its key's release.
-- An outranked interrupt doesn't hold its crosspoint up. But its key keeps it, and that key's ducks
-  and later steps carry on. A takeover or a handback is one call to the matrix, and runs no step
-  again.
+- An outranked interrupt doesn't hold its crosspoint up. But its key keeps it, and that key's ducks,
+  mutes and later steps carry on. A takeover or a handback is one call to the matrix, and runs no
+  step again.
 - Ordinary and standing routes have no rank. They cut nobody, and no interrupt cuts them.
 - If a press interrupts on one crosspoint twice, the later priority replaces the earlier.
 
 A key is *busy* while it holds an outranked interrupt whose crosspoint is therefore off. Its busy
 lamp is lit for that long, if you [provide a driver](#light-the-busy-lamps).
+
+## Mute a standing route
+A `mute` turns a standing route off, from when its step fires until its key's release. With this
+key, the commentator talks to the producer, and the viewers don't hear it.
+```stet
+// booth.stet
+import crew/intercom { Layout, PanelKey, at_once, mute, route }
+
+pub const talkback = PanelKey { panel: "commentator", number: 1 }
+
+pub fn booth() -> Layout {
+  var layout = Layout.new()
+  layout.keep_up("commentator", "air")
+  layout.assign(talkback, [
+    at_once(() => [mute("commentator", "air"), route("commentator", "producer")]),
+  ])
+
+  layout
+}
+```
+- Put the mute and the route in one step. They then reach the matrix in one call, as they do again
+  at the release. If the matrix refuses the mute alone, he's on air until a retry gets through.
+- Several keys may mute a route, and it comes back when the last of them lets go. Muting it twice in
+  one press is the same as once.
+- A muted route is off however it's ducked. It comes back at the deepest duck that's still held.
+- A mute has no rank, and applies even while its key is outranked.
+- **A mute takes away only the standing route.** If a held key has an ordinary route on that same
+  crosspoint, or an interrupt that isn't outranked, it's still heard. So don't give any key a route
+  from the commentator to air.
+- Muting a crosspoint that has no standing route does nothing, and isn't an error. So a misspelled
+  name leaves him on air: rehearse the key.
 
 ## Test it
 The package ships a fake matrix, fake panels and fake lamps. Time is simulated.
@@ -111,7 +142,8 @@ the faults include panics and cancels.
 ## Run it
 Provide two ports, and call `intercom.run(studio)`. [demo/main.stet](demo/main.stet) is a whole
 program to start from, which `stet run demo/main.stet` builds and runs. Like it, call `run`
-inside `sockets.until_signal`, or Ctrl-C will leave the held keys' microphones open.
+inside `sockets.until_signal`, or Ctrl-C will leave the held keys' microphones open, and their
+muted routes off.
 
 | Port | What your provider does |
 |-|-|
@@ -119,10 +151,11 @@ inside `sockets.until_signal`, or Ctrl-C will leave the held keys' microphones o
 | `Matrix.set(levels)` | Sets each crosspoint to `:off`, `:on` or `:ducked(decibels)` within 2 s, and returns `:done`, `:refused(crosspoints)` or `:unconfirmed`. A call that timed out or was canceled mustn't take effect after a later one. |
 
 A change that the matrix misses is sent again for as long as it's still wanted. When the panels
-close or the task is canceled, every key counts as released. If the matrix won't confirm that, `run`
-fails with `:not_cleared` and the crosspoints in doubt. If a call to the panels breaks, it releases
-every key and fails with `:panels_broke`. If your driver for the panels panics, or it or a step runs
-out of memory, that's logged, and it releases every key and fails with `:crashed`.
+close or the task is canceled, every key counts as released, which puts the muted routes back up. If
+the matrix won't confirm that, `run` fails with `:not_cleared` and the crosspoints in doubt. If a
+call to the panels breaks, it releases every key and fails with `:panels_broke`. If your driver for
+the panels panics, or it or a step runs out of memory, that's logged, and it releases every key and
+fails with `:crashed`.
 
 A step's panic is logged too, but the show goes on. The run fails with `:crashed` when it does end,
 unless it has another error to report. In a flood of panics, Stet's log leaves some out.
@@ -152,9 +185,9 @@ run's end. Keep what may panic out of a shared type's editing methods, where it 
 
 ## What's proved
 These hold for the package's record of keys and crosspoints, whatever the keys do:
-- A crosspoint is up exactly if it's standing, or a held key has an ordinary route there, or an
-  interrupt that isn't outranked. An interrupt cuts no ordinary or standing route, and changes
-  nothing in another destination.
+- A crosspoint is up exactly if it's standing and no held key mutes it, or a held key has an
+  ordinary route there, or an interrupt that isn't outranked. An interrupt cuts no ordinary route,
+  nor a standing one that isn't muted, and changes nothing in another destination.
 - After a release, that goes by the other keys alone, and pressing the key again brings nothing
   back. A crosspoint that the key never touched keeps its level, unless it was off and the key had
   interrupted its destination.
@@ -163,6 +196,8 @@ These hold for the package's record of keys and crosspoints, whatever the keys d
 - A step is only handed out to fire while its key is held, once, in its macro's order, and when its
   time has come. A release discards the rest, and pressing the key again doesn't bring them back.
 - A duck never opens or cuts a route, and the deepest duck among the held keys applies.
+- A mute turns off the standing route that it names, unless a key holds that crosspoint up. It opens
+  nothing, and changes no other crosspoint. The route is back once no held key mutes it.
 - The step that's found to be next is one that falls due first.
 - Each crosspoint whose level changes is noted until the matrix's task takes it. If that task passes
   on all that it takes, the changes worked out for the matrix are exactly the crosspoints that it
@@ -202,17 +237,18 @@ also checks that a step which fires belongs to its key's macro, and that the key
 
 ## What's only tested
 - That a step fires on time, and that each change then reaches the matrix. On the real clock,
-  test/load.stet requires that within 20 ms, with 2,000 standing routes or 2,000 keys down, and
-  of a takeover that cuts out 200 or 2,000 keys.
-- That a takeover or a handback is one call to the matrix.
+  test/load.stet requires that within 20 ms, with 2,000 standing routes or 2,000 keys down, of a
+  takeover that cuts out 200 or 2,000 keys, and of a step that mutes 500 routes.
+- That a takeover or a handback is one call to the matrix, and that a mute begins in the same call
+  as the rest of its step, and ends in the same call as the rest of its release.
 - That faulty lamps leave the audio and the run's result alone, and that a run's end darkens them.
 - That a step's panic changes nothing else, and loses no press or release.
 - That a release which is waiting to be reported is heard before an overdue step fires. The package
   gives your drivers 8 turns for that, once the step is due, and can't see a release that they
   haven't passed on by then.
 - The times: a retry after 250 ms, 2 s for a call, and 4 s to clear the matrix, however a run ends.
-- That `after`, `at_once`, `route`, `duck` and `interrupt` build what they're given, and that firing
-  a step runs that step's own code.
+- That `after`, `at_once`, `route`, `duck`, `interrupt` and `mute` build what they're given, and
+  that firing a step runs that step's own code.
 - When a run fails with `:panels_broke` or `:crashed`.
 - The fakes and the demo.
 
