@@ -184,51 +184,49 @@ that computes or blocks for long holds up everything, and one that ignores a can
 run's end. Keep what may panic out of a shared type's editing methods, where it ends the process.
 
 ## What's proved
-These hold for the package's record of keys and crosspoints, whatever the keys do:
-- A crosspoint is up exactly if it's standing and no held key mutes it, or a held key has an
-  ordinary route there, or an interrupt that isn't outranked. An interrupt cuts no ordinary route,
-  nor a standing one that isn't muted, and changes nothing in another destination.
-- After a release, that goes by the other keys alone, and pressing the key again brings nothing
-  back. A crosspoint that the key never touched keeps its level, unless it was off and the key had
-  interrupted its destination.
-- No crosspoint ever has an owner whose key is up. With every key up, only the standing routes are
+The package keeps a record of the held keys, and of the level that each crosspoint should have.
+These hold for that record, whatever the keys do:
+- A crosspoint is up exactly if it has a standing route that no held key mutes, a held key's
+  ordinary route, or an interrupt that isn't outranked.
+- A release takes away all that its key set up, and nothing of another key's. It changes no other
+  crosspoint, except to bring on the interrupts that it outranked.
+- No crosspoint ever has an owner whose key is up. With every key up, just the standing routes are
   on, none is ducked, and no step is waiting.
-- A step is only handed out to fire while its key is held, once, in its macro's order, and when its
-  time has come. A release discards the rest, and pressing the key again doesn't bring them back.
+- A step can fire only while its key is held, once, in its macro's order, and when its time has
+  come. A release discards the rest. Pressing the key again brings back nothing of the last press.
+- Of the steps that are waiting, the earliest is next.
+- An interrupt cuts no ordinary route, nor a standing one that isn't muted. It changes nothing in
+  another destination.
 - A duck never opens or cuts a route, and the deepest duck among the held keys applies.
 - A mute turns off the standing route that it names, unless a key holds that crosspoint up. It opens
   nothing, and changes no other crosspoint. The route is back once no held key mutes it.
-- The step that's found to be next is one that falls due first.
-- Each crosspoint whose level changes is noted until the matrix's task takes it. If that task passes
-  on all that it takes, the changes worked out for the matrix are exactly the crosspoints that it
-  hasn't confirmed to be at their right level.
-- The same goes for the lamps: after one confirmed update, a key's lamp is lit exactly if it's busy.
+- No change is overlooked. Whatever was missed before, one confirmed call brings the matrix to the
+  record's levels. Likewise, one confirmed call leaves just the busy keys' lamps lit.
 
-These hold for the code around that record, whatever the panels and the matrix answer:
+These hold for the code that runs the show, whatever your drivers answer:
 - Assigning a key replaces its macro and no other. A press gets its own key's steps, each due its
-  delay after the one before, counted from no earlier than when the press was reported.
-- Each press or release that the panels report is recorded for that key alone, before they're asked
-  again. Once a release is reported, no step fires ahead of it, even one that's overdue.
-- No step fires before the clock has reached its time, even when the rest of a press or a moment is
-  taken up after a panic. The time that's kept for that is read back as it was stored.
-- A press fires no step of an earlier press. Timed steps fire one moment's worth at a time.
-- Each step that's handed out is fired once, and its key comes to own just the actions that
-  it returned. The compiler refuses a wait in the middle of that, so no release can come there.
-- The matrix's task passes on each level that it takes, and takes them again before a retry. Each
-  call to the matrix has just the levels that it lacks. A change counts as made only if the matrix
-  gave a whole answer that says so. All of that holds for the lamps too.
-- A run succeeds only once the matrix has confirmed that the standing routes are at full level, and
-  that all else it was sent is off. `:not_cleared` lists exactly the crosspoints that it hasn't.
+  delay after the one before. The first counts from no earlier than when the press was reported.
+- Each press or release is recorded, for that key alone, before the panels are asked for the next.
+  Once a release is reported, no step fires ahead of it, even one that's overdue.
+- No step fires early, even after a panic.
+- When a step fires, its key comes to own just the actions that it returned. No release can come in
+  the middle of that.
+- Each call to the matrix or the lamps has just the changes that they haven't confirmed. A retry
+  during the show has the latest ones. A call's changes count as made only if its answer says so.
+- A run succeeds only if, by its notes of what the matrix has confirmed, the standing routes are at
+  full level and all else is off.
 
 ### Where the proofs stop
-- They take the matrix and the lamps at their word. They assume that each starts with everything
-  off, that nothing else changes it, and that your driver keeps its calls in order.
-- They don't show that a task wakes when it should, or that a run ends. Nor do they say that the
-  rest of a press or a moment does fire after a panic, or what's left on the matrix, which is only
-  tested.
-- The second list is proved a function at a time. That the tasks share one record, that its standing
-  routes are the layout's, and that the end of a run remembers what the matrix was sent before, is
-  only tested.
+- **They take your drivers at their word.** They assume that the matrix and the lamps start with
+  everything off, that calls take effect in order, and that nothing else changes them. If the matrix
+  restarts and loses its routes, the package doesn't send them again, and the run can still succeed.
+  So have your driver put them back.
+- **They don't show that anything happens in time, or at all:** that a step fires, that a call is
+  made, or that a run ends. That's only tested.
+- **The second list is proved a function at a time,** and how those fit together is only tested.
+  That includes that they share one record, with your layout's standing routes, and that nothing but
+  a driver's answer ever counts as confirming a change. So it's only tested that a run which
+  succeeds has really cleared the matrix, and that `:not_cleared` lists the right crosspoints.
 
 ## What's checked at run time
 A negative delay, a duck of less than 1 dB, or a priority below 1, panics. In a step, that loses all
@@ -239,10 +237,11 @@ also checks that a step which fires belongs to its key's macro, and that the key
 - That a step fires on time, and that each change then reaches the matrix. On the real clock,
   test/load.stet requires that within 20 ms, with 2,000 standing routes or 2,000 keys down, of a
   takeover that cuts out 200 or 2,000 keys, and of a step that mutes 500 routes.
-- That a takeover or a handback is one call to the matrix, and that a mute begins in the same call
-  as the rest of its step, and ends in the same call as the rest of its release.
+- That changes which belong together reach the matrix in one call: those of one step, of steps that
+  fall due together, of a release, and of a takeover or a handback. That includes their mutes.
 - That faulty lamps leave the audio and the run's result alone, and that a run's end darkens them.
-- That a step's panic changes nothing else, and loses no press or release.
+- That a step's panic changes nothing else: the other steps still fire, and no press or release is
+  lost.
 - That a release which is waiting to be reported is heard before an overdue step fires. The package
   gives your drivers 8 turns for that, once the step is due, and can't see a release that they
   haven't passed on by then.
