@@ -62,3 +62,59 @@ says which parts are only tested.
 - Failing with an empty `:not_cleared`, in place of the list that was worked out.
 - Firing only one key's steps of those that fall due together.
 - Taking up another key's press after a step panics.
+
+## 2027-01-07, a second review, of 0d8eac8
+The code is the same as above, so those findings stand. This review looked mostly at real drivers on
+the real clock. I found one bug, which needs a slow matrix.
+
+### What I tried
+- A built program that imports the package, with its panels and its matrix on TCP connections. The
+  panels were read both directly and through a queue.
+- 254 generated shows on that program, with panicking steps and outages, ended by a close or by
+  SIGTERM. Each matched a separate model, in its routes and its lamps, and was cleared at its end.
+- A release that waits in the socket behind slow steps, or while the process is suspended. It always
+  went ahead of the overdue step. A key that chatters a million times in a second didn't delay
+  another key's step.
+- SIGTERM while the matrix is being cleared, a key that's down before the run starts, and a delay of
+  `forever`.
+- 200,000 each of presses that panic, takeovers, and routes with new names. Memory stayed near 3 MB.
+- Rehearsals with steps that use the importer's own port, steps that two keys share, 5,000 presses,
+  and a day's outage. Also `stet release`, and `stet prove deps` in the importer. All passed.
+
+### Bug: one change too large for a slow matrix jams the run for good, with microphones open
+- **Input.** The matrix is healthy, and takes 50 ms for each crosspoint. Its driver sets them in the
+  order given, and returns `:unconfirmed` if its time runs out. The director's key routes her to 25
+  beltpacks at once, and to 25 more after 2 s, so each of those calls succeeds. She lets go at 4 s.
+- **Right answer.** All 50 routes are off within a few seconds, and the other keys go on working. By
+  SPEC.md a release removes its press's routes, and by rule 5 no microphone is left open.
+- **What it did.** A minute later she was still open to the last 10 beltpacks. The commentator's key
+  then took him off air, but never opened his route to the producer. Nothing was logged until the
+  panels closed, when the run failed with `:not_cleared`, and left those 10 open.
+- No key has to be large. In rehearsals with that matrix, a key pressed afterward was still unheard
+  an hour later, both with 50 standing routes, and after an outage in which 45 one-route keys were
+  tapped.
+- With a driver that sends each call whole, in order on one connection, her routes did go off. But
+  the matrix then fell steadily further behind. Two minutes on, the commentator's mute took 18 s.
+- README.md does ask a driver to answer within 2 s, but the package chooses how much is in a call. A
+  driver that watches the clock, and returns the rest as `:refused`, got all 50 off. Nothing tells
+  importers that they need to do that.
+
+### For the owner to decide
+I saw each of these. The worst is first.
+1. **A panels' driver that ignores a cancel keeps the matrix from being cleared.** Mine tried its
+   read again every second, whatever the error. After SIGTERM, the healthy matrix was sent nothing,
+   and 5 s later the program ended with `:not_cleared`. The commentator was left off air and open to
+   the producer. README.md asks only the lamps' driver to return promptly.
+2. **A step that panics in a shared value's editing method ends the process,** as README.md says. An
+   overflowing counter on one key left the commentator, on another, off air and open to the
+   producer.
+3. **A lamp driver that blocks holds up the takeover itself.** With one that computes for 1 s, the
+   matrix was called only after it, and a mute pressed meanwhile waited too. README.md warns of such
+   drivers, but tests/lamps.tests has "a takeover reaches the matrix first, even if the lamps'
+   driver blocks every task". That isn't so on the real clock, and the test can't show it, since
+   `Machine.stall` in a lamp driver doesn't move the simulated one.
+4. **A lamp that a run couldn't darken stays lit in the next run.** The first run succeeded. In the
+   second, the producer was heard for an hour with his busy lamp lit. README.md says that lamps are
+   taken to start dark, but tells importers to reset only the matrix.
+5. **A rehearsal's `wait` rounds up to a whole millisecond.** About thirty waits that added up to 1
+   s moved the clock by 1.02 s, so a step that was due at 1,010 ms had already fired.
