@@ -1,10 +1,7 @@
 # Notes
 
 ## Open questions
-- Should a mute also silence a key's route or interrupt on that same crosspoint? "A muted route is
-  sent as off" would break rules 2 and 8 there, so for now it doesn't: the mute takes away only the
-  standing route. So a key that routes the commentator to air puts him on air, even while he's
-  keying the producer. README.md warns importers.
+None.
 
 ## What must always hold
 1. Releasing my key takes down what my press set up, and nothing else.
@@ -24,6 +21,8 @@
     release, and never ends the run or makes it fail. A slow driver is one that waits.
 12. A standing route that I've muted comes back once no held key mutes it.
 13. A mute never opens a route, and changes no other crosspoint.
+14. A mute lifts only the standing route. So a key that routes the commentator to air puts him on
+    air, even while he's keying the producer. README.md has to warn importers of that.
 
 ## Other rules
 - A press shares a route that's already up, and the last key to let go takes it down.
