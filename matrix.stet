@@ -32,6 +32,9 @@ fn update_matrix(edit mirror: MatrixMirror) -> Bool {
     }
   }
 
+  // No route is opened while a later part of the call has yet to cut one.
+  claim before Matrix.set(levels) { (old mirror).cuts_first(levels) }
+
   // A change counts as made only on the matrix's word. Without a whole answer, it's in doubt.
   claim every crosspoint: Crosspoint {
     level = (old mirror).wanted(crosspoint)

@@ -77,6 +77,8 @@ pub fn Mirror.changes(self) -> Map<Name, State> {
     result.get(name) == if @level(name) == level { none } else { some(level) }
   }
 
+  claim @cuts_first(result)
+
   wrong = @lacking.keys().sorted_by(name => @levels.position(name) else @levels.size)
   Map.of(wrong, name => (name, @wanted(name)))
 }
@@ -106,4 +108,16 @@ pub fn Mirror.doubt(edit self) {
   claim every name: Name { @wanted(name) == (old self).wanted(name) }
 
   for name, _ in @lacking { @levels[name] = none }
+}
+
+// Nothing in a call is turned off after a change to one that may have been off.
+pub spec fn Mirror.cuts_first(self, call: Map<Name, State>) -> Bool {
+  every later in 0..call.size {
+    if call.value_at(later) == State.off {
+      every earlier in 0..later {
+        call.value_at(earlier) == State.off
+          or (@level(call.key_at(earlier)) is some(level) and level != State.off)
+      }
+    }
+  }
 }
