@@ -23,6 +23,7 @@ None.
 13. A mute never opens a route, and changes no other crosspoint.
 14. A mute lifts only the standing route. So a key that routes the commentator to air puts him on
     air, even while he's keying the producer. README.md has to warn importers of that.
+15. Whatever turns a crosspoint off goes ahead of whatever opens one.
 
 ## Other rules
 - A press shares a route that's already up, and the last key to let go takes it down.

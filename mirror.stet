@@ -69,8 +69,8 @@ pub fn Mirror.want_only(edit self, levels: Map<Name, State>) {
   _ = @want(Map.of(in_use, name => (name, levels.get(name) else State.off)))
 }
 
-// Returns the changes that bring the device to the wanted levels. Those to whatever may be on come
-// first, so a route is cut before the one that takes over is opened.
+// Returns the changes that bring the device to the wanted levels. Those that may open something
+// come last, so a route is cut before the one that takes over is opened.
 pub fn Mirror.changes(self) -> Map<Name, State> {
   claim every name: Name {
     level = @wanted(name)
@@ -80,7 +80,11 @@ pub fn Mirror.changes(self) -> Map<Name, State> {
   claim @cuts_first(result)
 
   wrong = @lacking.keys().sorted_by(name => @levels.position(name) else @levels.size)
-  Map.of(wrong, name => (name, @wanted(name)))
+  Map.of(wrong.sorted_by(name => @may_open(name)), name => (name, @wanted(name)))
+}
+
+fn Mirror.may_open(self, name: Name) -> Bool {
+  @wanted(name) != State.off and (@level(name) else State.off) == State.off
 }
 
 // Records that the device made the changes, apart from those that it refused.
