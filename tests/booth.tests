@@ -1,6 +1,8 @@
-// The layout that the tests of slow and misbehaving drivers share.
+// The layout and the slow matrix that the tests of slow and misbehaving drivers share.
 
-import intercom { Crosspoint, Layout, Level, Matrix, PanelKey, at_once, interrupt, mute, route }
+import intercom { Action, Crosspoint, Layout, Level, Matrix, PanelKey, at_once, interrupt, mute }
+import intercom { rehearse, route }
+import tasks { Notify }
 
 with intercom
 
@@ -29,3 +31,96 @@ pub fn listed(levels: Map<Crosspoint, Level>) -> List<Text> {
 
 // Returns all that's up in the fake matrix, in alphabetical order.
 pub fn all_up() -> List<Text> { listed(Matrix.levels).sorted() }
+
+pub fn beltpacks(source: Str, from: Int, to: Int) -> List<Action> {
+  List.filled_by(to - from, n => route(source, "beltpack {from + n}"))
+}
+
+pub fn open_beltpacks(source: Str) -> Int {
+  Matrix.levels.count((way, _) => way.source == source and way.destination.starts_with("beltpack"))
+}
+
+// Hears of each call as a slow driver gets it.
+pub port Calls {
+  to_matrix(levels: Map<Crosspoint, Level>)
+}
+
+// A slow matrix sets crosspoints in the order given. If a call runs out of time, its driver stops
+// there, or it foresees that and gives up early, or the matrix works through the call regardless.
+pub type Driver = stops | watches_the_clock | queues
+
+pub data SlowMatrix { driver: Driver = :stops, takes: Duration = 50ms }
+
+pub SlowMatrix is Matrix {
+  fn set(self, levels: Map<Crosspoint, Level>) -> Matrix.set {
+    Calls.to_matrix(levels)
+    if @driver == :queues { return send_whole(levels) }
+
+    var refused = Set<Crosspoint>()
+    for way, level in levels {
+      if @driver == :watches_the_clock and tasks.deadline_left() <= @takes { return :unconfirmed }
+      if tasks.sleep(@takes) is not :woke { return :unconfirmed }
+
+      answer = Matrix.set(Map.of_pairs([(way, level)]))
+      if answer is :refused(_) { refused.add(way) } else if answer != :done { return answer }
+    }
+
+    if refused.is_empty() { :done } else { :refused(refused) }
+  }
+}
+
+// The connection of a driver that queues.
+pub shared port Wire = Connection { send, first, finish, answer, moved }
+
+pub type Connection {
+  unset: Deque<(Crosspoint, Level)> = Deque(),
+  refused: Set<Crosspoint> = Set(),
+  trouble: Matrix.set? = none,
+  notify: Notify,
+}
+
+pub fn Connection.new() -> Connection { Connection { notify: Notify.new() } }
+
+fn Connection.send(edit self, levels: Map<Crosspoint, Level>) {
+  for way, level in levels { @unset.push_back((way, level)) }
+  @notify.wake_all()
+}
+
+fn Connection.first(self) -> (Crosspoint, Level)? { @unset.first() }
+
+fn Connection.finish(edit self, take answer: Matrix.set) {
+  (way, _) = @unset.pop_front() else panic("the matrix was working on one")
+  if answer is :refused(_) { @refused.add(way) } else { _ = @refused.swap_remove(way) }
+  if answer is not (:done | :refused(_)) and @trouble is none | some(:unconfirmed) {
+    @trouble = answer
+  }
+
+  @notify.wake_all()
+}
+
+fn Connection.answer(edit self) -> Matrix.set {
+  @trouble.take() else if @refused.is_empty() { :done } else { :refused(copy @refused) }
+}
+
+fn Connection.moved(self) -> Notify { @notify }
+
+fn send_whole(levels: Map<Crosspoint, Level>) -> Matrix.set {
+  Wire.send(levels)
+  if not Wire.moved().wait_until(forever, () => Wire.first() is none) { return :unconfirmed }
+  Wire.answer()
+}
+
+fn work_through_the_wire(takes: Duration) {
+  while Wire.moved().wait_for_item(() => Wire.first()) is :ok(change) {
+    if tasks.sleep(takes) is :woke { Wire.finish(Matrix.set(Map.of_pairs([change]))) }
+  }
+}
+
+pub fn rehearse_on(slow: SlowMatrix, make_layout: scope fn() -> Layout, script: concurrent fn()) {
+  with Wire = Connection.new() {
+    tasks.cancel_when(
+      () => with Matrix = slow { rehearse(make_layout, script) },
+      () => work_through_the_wire(slow.takes),
+    )
+  }
+}
