@@ -91,8 +91,9 @@ fn Connection.first(self) -> (Crosspoint, Level)? { @unset.first() }
 fn Connection.finish(edit self, take answer: Matrix.set) {
   (way, _) = @unset.pop_front() else panic("the matrix was working on one")
   if answer is :refused(_) { @refused.add(way) } else { _ = @refused.swap_remove(way) }
-  if answer is not (:done | :refused(_)) and @trouble is none | some(:unconfirmed) {
-    @trouble = answer
+  if answer is not (:done | :refused(_)) {
+    @unset = Deque()  // What was on its way is lost.
+    if @trouble is none | some(:unconfirmed) { @trouble = answer }
   }
 
   @notify.wake_all()
