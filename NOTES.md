@@ -1,7 +1,9 @@
 # Notes
 
 ## Open questions
-None.
+- Has a call run out of time if its driver gives up just short of the 2 s, and answers
+  `:unconfirmed`? Rule 16 needs that, so for now any call counts that has no answer after more than
+  1 s. The price is that a driver which is that slow to report an outage gets smaller calls too.
 
 ## What must always hold
 1. Releasing my key takes down what my press set up, and nothing else.
@@ -23,7 +25,11 @@ None.
 13. A mute never opens a route, and changes no other crosspoint.
 14. A mute lifts only the standing route. So a key that routes the commentator to air puts him on
     air, even while he's keying the producer. README.md has to warn importers of that.
-15. Whatever turns a crosspoint off goes ahead of whatever opens one.
+15. Whatever turns a crosspoint off goes ahead of whatever opens one, within a call and across
+    calls, though a refused crosspoint holds nothing up.
+16. If the matrix can set one crosspoint in a call's time, every change that's still wanted and
+    isn't refused gets through. The same goes for the lamps, until the run ends.
+17. Sending things again never opens a route that's been released or muted since.
 
 ## Other rules
 - A press shares a route that's already up, and the last key to let go takes it down.
@@ -46,6 +52,12 @@ None.
   comes and goes while the matrix is busy is never sent.
 - A missed change is sent again after 250 ms, or sooner with the next change. A run that's ending
   keeps trying for 4 s.
+- After a call has run out of time, what's waiting goes in calls of half its size, even changes that
+  the other rules put in one call. They double after an answer within 1 s, and go whole again once a
+  call has had an answer for all that was waiting. No other fault splits a call.
+- Those smaller calls follow each other at once while they're answered. Cuts go first, and the rest
+  take turns, starting from the end of the call that ran out of time. A refused crosspoint goes to
+  the back, even if it's a cut.
 - If the matrix couldn't be cleared, the run fails with `:not_cleared`, whatever else went wrong.
   A step's panic is reported as `:crashed` when the run ends, unless there's another error.
 - Standing routes are put up when a run starts, and left up when it ends. That puts back the muted
@@ -74,7 +86,7 @@ None.
   ignores a cancel holds up the run's end. README.md has to warn importers of that.
 - Lamps start dark, and are sent only their latest states. As with the matrix, a call has 2 s, and a
   missed change is sent again after 250 ms, or sooner with the next change. A driver's panic is
-  logged, and counts as a call with no answer.
-- A run that's ending tries once, for up to 2 s, to darken the lamps that may be lit. It does so
-  while it clears the matrix, and doesn't report a lamp that it couldn't darken.
+  logged, and counts as a call with no answer. Slow lamps get smaller calls, as a slow matrix does.
+- A run that's ending tries once, in one call of up to 2 s, to darken the lamps that may be lit. It
+  does so while it clears the matrix, and doesn't report a lamp that it couldn't darken.
 - A panic in the matrix's driver leaves the lamps as they were, as it does the matrix.

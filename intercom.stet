@@ -12,6 +12,7 @@ import tasks { Notify }
 import ./board { Board, Cue }
 import ./firing { Batches }
 import ./mirror { LampMirror, MatrixMirror, Mirror }
+import ./pace { LampPace, MatrixPace }
 import ./terms
 
 pub type PanelKey = terms.PanelKey

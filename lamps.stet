@@ -25,16 +25,17 @@ NoLamps is Lamps {
 fn drive_lamps(edit mirror: LampMirror, changed: Notify) {
   // Each update, even a retry, is of lamps that were read for it, and never in the middle of a
   // batch.
-  claim before update_lamps(_) {
-    catch_up_lamps called and after update_lamps(_) returned _ { catch_up_lamps called }
+  claim before update_lamps(_, _) {
+    catch_up_lamps called and after update_lamps(_, _) returned _ { catch_up_lamps called }
   }
 
   claim never uses Mirror.want except [catch_up_lamps]
   claim before catch_up_lamps(_) { last Firing.is_idle returned true }
 
+  var pace = LampPace.new()
   while changed.wait_until(forever, () => Firing.is_idle()) and not tasks.is_canceled() {
     _ = catch_up_lamps(edit mirror)
-    timeout = if update_lamps(edit mirror) { forever } else { retry_delay }
+    timeout = if update_lamps(edit mirror, edit pace) { forever } else { pause(pace.can_go_on) }
     _ = changed.wait_until(timeout, () => Firing.is_idle() and catch_up_lamps(edit mirror))
   }
 }
@@ -49,16 +50,18 @@ fn catch_up_lamps(edit mirror: LampMirror) -> Bool {
   mirror.want(Desk.take_lamps())
 }
 
-// Sends the lamps what they lack. Returns true if they're known to have it all.
-fn update_lamps(edit mirror: LampMirror) -> Bool {
+// Sends the lamps what they lack, or as much as the pace allows. Returns true if they're known to
+// have it all.
+fn update_lamps(edit mirror: LampMirror, edit pace: LampPace) -> Bool {
   claim result == every key: PanelKey { mirror.level(key) == mirror.wanted(key) }
   claim every key: PanelKey { mirror.wanted(key) == (old mirror).wanted(key) }
 
-  // A call has all that's lacking and nothing else.
+  // A call has only what's lacking. It has all of that, unless the pace has a limit.
   claim before set_lamps(lamps) {
     every key: PanelKey {
       lamp = (old mirror).wanted(key)
-      lamps.get(key) == if (old mirror).level(key) != lamp { some(lamp) } else { none }
+      lamps.get(key) == (if (old mirror).level(key) != lamp { some(lamp) } else { none })
+        or ((old pace).limit is not none and not lamps.has(key))
     }
   }
 
@@ -66,7 +69,9 @@ fn update_lamps(edit mirror: LampMirror) -> Bool {
   claim every key: PanelKey {
     lamp = (old mirror).wanted(key)
     before = (old mirror).level(key)
-    if before == lamp or last set_lamps returned :done {
+    if before == lamp or not any set_lamps(lamps) returned _ { lamps.has(key) } {
+      mirror.level(key) == before
+    } else if last set_lamps returned :done {
       mirror.level(key) == lamp
     } else if last set_lamps returned :refused(refused) {
       mirror.level(key) == if refused.has(key) { before } else { some(lamp) }
@@ -75,13 +80,26 @@ fn update_lamps(edit mirror: LampMirror) -> Bool {
     }
   }
 
-  changes = mirror.changes()
-  if changes.is_empty() { return true }
+  call = pace.next_call(mirror.changes())
+  if call.is_empty() { return true }
 
-  match set_lamps(changes) {
-    :done => mirror.confirm(Set())
-    :refused(keys) => mirror.confirm(keys)
-    :unconfirmed | :timed_out | :canceled | :malformed | :cut_short(_) => mirror.doubt()
+  sent = call.keys()
+  began = Clock.monotonic()
+  answer = set_lamps(call)
+  was_slow = was_slow_call(began, answer == :timed_out)
+  match answer {
+    :done => {
+      mirror.confirm(sent, Set())
+      pace.note_answer(sent, Set(), was_slow)
+    }
+    :refused(keys) => {
+      mirror.confirm(sent, keys)
+      pace.note_answer(sent, keys, was_slow)
+    }
+    :unconfirmed | :timed_out | :canceled | :malformed | :cut_short(_) => {
+      mirror.doubt(sent)
+      pace.note_silence(sent, was_slow)
+    }
   }
 
   mirror.changes().is_empty()
@@ -105,5 +123,6 @@ fn run_lamps(changed: Notify, ended: Notify) {
   var mirror = LampMirror.new()
   tasks.cancel_on_wake(ended, () => drive_lamps(edit mirror, changed))
   mirror.want_only(Map())
-  _ = as_cleanup(() => update_lamps(edit mirror))
+  var in_one_call = LampPace.new()
+  _ = as_cleanup(() => update_lamps(edit mirror, edit in_one_call))
 }

@@ -4,42 +4,59 @@ part of intercom
 
 // Your driver for the matrix. The package makes one call at a time.
 pub port Matrix {
-  // Sets each crosspoint to its level, together if the matrix can. It may be there already.
+  // Sets each crosspoint to its level, together if the matrix can, or else in the order given. It
+  // may be there already.
   //
   // `refused` lists the crosspoints that were left as they were, and says that the rest were set.
   // `unconfirmed` is for when you can't tell, as after a lost connection. Either way the package
-  // tries again.
+  // tries again. After a call has run out of time, it sends what's waiting in smaller ones.
   //
   // A call that timed out or was canceled must not take effect after a later one, or it could
   // reopen a microphone. Sending the calls in order on one connection is enough.
   set(levels: Map<Crosspoint, Level>) within 2s -> done | refused(Set<Crosspoint>) | unconfirmed
 }
 
-// Sends the matrix what it lacks of the wanted levels. Returns true if it's known to have them all.
-fn update_matrix(edit mirror: MatrixMirror) -> Bool {
+// Sends the matrix what it lacks of the wanted levels, or as much as the pace allows. Returns true
+// if it's known to have them all.
+fn update_matrix(edit mirror: MatrixMirror, edit pace: MatrixPace) -> Bool {
   claim result == is_confirmed(mirror)
   claim every crosspoint: Crosspoint {
     mirror.wanted(crosspoint) == (old mirror).wanted(crosspoint)
   }
 
-  // There's one call if anything is lacking, and it has all that's lacking and nothing else.
+  // There's one call if anything is lacking, and it has nothing else. It has all that's lacking,
+  // unless the pace has a limit.
   claim Matrix.set.calls.size == if is_confirmed(old mirror) { 0 } else { 1 }
   claim before Matrix.set(levels) {
     every crosspoint: Crosspoint {
       level = (old mirror).wanted(crosspoint)
       is_lacking = (old mirror).level(crosspoint) != level
-      levels.get(crosspoint) == if is_lacking { some(level) } else { none }
+      levels.get(crosspoint) == (if is_lacking { some(level) } else { none })
+        or ((old pace).limit is not none and not levels.has(crosspoint))
     }
   }
 
+  claim before Matrix.set(levels) { not levels.is_empty() }
+
   // No route is opened while a later part of the call has yet to cut one.
   claim before Matrix.set(levels) { (old mirror).cuts_first(levels) }
+
+  // Nor while a cut is left for a later call, unless the matrix has refused that.
+  claim before Matrix.set(levels) {
+    every crosspoint: Crosspoint, cut: Crosspoint {
+      is_left =
+        (old mirror).wanted(cut) == :off and (old mirror).level(cut) != :off and not levels.has(cut)
+      if is_left and not (old pace).refused.has(cut) { (levels.get(crosspoint) else :off) == :off }
+    }
+  }
 
   // A change counts as made only on the matrix's word. Without a whole answer, it's in doubt.
   claim every crosspoint: Crosspoint {
     level = (old mirror).wanted(crosspoint)
     before = (old mirror).level(crosspoint)
-    if before == level or last Matrix.set returned :done {
+    if before == level or not any Matrix.set(levels) returned _ { levels.has(crosspoint) } {
+      mirror.level(crosspoint) == before
+    } else if last Matrix.set returned :done {
       mirror.level(crosspoint) == level
     } else if last Matrix.set returned :refused(refused) {
       mirror.level(crosspoint) == if refused.has(crosspoint) { before } else { some(level) }
@@ -48,13 +65,26 @@ fn update_matrix(edit mirror: MatrixMirror) -> Bool {
     }
   }
 
-  changes = mirror.changes()
-  if changes.is_empty() { return true }
+  call = pace.next_call(mirror.changes())
+  if call.is_empty() { return true }
 
-  match Matrix.set(changes) {
-    :done => mirror.confirm(Set())
-    :refused(crosspoints) => mirror.confirm(crosspoints)
-    :unconfirmed | :timed_out | :canceled | :malformed | :cut_short(_) => mirror.doubt()
+  sent = call.keys()
+  began = Clock.monotonic()
+  answer = Matrix.set(call)
+  was_slow = was_slow_call(began, answer == :timed_out)
+  match answer {
+    :done => {
+      mirror.confirm(sent, Set())
+      pace.note_answer(sent, Set(), was_slow)
+    }
+    :refused(crosspoints) => {
+      mirror.confirm(sent, crosspoints)
+      pace.note_answer(sent, crosspoints, was_slow)
+    }
+    :unconfirmed | :timed_out | :canceled | :malformed | :cut_short(_) => {
+      mirror.doubt(sent)
+      pace.note_silence(sent, was_slow)
+    }
   }
 
   mirror.changes().is_empty()

@@ -9,7 +9,8 @@ fn all_on(crosspoints: [Crosspoint]) -> Map<Crosspoint, Level> {
 
 fn update_to(edit mirror: MatrixMirror, levels: Map<Crosspoint, Level>) -> Bool {
   mirror.want_only(levels)
-  update_matrix(edit mirror)
+  var pace = MatrixPace.new()
+  update_matrix(edit mirror, edit pace)
 }
 
 test "a matrix that's up to date isn't called" {

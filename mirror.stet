@@ -87,31 +87,34 @@ fn Mirror.may_open(self, name: Name) -> Bool {
   @wanted(name) != State.off and (@level(name) else State.off) == State.off
 }
 
-// Records that the device made the changes, apart from those that it refused.
-pub fn Mirror.confirm(edit self, refused: Set<Name>) {
+// Records that the device made the changes to these names, apart from those that it refused.
+pub fn Mirror.confirm(edit self, sent: [Name], refused: Set<Name>) {
   claim every name: Name {
-    @level(name) == if refused.has(name) { (old self).level(name) } else { @wanted(name) }
+    is_made = sent.has(name) and not refused.has(name)
+    @level(name) == if is_made { some(@wanted(name)) } else { (old self).level(name) }
   }
 
   claim every name: Name { @wanted(name) == (old self).wanted(name) }
 
-  for name, level in @changes() {
+  for name in sent {
     if refused.has(name) { continue }
+    level = @lacking.swap_remove(name) else continue
     if level == State.off { _ = @levels.swap_remove(name) } else { @levels[name] = level }
-    _ = @lacking.swap_remove(name)
   }
 }
 
-// Records that the changes were sent, and got no answer.
-pub fn Mirror.doubt(edit self) {
+// Records that the changes to these names were sent, and got no answer.
+pub fn Mirror.doubt(edit self, sent: [Name]) {
   claim every name: Name {
     before = (old self).level(name)
-    @level(name) == if before == @wanted(name) { before } else { none }
+    @level(name) == if before == @wanted(name) or not sent.has(name) { before } else { none }
   }
 
   claim every name: Name { @wanted(name) == (old self).wanted(name) }
 
-  for name, _ in @lacking { @levels[name] = none }
+  for name in sent {
+    if @lacking.has(name) { @levels[name] = none }
+  }
 }
 
 // Nothing in a call is turned off after a change to one that may have been off.

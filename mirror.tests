@@ -11,18 +11,18 @@ test "a confirmed change isn't sent again, and is undone once it's no longer wan
   var mirror = MatrixMirror.new()
   expect mirror.changes_for(only(:on)) == only(:on)
 
-  mirror.confirm(Set())
+  mirror.confirm([to_sound], Set())
   expect mirror.changes_for(only(:on)).is_empty()
   expect mirror.changes_for(Map()) == only(:off)
 
-  mirror.confirm(Set())
+  mirror.confirm([to_sound], Set())
   expect mirror.levels.is_empty()
 }
 
 test "a refused route is tried again while it's wanted, and needs no undoing" {
   var mirror = MatrixMirror.new()
   _ = mirror.want(only(:on))
-  mirror.confirm(Set.of([to_sound]))
+  mirror.confirm([to_sound], Set.of([to_sound]))
   expect mirror.changes_for(only(:on)) == only(:on)
   expect mirror.changes_for(Map()).is_empty()
 }
@@ -30,7 +30,7 @@ test "a refused route is tried again while it's wanted, and needs no undoing" {
 test "a route that got no answer may be up or down, so either level has to be sent" {
   var mirror = MatrixMirror.new()
   _ = mirror.want(only(:on))
-  mirror.doubt()
+  mirror.doubt([to_sound])
   expect mirror.changes_for(only(:on)) == only(:on)
   expect mirror.changes_for(Map()) == only(:off)
 }

@@ -2,7 +2,7 @@
 // proofs, and the package's users can't import it.
 
 import ./board { Board, Cue, Hold }
-import ./mirror { LampMirror, MatrixMirror }
+import ./mirror { LampMirror, MatrixMirror, Mirror, Setting }
 import ./terms { Crosspoint, Decibels, PanelKey, Priority }
 
 // After a release, a crosspoint is up just if it's standing and no other key mutes it, or another
@@ -200,15 +200,23 @@ pub fn a_new_mirror_follows(standing: Set<Crosspoint>) -> (MatrixMirror, Board) 
 }
 
 // The Board's other methods keep that true by its own claim, and the Mirror's leave what's wanted
-// alone. So whatever was refused or left in doubt before, one confirmed update brings every
-// crosspoint to the board's level.
+// alone. So whatever was refused or left in doubt before, confirming all that's lacking brings
+// every crosspoint to the board's level.
 pub fn one_update_settles(edit mirror: MatrixMirror, edit board: Board, path: Crosspoint) {
   proved require follows(mirror, board)
   claim follows(mirror, board)
   claim mirror.level(path) == (old board).level(path)
 
   _ = mirror.want(board.take_touched())
-  mirror.confirm(Set())
+  confirm_all(edit mirror)
+}
+
+fn confirm_all<Name: Key + Copy + Owned, State: Setting>(edit mirror: Mirror<Name, State>) {
+  claim every name: Name {
+    mirror.wanted(name) == (old mirror).wanted(name) and mirror.level(name) == mirror.wanted(name)
+  }
+
+  mirror.confirm(mirror.changes().keys(), Set())
 }
 
 // The lamps' mirror wants the board's lamp for each key, or else has yet to hear of it.
@@ -224,7 +232,7 @@ pub fn new_lamps_follow(standing: Set<Crosspoint>) -> (LampMirror, Board) {
   (LampMirror.new(), Board.new(standing))
 }
 
-// That's kept true in the same way. So after one confirmed update, nobody talks on unheard with a
+// That's kept true in the same way. So once all is confirmed, nobody talks on unheard with a
 // dark lamp, and nobody whose interrupts are all heard has a lit one.
 pub fn one_update_settles_the_lamps(edit mirror: LampMirror, edit board: Board, key: PanelKey) {
   proved require lamps_follow(mirror, board)
@@ -236,5 +244,6 @@ pub fn one_update_settles_the_lamps(edit mirror: LampMirror, edit board: Board, 
   claim mirror.level(key) == some(if is_unheard { :lit } else { :dark })
 
   _ = mirror.want(board.take_lamps())
-  mirror.confirm(Set())
+  prove mirror.wanted(key) == if is_unheard { :lit } else { :dark }
+  confirm_all(edit mirror)
 }

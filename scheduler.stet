@@ -7,6 +7,9 @@ part of intercom
 // How long the matrix or the lamps are left alone after missing a change, unless there's a new one.
 const retry_delay = 250ms
 
+// Half of a call's time. A call that took longer had no room for twice as many changes.
+const slow_call_time = 1s
+
 // How long a run that's ending tries to clear the matrix. A canceled task only has 5 s to clean up.
 const clearing_time = 4s
 
@@ -96,7 +99,7 @@ pub fn run_with_lamps(make_layout: scope fn() -> Layout) fails RunError
   // However a run ends, it clears all but the standing routes, or else it fails.
   claim clear_matrix called
   claim if succeeds { clear_matrix never failed }
-  claim before clear_matrix(_, levels) {
+  claim before clear_matrix(_, _, levels) {
     last Board.new(standing) returned _ and every crosspoint: Crosspoint {
       (levels.get(crosspoint) else :off) == if standing.has(crosspoint) { :on } else { :off }
     }
@@ -107,17 +110,19 @@ pub fn run_with_lamps(make_layout: scope fn() -> Layout) fails RunError
     idle = Board.new(layout.standing)
     changed = Notify.new()
     ended = Notify.new()
-    var mirror = MatrixMirror.new()
+    var mirror = MatrixMirror.new(), pace = MatrixPace.new()
     with Desk = copy idle, Firing = Batches.new() {
       // The lamps start first, so they can't miss the end. They're outside the race, which would
       // wait for their driver before the matrix could be cleared.
       _ = tasks.all(
         () => {
-          (_, problem) =
-            tasks.race(() => drive_matrix(edit mirror, changed), () => run_macros(layout, changed))
+          (_, problem) = tasks.race(
+            () => drive_matrix(edit mirror, edit pace, changed),
+            () => run_macros(layout, changed),
+          )
 
           ended.wake_all()
-          as_cleanup(() => clear_matrix(edit mirror, idle.levels()))
+          as_cleanup(() => clear_matrix(edit mirror, edit pace, idle.levels()))
           if problem is some(error) { fail error }
         },
         () => run_lamps(changed, ended),
@@ -338,10 +343,10 @@ fn fire_step(layout: Layout, key: PanelKey, cue: Cue) {
 // Has the compiler check that `work` can't wait, so that no other task runs in the middle of it.
 fn without_waiting(work: nonblocking fn()) { work() }
 
-fn drive_matrix(edit mirror: MatrixMirror, changed: Notify) {
+fn drive_matrix(edit mirror: MatrixMirror, edit pace: MatrixPace, changed: Notify) {
   // Each update, even a retry, is of levels that were read for it.
-  claim before update_matrix(_) {
-    catch_up called and after update_matrix(_) returned _ { catch_up called }
+  claim before update_matrix(_, _) {
+    catch_up called and after update_matrix(_, _) returned _ { catch_up called }
   }
 
   claim never uses Mirror.want except [catch_up]
@@ -351,9 +356,20 @@ fn drive_matrix(edit mirror: MatrixMirror, changed: Notify) {
 
   while changed.wait_until(forever, () => Firing.is_idle()) and not tasks.is_canceled() {
     _ = catch_up(edit mirror)
-    timeout = if update_matrix(edit mirror) { forever } else { retry_delay }
+    timeout = if update_matrix(edit mirror, edit pace) { forever } else { pause(pace.can_go_on) }
     _ = changed.wait_until(timeout, () => Firing.is_idle() and catch_up(edit mirror))
   }
+}
+
+// How long a device that still lacks something is left alone after a call.
+fn pause(can_go_on: Bool) -> Duration {
+  if can_go_on { 0s } else { retry_delay }
+}
+
+// A slow call that has no answer ran out of time, even if its driver saw that coming and gave up
+// early. One that was canceled says nothing about the device.
+fn was_slow_call(began: MonotonicTime, did_time_out: Bool) -> Bool {
+  (did_time_out or Clock.monotonic() - began > slow_call_time) and not tasks.is_canceled()
 }
 
 // Tells the mirror of the levels that the keys have touched. Returns true if any has changed.
@@ -366,7 +382,8 @@ fn catch_up(edit mirror: MatrixMirror) -> Bool {
   mirror.want(Desk.take_touched())
 }
 
-fn clear_matrix(edit mirror: MatrixMirror, standing: Map<Crosspoint, Level>) fails RunError {
+fn clear_matrix(edit mirror: MatrixMirror, edit pace: MatrixPace, standing: Map<Crosspoint, Level>)
+    fails RunError {
   // It reports exactly the crosspoints that may be wrong, if there are any.
   claim succeeds == every crosspoint: Crosspoint {
     mirror.level(crosspoint) == (standing.get(crosspoint) else :off)
@@ -380,8 +397,8 @@ fn clear_matrix(edit mirror: MatrixMirror, standing: Map<Crosspoint, Level>) fai
 
   mirror.want_only(standing)
   tasks.limit_waits(clearing_time, () => {
-    while not update_matrix(edit mirror) {
-      if tasks.sleep(retry_delay) is not :woke {
+    while not update_matrix(edit mirror, edit pace) {
+      if tasks.sleep(pause(pace.can_go_on)) is not :woke {
         fail RunError.not_cleared(mirror.changes().keys())
       }
     }

@@ -1,0 +1,162 @@
+// Decides how much goes in each call to a device. Normally that's all that it lacks. A slow device
+// might never finish such a call, so once one has run out of time, the changes stand in line and go
+// in smaller calls, until the device has caught up.
+//
+// The line has only names. What's sent for each is whatever is wanted when its turn comes.
+
+import ./mirror { Setting }
+import ./terms { Crosspoint, PanelKey }
+
+pub type MatrixPace = Pace<Crosspoint>
+pub type LampPace = Pace<PanelKey>
+
+pub type Limit = Size where it >= 1
+
+pub type Pace<Name: Key + Copy + Owned> {
+  pub readonly limit: Limit? = none,  // While this is none, nothing is in line.
+  line: List<Name> = [],
+  pub readonly refused: Set<Name> = Set(),  // These have been refused since they joined the line.
+
+  // The last call was answered, and some changes have yet to be tried, so the next needn't wait.
+  pub readonly can_go_on: Bool = false,
+}
+
+pub fn Pace.new() -> Pace<Name> {
+  claim result.limit is none
+
+  Pace {}
+}
+
+// Returns the changes that go in the next call, given all that the device lacks.
+pub fn Pace.next_call<Name, State: Setting>(
+  edit self,
+  take changes: Map<Name, State>,
+) -> Map<Name, State> {
+  claim if (old @limit) is none { identical(result, old changes) }
+  claim every name: Name {
+    not result.has(name) or result.get(name) == (old changes).get(name)
+  }
+
+  claim result.is_empty() == (old changes).is_empty()
+  claim if (old @limit) is some(limit) { result.size <= limit }
+  claim @limit == if result.is_empty() { none } else { old @limit }
+
+  // Cuts go first, within a smaller call and across them.
+  claim if (old @limit) is not none { has_cuts_first(result) }
+  claim every name: Name, cut: Name {
+    if result.get(name) is some(level)
+        and level != State.off
+        and (old changes).get(cut) == some(State.off) {
+      result.has(cut) or (old @refused).has(cut)
+    }
+  }
+
+  if changes.is_empty() { self = Pace {} }
+  limit = @limit else return changes
+
+  @line = Set.of((@line + changes.keys()).filter(name => changes.has(name))).keys()
+  @refused.retain(name => changes.has(name))
+  prove every name: Name { @line.has(name) == changes.has(name) }
+
+  // A cut jumps the line. Once it's been refused it takes its turn, or it could keep the rest out.
+  urgent = Set.of(@line.filter(name => changes[name] == State.off and not @refused.has(name)))
+  prove every name: Name {
+    urgent.has(name) == (changes.get(name) == some(State.off) and not (old @refused).has(name))
+  }
+
+  chosen = @front(limit, urgent)
+  call = Map.of(chosen, name => (name, changes[name]))
+  prove every name: Name {
+    call.get(name) == if chosen.has(name) { changes.get(name) } else { none }
+  }
+
+  prove (every name: Name { urgent.has(name) or not call.has(name) })
+    or every name: Name { call.has(name) or not urgent.has(name) }
+  with_cuts_first(call)
+}
+
+// Returns the first names in line, once the urgent ones have moved ahead of the others.
+fn Pace.front(self, limit: Limit, urgent: Set<Name>) -> List<Name> {
+  claim result.size <= limit and result.is_empty() == @line.is_empty()
+  claim every name in result { @line.has(name) }
+  claim (every name in result { urgent.has(name) })
+    or every name in @line { result.has(name) or not urgent.has(name) }
+
+  var names = @line.filter(name => urgent.has(name))
+  if names.size < limit { names.append(@line.filter(name => not urgent.has(name))) }
+  names.truncate(limit)
+  names
+}
+
+fn with_cuts_first<Name: Key + Copy + Owned, State: Setting>(
+  call: Map<Name, State>,
+) -> Map<Name, State> {
+  claim every name: Name { result.get(name) == call.get(name) }
+  claim result.size == call.size
+  claim has_cuts_first(result)
+
+  Map.of(call.keys().sorted_by(name => call[name] != State.off), name => (name, call[name]))
+}
+
+spec fn has_cuts_first<Name: Key + Copy + Owned, State: Setting>(call: Map<Name, State>) -> Bool {
+  every later in 0..call.size {
+    if call.value_at(later) == State.off {
+      every earlier in 0..later { call.value_at(earlier) == State.off }
+    }
+  }
+}
+
+// Records that the device made a call's changes, apart from those that it refused.
+pub fn Pace.note_answer(edit self, sent: [Name], refused: Set<Name>, was_slow: Bool) {
+  claim if (old @limit) is none { @limit is none }
+  claim every name: Name {
+    if @refused.has(name) { (old @refused).has(name) or refused.has(name) }
+  }
+
+  limit = @limit else return
+  if sent.size == @line.size {
+    self = Pace {}
+    return
+  }
+
+  unmade = sent.filter(name => refused.has(name))
+  @leave_line(sent)
+  @line.extend(unmade)
+  for name in sent { _ = @refused.swap_remove(name) }
+  @refused.extend(unmade)
+  @can_go_on = @line.any(name => not @refused.has(name))
+
+  // An outage can leave the limit far below what the device can do.
+  if not was_slow { @limit = limit * 2 }
+}
+
+// Records that a call got no answer.
+pub fn Pace.note_silence(edit self, sent: [Name], ran_out_of_time: Bool) {
+  claim if ran_out_of_time {
+    @limit is some(limit) and (limit == 1 or limit < sent.size)
+  } else {
+    @limit == old @limit
+  }
+
+  claim @refused == old @refused
+
+  @can_go_on = false
+  if ran_out_of_time {
+    // The device is least likely to have reached the end of the call. A run that's ending may only
+    // have time for one more.
+    if @limit is none { @line = sent.reversed() }
+    @limit = max(sent.size / 2, 1)
+    if sent.size > 1 { return }
+  }
+
+  // No smaller call would help, so the others get a turn, in case these are at fault.
+  if @limit is not none {
+    @leave_line(sent)
+    @line.extend(sent)
+  }
+}
+
+fn Pace.leave_line(edit self, names: [Name]) {
+  leaving = Set.of(names)
+  @line.retain(name => not leaving.has(name))
+}
