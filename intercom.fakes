@@ -66,6 +66,9 @@ pub fn FakeMatrix.level(self, source: Str, destination: Str) -> Level {
   @levels.get(Crosspoint { source, destination }) else :off
 }
 
+// Turns everything off, as a power cut would.
+pub fn FakeMatrix.restart(edit self) { @levels = Map() }
+
 pub FakeMatrix is Matrix {
   fn set(edit self, levels: Map<Crosspoint, Level>) -> Matrix.set {
     if @is_down { return :unconfirmed }

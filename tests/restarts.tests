@@ -1,0 +1,80 @@
+// A matrix that restarts comes back with everything off, and has to be sent its routes again.
+
+import intercom { Action, Layout, Matrix, PanelKey, at_once, duck, interrupt, mute, route }
+import intercom { press, rehearse, release, wait }
+import ./booth { all_up, booth, commentator, path, producer }
+
+with intercom
+
+const dimmer = PanelKey { panel: "presenter", number: 1 }
+
+port Tally {
+  light(key: PanelKey)
+}
+
+fn assign_with_tally(edit layout: Layout, key: PanelKey, actions: List<Action>) {
+  layout.assign(key, [
+    at_once(() => {
+      Tally.light(key)
+      actions
+    }),
+  ])
+}
+
+fn with_a_duck() -> Layout {
+  var layout = booth()
+  layout.keep_up("program", "presenter")
+  assign_with_tally(edit layout, dimmer, [duck("program", "presenter", 12)])
+  assign_with_tally(edit layout, producer, [interrupt("producer", "presenter", 1)])
+  assign_with_tally(edit layout, commentator, [
+    mute("commentator", "air"),
+    route("commentator", "producer"),
+  ])
+  layout
+}
+
+test "after a restart, each route comes back at its present level, and no step runs again" {
+  rehearse(with_a_duck, () => {
+    press(dimmer)
+    press(commentator)
+    Matrix.restart()
+    earlier = Matrix.set.calls.size
+    press(producer)
+    wait(1s)
+    expect all_up() == [
+      "commentator to producer on",
+      "producer to presenter on",
+      "program to presenter ducked(12)",
+    ]
+
+    wait(1h)
+    expect Matrix.set.calls[earlier..].all(
+      call => not call.args.levels.has(path("commentator", "air"))
+    )
+    release(commentator)
+    expect Matrix.level("commentator", "air") == :on
+  })
+
+  expect Tally.light.calls.map(call => call.args.key) == [dimmer, commentator, producer]
+}
+
+test "a run that's ending puts all of the standing routes back" {
+  rehearse(with_a_duck, () => {
+    for key in each<List<PanelKey>>([dimmer, commentator], [dimmer], [producer]) { press(key) }
+    Matrix.restart()
+  })
+
+  expect all_up() == ["commentator to air on", "program to presenter on"]
+}
+
+test "a matrix that's down for 5 s and restarts gets back more than the change that it missed" {
+  rehearse(booth, () => {
+    Matrix.is_down = true
+    Matrix.restart()
+    press(producer)
+    wait(5s)
+    Matrix.is_down = false
+    wait(1s)
+    expect all_up() == ["commentator to air on", "producer to presenter on"]
+  })
+}
