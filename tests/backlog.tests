@@ -23,6 +23,7 @@ type Event =
   | release(Number)
   | wait(Tenths)
   | outage(Tenths)
+  | restart
   | refuse  // The matrix starts or stops refusing the show's bad crosspoints.
 
 type Events = List<Event> where it.size <= 20
@@ -88,6 +89,7 @@ fn Show.play(self, event: Event, edit held: Set<Number>) {
       wait(100ms * tenths)
       Matrix.is_down = false
     }
+    :restart => Matrix.restart()
     :refuse => Matrix.refuses = if Matrix.refuses.is_empty() { @bad() } else { Set() }
   }
 
@@ -97,11 +99,8 @@ fn Show.play(self, event: Event, edit held: Set<Number>) {
   }
 }
 
-// A matrix that queues can be a long way behind.
-const patience = 5h
-
 // Waits until every crosspoint that isn't refused is right.
-fn Show.settle(self, edit held: Set<Number>) {
+fn Show.settle(self, patience: Duration, edit held: Set<Number>) {
   wanted = @wanted(held).difference(Matrix.refuses)
   deadline = Clock.monotonic() + patience
   while Set.of(Matrix.levels.keys()).difference(Matrix.refuses) != wanted {
@@ -123,6 +122,7 @@ test "every change that's wanted and isn't refused gets through, and cuts go fir
   driver: Driver,
   speed: Speed,
 ) {
+  patience = speed.takes * 4000  // A matrix that queues can be a long way behind.
   bad = show.bad()
   sim.always(
     () => nothing_leaks(bad),
@@ -132,7 +132,13 @@ test "every change that's wanted and isn't refused gets through, and cuts go fir
       () => {
         var held = Set<Number>()
         for event in events { show.play(event, edit held) }
-        show.settle(edit held)
+
+        // A restart is noticed only at the next call, so this makes sure that there is one.
+        if events.has(:restart) {
+          show.play(if held.has(0) { :release(0) } else { :press(0) }, edit held)
+        }
+
+        show.settle(patience, edit held)
 
         Matrix.refuses = Set()
         for number in 0..3 { show.play(:release(number), edit held) }

@@ -31,14 +31,17 @@ type Deed =
   | interrupt(Source, Channel, Rank)
   | mute(Source, Channel)
 
-type Event = press(Button) | release(Button) | wait(Ticks) | outage(Button)
+type Event = press(Button) | release(Button) | wait(Ticks) | outage(Button) | restart
 
 data Line { button: Button, delay: Ticks, deeds: List<Deed> }
+
+const spare = PanelKey { panel: "spare", number: 1 }
 
 // The only standing route is from the mic to the presenter.
 fn layout_of(lines: [Line]) -> Layout {
   var layout = Layout.new()
   layout.keep_up("mic", "presenter")
+  layout.assign(spare, [after(0s, () => [intercom.route("spare", "spare")])])
   for button in Button.all {
     steps = lines
       .filter(line => line.button == button)
@@ -130,6 +133,13 @@ fn play(event: Event, edit held_for: Map<Button, Int>) {
       Matrix.is_down = false
       pass_time(3, edit held_for)
     }
+    // The matrix restarts, and then a tap on the spare key gives it a call to answer.
+    :restart => {
+      Matrix.restart()
+      press(spare)
+      release(spare)
+      pass_time(3, edit held_for)
+    }
   }
 }
 
@@ -209,7 +219,8 @@ ErraticMatrix is Matrix {
 
     var made = copy levels
     made.retain((path, _) => not mishap.skipped.any(channel => channel.name == path.destination))
-    if Matrix.set(made) is not :done { return :unconfirmed }
+    answer = Matrix.set(made)
+    if answer != :done { return answer }
 
     match mishap.answer {
       :refused => :refused(Set.of(levels.keys().filter(path => not made.has(path))))
