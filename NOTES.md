@@ -30,6 +30,8 @@
 16. If the matrix can set one crosspoint in a call's time, every change that's still wanted and
     isn't refused gets through. The same goes for the lamps, until the run ends.
 17. Sending things again never opens a route that's been released or muted since.
+18. Once a driver reports a restart, each route that should be up is sent again at its present level,
+    also in a run that's ending. No step runs again.
 
 ## Other rules
 - A press shares a route that's already up, and the last key to let go takes it down.
@@ -58,6 +60,8 @@
 - Those smaller calls follow each other at once while they're answered. Cuts go first, and the rest
   take turns, starting from the end of the call that ran out of time. A refused crosspoint goes to
   the back, even if it's a cut.
+- A restart counts as a missed change to all that was up, and to all that was in its call. So those
+  go again after 250 ms, as off if they're no longer wanted, and are in doubt until they're confirmed.
 - If the matrix couldn't be cleared, the run fails with `:not_cleared`, whatever else went wrong.
   A step's panic is reported as `:crashed` when the run ends, unless there's another error.
 - Standing routes are put up when a run starts, and left up when it ends. That puts back the muted

@@ -60,18 +60,24 @@ pub shared type FakeMatrix {
   pub levels: Map<Crosspoint, Level> = Map(),  // This has only the crosspoints that are up.
   pub refuses: Set<Crosspoint> = Set(),        // These are left as they are.
   pub is_down: Bool = false,                   // While this is true, nothing is set or confirmed.
+  pub has_restarted: Bool = false,             // The next answer reports that.
 }
 
 pub fn FakeMatrix.level(self, source: Str, destination: Str) -> Level {
   @levels.get(Crosspoint { source, destination }) else :off
 }
 
-// Turns everything off, as a power cut would.
-pub fn FakeMatrix.restart(edit self) { @levels = Map() }
+// Turns everything off, as a power cut would. The next call that it answers sets nothing, and
+// reports the restart.
+pub fn FakeMatrix.restart(edit self) {
+  @levels = Map()
+  @has_restarted = true
+}
 
 pub FakeMatrix is Matrix {
   fn set(edit self, levels: Map<Crosspoint, Level>) -> Matrix.set {
     if @is_down { return :unconfirmed }
+    if replace(edit @has_restarted, false) { return :restarted }
 
     var refused = Set<Crosspoint>()
     for crosspoint, level in levels {

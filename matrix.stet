@@ -11,9 +11,14 @@ pub port Matrix {
   // `unconfirmed` is for when you can't tell, as after a lost connection. Either way the package
   // tries again. After a call has run out of time, it sends what's waiting in smaller ones.
   //
+  // `restarted` says, once, that the matrix has restarted with everything off. It doesn't matter
+  // whether you made this call's changes, since they're sent again with each route that should be
+  // up.
+  //
   // A call that timed out or was canceled must not take effect after a later one, or it could
   // reopen a microphone. Sending the calls in order on one connection is enough.
-  set(levels: Map<Crosspoint, Level>) within 2s -> done | refused(Set<Crosspoint>) | unconfirmed
+  set(levels: Map<Crosspoint, Level>) within 2s
+    -> done | refused(Set<Crosspoint>) | unconfirmed | restarted
 }
 
 // Sends the matrix what it lacks of the wanted levels, or as much as the pace allows. Returns true
@@ -51,10 +56,13 @@ fn update_matrix(edit mirror: MatrixMirror, edit pace: MatrixPace) -> Bool {
   }
 
   // A change counts as made only on the matrix's word. Without a whole answer, it's in doubt.
+  // After a restart, so is all that was up.
   claim every crosspoint: Crosspoint {
     level = (old mirror).wanted(crosspoint)
     before = (old mirror).level(crosspoint)
-    if before == level or not any Matrix.set(levels) returned _ { levels.has(crosspoint) } {
+    if has_restarted() and before != :off {
+      mirror.level(crosspoint) is none
+    } else if before == level or not any Matrix.set(levels) returned _ { levels.has(crosspoint) } {
       mirror.level(crosspoint) == before
     } else if last Matrix.set returned :done {
       mirror.level(crosspoint) == level
@@ -81,6 +89,13 @@ fn update_matrix(edit mirror: MatrixMirror, edit pace: MatrixPace) -> Bool {
       mirror.confirm(sent, crosspoints)
       pace.note_answer(sent, crosspoints, was_slow)
     }
+    // A driver says this only once, so it counts even if it's late. The routes are in doubt, and
+    // not known to be off, since an earlier call may have reached the matrix after the restart.
+    :restarted | :cut_short(:restarted) => {
+      mirror.doubt(sent)
+      mirror.doubt_all()
+      pace.note_silence(sent, was_slow and answer != :restarted)
+    }
     :unconfirmed | :timed_out | :canceled | :malformed | :cut_short(_) => {
       mirror.doubt(sent)
       pace.note_silence(sent, was_slow)
@@ -93,4 +108,8 @@ fn update_matrix(edit mirror: MatrixMirror, edit pace: MatrixPace) -> Bool {
 // The matrix has confirmed each wanted level.
 spec fn is_confirmed(mirror: MatrixMirror) -> Bool {
   every crosspoint: Crosspoint { mirror.level(crosspoint) == mirror.wanted(crosspoint) }
+}
+
+spec fn has_restarted() -> Bool {
+  last Matrix.set returned :restarted or last Matrix.set returned :cut_short(:restarted)
 }

@@ -70,3 +70,14 @@ test "a route that may have been cut is sent again if it's wanted back" {
   expect update_to(edit mirror, all_on([to_sound]))
   expect Matrix.levels == all_on([to_sound])
 }
+
+test "a restart is believed even if it's reported late, and its call's changes are in doubt" {
+  var mirror = MatrixMirror.new()
+  expect update_to(edit mirror, all_on([to_sound]))
+
+  Matrix.levels = all_on([to_nowhere])
+  Matrix.set.answer_next(each(:restarted, :cut_short(:restarted)))
+  expect not update_to(edit mirror, all_on([to_sound, to_nowhere]))
+  expect update_to(edit mirror, all_on([to_sound]))
+  expect Matrix.levels == all_on([to_sound])
+}

@@ -117,6 +117,22 @@ pub fn Mirror.doubt(edit self, sent: [Name]) {
   }
 }
 
+// Records that the device may have lost all that was up.
+pub fn Mirror.doubt_all(edit self) {
+  claim every name: Name {
+    @level(name) == if (old self).level(name) == some(State.off) { some(State.off) } else { none }
+  }
+
+  claim every name: Name { @wanted(name) == (old self).wanted(name) }
+
+  up = @levels.keys().filter(name => @level(name) != some(State.off))
+  wanted = Map.of(up, name => (name, @wanted(name)))
+  for name, level in wanted {
+    @levels[name] = none
+    @lacking[name] = level
+  }
+}
+
 // Nothing in a call is turned off after a change to one that may have been off.
 pub spec fn Mirror.cuts_first(self, call: Map<Name, State>) -> Bool {
   every later in 0..call.size {
