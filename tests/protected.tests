@@ -1,0 +1,55 @@
+// A panic in the matrix's driver counts as a call with no answer, and the show goes on.
+
+import intercom { Crosspoint, Lamps, Level, Matrix, press, rehearse, release, wait }
+import sim
+import ./booth { all_up, booth, commentator, path, producer, urgent }
+
+with intercom
+
+// Panics in this many calls, from the one that ends the commentator's word with the producer.
+type PanickyMatrix { panics: Int }
+
+PanickyMatrix is Matrix {
+  fn set(self, levels: Map<Crosspoint, Level>) -> Matrix.set {
+    is_release = levels.get(path("commentator", "producer")) == :off
+    if is_release and sim.panic_count() < @panics { panic("a bug in the importer's driver") }
+    Matrix.set(levels)
+  }
+}
+
+fn rehearse_with_panics(panics: Int, script: concurrent fn()) {
+  sim.allow_panics(panics)
+  with Matrix = PanickyMatrix { panics } { rehearse(booth, script) }
+}
+
+fn talk_back_during_a_takeover() {
+  for key in [producer, urgent, commentator] { press(key) }
+  release(commentator)
+  expect Lamps.is_lit(producer) and sim.panic_count() == 1
+}
+
+test "a panic at the commentator's release only delays it by 250 ms" {
+  rehearse_with_panics(1, () => {
+    talk_back_during_a_takeover()
+    wait(250ms)
+    expect all_up() == ["commentator to air on", "director to presenter on"]
+  })
+
+  expect Lamps.lit.is_empty() and all_up() == ["commentator to air on"]
+}
+
+test "if every call panics, the run still lasts, darkens the lamp, and reports what's in doubt" {
+  start = Clock.monotonic()
+  rehearse_with_panics(1000, () => {
+    talk_back_during_a_takeover()
+    wait(10s)
+  }) catch e {
+    :not_cleared(crosspoints) = e else panic("that's the only thing that went wrong")
+    expect crosspoints.map(way => "{way.source} to {way.destination}").sorted()
+      == ["commentator to air", "commentator to producer", "director to presenter"]
+    expect Clock.monotonic() - start == 10s + 4s and Lamps.lit.is_empty()
+    return
+  }
+
+  panic("the run should have failed")
+}
