@@ -209,8 +209,8 @@ test "they also do while keys mute and interrupt the standing route" (
 data Mishap { takes: Ticks, skipped: List<Channel>, answer: Answer }
 type Answer = refused | unconfirmed | silence
 
-// Has one mishap for each call, until they run out.
-type ErraticMatrix { mishaps: List<Mishap> }
+// Has one mishap for each call, until they run out. It may panic in place of `unconfirmed`.
+type ErraticMatrix { mishaps: List<Mishap>, panics: Bool = false }
 
 ErraticMatrix is Matrix {
   fn set(self, levels: Map<Crosspoint, Level>) -> Matrix.set {
@@ -224,7 +224,7 @@ ErraticMatrix is Matrix {
 
     match mishap.answer {
       :refused => :refused(Set.of(levels.keys().filter(path => not made.has(path))))
-      :unconfirmed => :unconfirmed
+      :unconfirmed => if @panics { panic("a bug in the importer's driver") } else { :unconfirmed }
       :silence => {
         _ = tasks.sleep(forever)
         :timed_out
@@ -233,29 +233,43 @@ ErraticMatrix is Matrix {
   }
 }
 
+fn expect_the_model_in_the_end(lines: [Line], events: [Event], mishaps: Size, run: fn()) {
+  // There's time for every step, and then for every mishap to time out and be retried.
+  settling_ticks = 3 * lines.size + 25 * (mishaps + 1)
+  sim.set_max_delay(0ms)
+  tasks.cancel_when(run, () => {
+    var held_for = Map<Button, Int>()
+    for event in events { play(event, edit held_for) }
+    pass_time(settling_ticks, edit held_for)
+    expect_model_levels(lines, held_for)
+    expect_model_lamps(lines, held_for)
+
+    for button in Button.all { play(:release(button), edit held_for) }
+    pass_time(settling_ticks, edit held_for)
+    expect_model_levels(lines, held_for)
+    expect_model_lamps(lines, held_for)
+  })
+}
+
 test "a slow matrix that makes only some changes settles on the model's levels" (
   lines: List<Line>,
   events: List<Event>,
   mishaps: List<Mishap>,
 ) {
-  // There's time for every step, and then for every mishap to time out and be retried.
-  settling_ticks = 3 * lines.size + 25 * (mishaps.size + 1)
-  sim.set_max_delay(0ms)
-  tasks.cancel_when(
-    () => with Matrix = ErraticMatrix { mishaps } { run_with_lamps(() => layout_of(lines)) },
-    () => {
-      var held_for = Map<Button, Int>()
-      for event in events { play(event, edit held_for) }
-      pass_time(settling_ticks, edit held_for)
-      expect_model_levels(lines, held_for)
-      expect_model_lamps(lines, held_for)
+  expect_the_model_in_the_end(lines, events, mishaps.size, () => {
+    with Matrix = ErraticMatrix { mishaps } { run_with_lamps(() => layout_of(lines)) }
+  })
+}
 
-      for button in Button.all { play(:release(button), edit held_for) }
-      pass_time(settling_ticks, edit held_for)
-      expect_model_levels(lines, held_for)
-      expect_model_lamps(lines, held_for)
-    },
-  )
+test "so does one whose driver panics partway through its calls" (
+  lines: List<Line>,
+  events: List<Event>,
+  mishaps: List<Mishap>,
+) {
+  sim.allow_panics(mishaps.size)
+  expect_the_model_in_the_end(lines, events, mishaps.size, () => {
+    with Matrix = ErraticMatrix { mishaps, panics: true } { run_with_lamps(() => layout_of(lines)) }
+  })
 }
 
 // A call that takes a while and skips some lamps. Then it says which, or panics.

@@ -53,3 +53,39 @@ test "if every call panics, the run still lasts, darkens the lamp, and reports w
 
   panic("the run should have failed")
 }
+
+// Panics once, before or after it sets the levels of the call with this number.
+type FusedMatrix { call: Int, sets_first: Bool }
+
+FusedMatrix is Matrix {
+  fn set(self, levels: Map<Crosspoint, Level>) -> Matrix.set {
+    if Matrix.set.calls.size != @call or sim.panic_count() > 0 { return Matrix.set(levels) }
+    if @sets_first { _ = Matrix.set(levels) }
+    panic("a bug in the importer's driver")
+  }
+}
+
+type Person = Int where 0 <= it <= 2
+type Event = press(Person) | release(Person) | wait
+
+test "whichever call panics, even one that's clearing the matrix, no microphone is left open" (
+  events: List<Event>,
+  fuse: u8,
+  sets_first: Bool,
+) {
+  keys = [commentator, producer, urgent]
+  sim.allow_panics(1)
+  with Matrix = FusedMatrix { call: Int(fuse) % (events.size + 2), sets_first } {
+    rehearse(booth, () => {
+      for event in events {
+        match event {
+          :press(person) => press(keys[person])
+          :release(person) => release(keys[person])
+          :wait => wait(250ms)
+        }
+      }
+    })
+  }
+
+  expect all_up() == ["commentator to air on"] and Lamps.lit.is_empty()
+}
