@@ -32,6 +32,8 @@
 17. Sending things again never opens a route that's been released or muted since.
 18. Once a driver reports a restart, each route that should be up is sent again at its present level,
     also in a run that's ending. No step runs again.
+19. A panic in a protected matrix driver is logged, and counts as a call with no answer. The run goes
+    on, so one such panic leaves no microphone open.
 
 ## Other rules
 - A press shares a route that's already up, and the last key to let go takes it down.
@@ -93,4 +95,5 @@
   logged, and counts as a call with no answer. Slow lamps get smaller calls, as a slow matrix does.
 - A run that's ending tries once, in one call of up to 2 s, to darken the lamps that may be lit. It
   does so while it clears the matrix, and doesn't report a lamp that it couldn't darken.
-- A panic in the matrix's driver leaves the lamps as they were, as it does the matrix.
+- The matrix's driver is protected only if the importer asks, since one that edits itself can't be.
+  A panic in one that isn't leaves the matrix and the lamps as they were.

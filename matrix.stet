@@ -21,6 +21,19 @@ pub port Matrix {
     -> done | refused(Set<Crosspoint>) | unconfirmed | restarted
 }
 
+// Protects the run from a panic in your driver, which is logged, and counts as `unconfirmed`.
+// Provide it after the driver, as in `with Matrix = MyDriver {}, Matrix = ProtectedMatrix {}`.
+//
+// It calls the driver from a task of its own, so that can't be a provider that edits itself, unless
+// it's shared. That's why `run` doesn't do this unasked.
+pub data ProtectedMatrix {}
+
+pub ProtectedMatrix is Matrix {
+  fn set(self, levels: Map<Crosspoint, Level>) -> Matrix.set uses Matrix, tasks {
+    tasks.isolated(() => Matrix.set(levels)) catch _ { :unconfirmed }
+  }
+}
+
 // Sends the matrix what it lacks of the wanted levels, or as much as the pace allows. Returns true
 // if it's known to have them all.
 fn update_matrix(edit mirror: MatrixMirror, edit pace: MatrixPace) -> Bool {

@@ -2,7 +2,7 @@
 // drive real hardware, replace `play_show`, PrintingMatrix and PrintingLamps.
 
 import intercom { Crosspoint, Lamp, Lamps, Layout, Level, Matrix, PanelKey, Panels }
-import intercom { after, at_once, duck, interrupt, mute, route }
+import intercom { ProtectedMatrix, after, at_once, duck, interrupt, mute, route }
 import queue
 import sockets
 import tasks
@@ -99,7 +99,8 @@ fn play(pause: Duration, take event: Panels.next, caption: Str) {
 
 fn run_show() {
   with Inbox = queue.Queue<Panels.next>.new(64), Panels = QueuedPanels {} {
-    with Matrix = PrintingMatrix {}, Lamps = PrintingLamps {} {
+    // With ProtectedMatrix, a panic in the driver before it costs one call, and not the show.
+    with Matrix = PrintingMatrix {}, Matrix = ProtectedMatrix {}, Lamps = PrintingLamps {} {
       _ = tasks.all(() => intercom.run_with_lamps(studio), play_show)
     }
   }

@@ -2,7 +2,7 @@
 // plain model.
 
 import intercom { Crosspoint, Lamp, Lamps, Layout, Level, Matrix, PanelKey, after, run_with_lamps }
-import intercom { press, rehearse, release, wait }
+import intercom { ProtectedMatrix, press, rehearse, release, wait }
 import sim
 import tasks
 
@@ -268,7 +268,9 @@ test "so does one whose driver panics partway through its calls" (
 ) {
   sim.allow_panics(mishaps.size)
   expect_the_model_in_the_end(lines, events, mishaps.size, () => {
-    with Matrix = ErraticMatrix { mishaps, panics: true } { run_with_lamps(() => layout_of(lines)) }
+    with Matrix = ErraticMatrix { mishaps, panics: true }, Matrix = ProtectedMatrix {} {
+      run_with_lamps(() => layout_of(lines))
+    }
   })
 }
 

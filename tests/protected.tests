@@ -1,8 +1,13 @@
 // A panic in the matrix's driver counts as a call with no answer, and the show goes on.
 
-import intercom { Crosspoint, Lamps, Level, Matrix, press, rehearse, release, wait }
+import intercom {
+  Crosspoint, Lamps, Level, Matrix, ProtectedMatrix, press, rehearse, release, wait,
+}
 import sim
-import ./booth { all_up, booth, commentator, path, producer, urgent }
+import tasks
+import ./booth {
+  Connection, SlowMatrix, Wire, all_up, booth, commentator, open_beltpacks, path, producer, urgent,
+}
 
 with intercom
 
@@ -19,7 +24,7 @@ PanickyMatrix is Matrix {
 
 fn rehearse_with_panics(panics: Int, script: concurrent fn()) {
   sim.allow_panics(panics)
-  with Matrix = PanickyMatrix { panics } { rehearse(booth, script) }
+  with Matrix = PanickyMatrix { panics }, Matrix = ProtectedMatrix {} { rehearse(booth, script) }
 }
 
 fn talk_back_during_a_takeover() {
@@ -75,7 +80,8 @@ test "whichever call panics, even one that's clearing the matrix, no microphone 
 ) {
   keys = [commentator, producer, urgent]
   sim.allow_panics(1)
-  with Matrix = FusedMatrix { call: Int(fuse) % (events.size + 2), sets_first } {
+  with Matrix = FusedMatrix { call: Int(fuse) % (events.size + 2), sets_first },
+      Matrix = ProtectedMatrix {} {
     rehearse(booth, () => {
       for event in events {
         match event {
@@ -88,4 +94,45 @@ test "whichever call panics, even one that's clearing the matrix, no microphone 
   }
 
   expect all_up() == ["commentator to air on"] and Lamps.lit.is_empty()
+}
+
+test "a protected driver that's slow still gets smaller calls" {
+  with Wire = Connection.new(), Matrix = SlowMatrix {}, Matrix = ProtectedMatrix {} {
+    rehearse(
+      () => {
+        var layout = booth()
+        for number in 0..50 { layout.keep_up("program", "beltpack {number}") }
+        layout
+      },
+      () => wait(10s),
+    )
+  }
+
+  expect open_beltpacks("program") == 50
+}
+
+// Reports a restart only once its call has been interrupted.
+type LateMatrix {}
+
+LateMatrix is Matrix {
+  fn set(self, levels: Map<Crosspoint, Level>) -> Matrix.set {
+    answer = Matrix.set(levels)
+    if answer == :restarted { _ = tasks.sleep(forever) }
+    answer
+  }
+}
+
+fn rehearse_late(script: concurrent fn()) {
+  with Matrix = LateMatrix {}, Matrix = ProtectedMatrix {} { rehearse(booth, script) }
+}
+
+test "a protected driver's restart is heard even if its call times out, or the run ends" {
+  time = each(10s, 1s)
+  rehearse_late(() => {
+    Matrix.restart()
+    press(producer)
+    wait(time)
+  })
+
+  expect all_up() == ["commentator to air on"]
 }
