@@ -1,9 +1,10 @@
 // A panels' driver may go on waiting after a cancel. The matrix is cleared without waiting for it.
 
-import intercom { Matrix, Panels, press, run_with_lamps, wait }
+import intercom { Lamps, Layout, Matrix, PanelKey, Panels, after, route }
+import intercom { press, release, run_with_lamps, wait }
 import sim
 import tasks
-import ./booth { all_up, booth, commentator, path, producer }
+import ./booth { all_up, booth, commentator, path, producer, urgent }
 
 with intercom
 
@@ -36,4 +37,97 @@ test "a cancel puts the commentator back on air at once, and a later press opens
   )
 
   expect Matrix.set.calls.all(call => not call.args.levels.has(path("producer", "presenter")))
+}
+
+port Tally {
+  light(at: MonotonicTime)
+}
+
+const delayed = PanelKey { panel: "floor", number: 1 }
+
+// One more key has a step at once and a timed one, and each notes when its code runs.
+fn with_tally() -> Layout {
+  var layout = booth()
+  layout.assign(delayed, [0ms, 300ms].map(delay => {
+    after(delay, () => {
+      Tally.light(Clock.monotonic())
+      [route("floor", "stage after {delay}")]
+    })
+  }))
+
+  layout
+}
+
+type Person = Int where 0 <= it <= 3
+type Tenths = Int where 0 <= it <= 45
+type Event = press(Person) | release(Person) | wait
+type Events = List<Event> where it.size <= 20
+type Report = pressed(Person) | released(Person) | closed | broke | canceled
+
+const keys = [commentator, producer, urgent, delayed]
+
+fn event_of(report: Report) -> Panels.next {
+  match report {
+    :pressed(person) => :pressed(keys[person])
+    :released(person) => :released(keys[person])
+    :closed => :closed
+    :broke => :malformed
+    :canceled => :canceled
+  }
+}
+
+test "whatever is held, and whatever the driver reports later, a cancel ends the show there" (
+  events: Events,
+  lingers: Tenths,
+  report: Report,
+  is_deadline: Bool,
+) {
+  sim.set_max_delay(0ms)
+  length = 100ms * events.count(event => event == :wait) + 50ms
+  end = Clock.monotonic() + length
+  _ = tasks.all(
+    () => with Panels = StubbornPanels { lingers: 100ms * lingers, report: event_of(report) } {
+      if is_deadline {
+        tasks.limit_waits(length, () => run_with_lamps(with_tally))
+      } else {
+        tasks.cancel_when(() => run_with_lamps(with_tally), () => { _ = tasks.sleep(length) })
+      }
+    },
+    () => {
+      for event in events {
+        match event {
+          :press(person) => press(keys[person])
+          :release(person) => release(keys[person])
+          :wait => wait(100ms)
+        }
+      }
+
+      wait(50ms)
+      expect all_up() == ["commentator to air on"] and Lamps.lit.is_empty()
+
+      calls = Matrix.set.calls.size + Lamps.set.calls.size
+      wait(1m)
+      expect Matrix.set.calls.size + Lamps.set.calls.size == calls
+    },
+  )
+
+  expect Tally.light.calls.all(call => call.args.at < end)
+}
+
+test "nor does the driver hold up the clearing when a step that runs out of memory ends the run" {
+  sim.set_max_delay(0ms)
+  _ = tasks.all(
+    () => with Panels = StubbornPanels { lingers: 1s, report: :pressed(producer) } {
+      expect simulate(
+        replay: "task_panic(Desk.apply, 4)",
+        () => run_with_lamps(with_tally),
+      ) fails :crashed
+    },
+    () => {
+      press(commentator)
+      press(delayed)
+      wait(300ms)
+      expect Tally.light.calls.size == 2 and all_up() == ["commentator to air on"]
+    },
+  )
 }
