@@ -34,6 +34,8 @@
     also in a run that's ending. No step runs again.
 19. A panic in a protected matrix driver is logged, and counts as a call with no answer. The run goes
     on, so one such panic leaves no microphone open.
+20. Clearing starts as soon as a run is canceled, whatever the panels' driver goes on waiting for.
+    Nothing that it reports afterward opens a route.
 
 ## Other rules
 - A press shares a route that's already up, and the last key to let go takes it down.
@@ -66,6 +68,8 @@
   go again after 250 ms, as off if they're no longer wanted, and are in doubt until they're confirmed.
 - If the matrix couldn't be cleared, the run fails with `:not_cleared`, whatever else went wrong.
   A step's panic is reported as `:crashed` when the run ends, unless there's another error.
+- A press that's reported after a cancel fires no step. The run doesn't return until the panels'
+  driver has. If Stet has to stop the driver, for spinning on canceled waits, that's `:crashed`.
 - Standing routes are put up when a run starts, and left up when it ends. That puts back the muted
   ones, and one that the matrix won't confirm is reported as `:not_cleared`.
 - A mute turns a standing route off from when its step fires until its key's release, however it's

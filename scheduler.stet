@@ -18,7 +18,8 @@ const clearing_time = 4s
 const turns_for_drivers = 8
 
 // Your driver for the panels. It's called from a task of its own, so it can't be a provider that
-// edits itself. Have it read a queue, as the demo's does.
+// edits itself. Have it read a queue, as the demo's does. Once it's canceled it should return, or
+// the run ends late, though the matrix is cleared meanwhile.
 pub port Panels {
   // Waits until a key on any panel goes down or up. If a panel drops out, report its keys as
   // released. `closed` ends the run.
@@ -112,21 +113,28 @@ pub fn run_with_lamps(make_layout: scope fn() -> Layout) fails RunError
     ended = Notify.new()
     var mirror = MatrixMirror.new(), pace = MatrixPace.new()
     with Desk = copy idle, Firing = Batches.new() {
-      // The lamps start first, so they can't miss the end. They're outside the race, which would
-      // wait for their driver before the matrix could be cleared.
-      _ = tasks.all(
-        () => {
-          (_, problem) = tasks.race(
-            () => drive_matrix(edit mirror, edit pace, changed),
-            () => run_macros(layout, changed),
-          )
+      // None of these waits for another before it cleans up, so no other driver can keep the matrix
+      // from being cleared. They start from the last, so only the first could miss the end.
+      (_, problem, _) = ended.watch(
+        end => tasks.all(
+          () => {
+            if not end.was_woken() {
+              tasks.cancel_on_wake(ended, () => drive_matrix(edit mirror, edit pace, changed))
+            }
 
-          ended.wake_all()
-          as_cleanup(() => clear_matrix(edit mirror, edit pace, idle.levels()))
-          if problem is some(error) { fail error }
-        },
-        () => run_lamps(changed, ended),
+            ended.wake_all()
+            as_cleanup(() => clear_matrix(edit mirror, edit pace, idle.levels()))
+          },
+          () => {
+            problem = tasks.cancel_on_wake(ended, () => run_macros(layout, changed, ended))
+            ended.wake_all()
+            problem
+          },
+          () => run_lamps(changed, ended),
+        )
       )
+
+      if problem is some(error) { fail error }
     }
   })
 }
@@ -144,12 +152,16 @@ fn resuming_time(kept: MonotonicTime) -> MonotonicTime { min(kept, Clock.monoton
 //
 // A step that panics at a press stops all of this, between two calls to the panels, and it starts
 // again. The timer stops with it, so nothing overdue fires while a release couldn't be heard.
-fn run_macros(layout: Layout, changed: Notify) -> RunError? {
+fn run_macros(layout: Layout, changed: Notify, ended: Notify) -> RunError? {
   var problem: RunError? = none
   loop {
     (timer, did_close) = tasks.isolated(() => {
       tasks.race(
-        () => run_timer(layout, changed),
+        () => {
+          end = run_timer(layout, changed)
+          if end == :gave_up { ended.wake_all() }  // The race may wait long for the panels' driver.
+          end
+        },
         () => {
           if Firing.press() is some((key, pressed_at)) {
             fire_press(layout, key, resuming_time(pressed_at))
@@ -219,11 +231,12 @@ fn follow_panels(layout: Layout, changed: Notify) -> Bool {
   claim before Desk.take_due(_, _) { is_each_release_recorded() }
 
   // Nor does another task get to fire one first, since this waits for nothing but the panels.
-  claim never uses tasks except [Panels.next, Layout.run_step, Notify.wake_all]
+  claim never uses tasks except [Panels.next, Layout.run_step, Notify.wake_all, tasks.is_canceled]
   claim never uses Matrix except [Panels.next]
 
   loop {
     match Panels.next() {
+      :pressed(_) if tasks.is_canceled() => return false  // Every key counts as released by now.
       :pressed(key) => {
         now = Clock.monotonic()
         if Desk.press(key, layout.cues(key, now)) { fire_press(layout, key, now) }

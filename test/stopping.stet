@@ -35,7 +35,10 @@ RetryingPanels is Panels {
   fn next(self) -> Panels.next {
     loop {
       if Keys.take_press() is some(key) { return :pressed(key) }
-      _ = tasks.sleep(1s)
+      match tasks.sleep(1s) {
+        :woke | :canceled | :timed_out => {}
+        :malformed => return :malformed
+      }
     }
   }
 }

@@ -118,3 +118,20 @@ test "however a run ends, its last try can still clear the matrix" {
   expect Matrix.level("director", "cameras") == :off
   expect Matrix.level("program", "presenter") == :on
 }
+
+// Never answers, and takes 3 s to return from the first call that's interrupted.
+type LingeringMatrix { from: MonotonicTime }
+
+LingeringMatrix is Matrix {
+  fn set(self, _levels: Map<Crosspoint, Level>) -> Matrix.set {
+    _ = tasks.sleep(forever)
+    if Clock.monotonic() == @from { _ = as_cleanup(() => tasks.sleep(3s)) }
+    :timed_out
+  }
+}
+
+test "when the panels close, a call that's slow to stop doesn't use up the 4 s" {
+  from = Clock.monotonic() + 1s
+  with Matrix = LingeringMatrix { from } { expect run_until(:closed) fails :not_cleared(_) }
+  expect Clock.monotonic() - from == 3s + 4s
+}
