@@ -2,9 +2,12 @@
 
 import intercom { KeyEvents, Layout, Matrix, PanelKey, after, duck, route }
 import intercom { press, rehearse, wait }
+import sim
+import ./machine { BusyMachine, Machine }
 import ./studio { all_call, cameras, studio }
 
 with intercom
+with Machine = BusyMachine {}
 
 test "a rehearsal works after one whose run failed" {
   expect rehearse(studio, () => KeyEvents.send(:malformed)) fails :panels_broke
@@ -75,4 +78,83 @@ test "four fades that each take a second have all finished after a wait of one" 
     wait(1s)
     for steps in fades { expect Matrix.level("music", "{steps}") == :ducked(steps) }
   })
+}
+
+type Micros = Int where 0 <= it <= 1500
+type Millis = Int where 0 <= it <= 3
+type Deed = route | nothing | bug
+
+// A step's code takes a while, and then opens a route of its own, or sets up nothing.
+data Chore { delay: Micros, takes: Millis, deed: Deed }
+
+type Chores = List<Chore> where it.size <= 20
+type Macros = List<Chores> where it.size <= 3
+type Waits = List<Millis> where it.size <= 10
+
+port Tally {
+  light(number: Int, step: Int, at: MonotonicTime)
+}
+
+// Each macro begins with a step that's due at once, which shows when its key was pressed.
+fn layout_of(macros: Macros) -> Layout {
+  var layout = Layout.new()
+  for number, chores in macros {
+    steps = List.filled_by(chores.size + 1, step => {
+      chore = if step == 0 {
+        Chore { delay: 0, takes: 0, deed: :nothing }
+      } else {
+        chores[step - 1]
+      }
+
+      after(1us * chore.delay, () => {
+        Tally.light(number, step, Clock.monotonic())
+        Machine.stall(1ms * chore.takes)
+        match chore.deed {
+          :route => [route("{number}", "{step}")]
+          :nothing => []
+          :bug => panic("a bug in the importer's code")
+        }
+      })
+    })
+
+    layout.assign(key_of(number), steps)
+  }
+
+  layout
+}
+
+fn expect_just_the_due_steps(macros: Macros) {
+  for number, chores in macros {
+    fired = Tally.light.calls.filter(call => call.args.number == number)
+    var due = (fired.first() else continue).args.at
+    for at, chore in chores {
+      due += 1us * chore.delay
+      is_due = due <= Clock.monotonic()
+      expect (at + 1 < fired.size) == is_due
+      expect (Matrix.level("{number}", "{at + 1}") == :on) == (is_due and chore.deed == :route)
+    }
+  }
+}
+
+test "after each press or wait, just the steps that are due have fired, however close or slow" (
+  macros: Macros,
+  waits: Waits,
+) {
+  sim.allow_panics(60)
+  rehearse(
+    () => layout_of(macros),
+    () => {
+      for number in 0..macros.size {
+        press(key_of(number))
+        expect_just_the_due_steps(macros)
+      }
+
+      for millis in waits {
+        wait(1ms * millis)
+        expect_just_the_due_steps(macros)
+      }
+    },
+  ) catch :crashed {
+    expect sim.panic_count() > 0
+  }
 }
