@@ -36,6 +36,8 @@
     on, so one such panic leaves no microphone open.
 20. Clearing starts as soon as a run is canceled, whatever the panels' driver goes on waiting for.
     Nothing that it reports afterward opens a route.
+21. A rehearsal's wait returns only once every step that's due has fired, even those that are overdue
+    behind a slow one.
 
 ## Other rules
 - A press shares a route that's already up, and the last key to let go takes it down.

@@ -42,17 +42,23 @@ pub fn release(key: PanelKey) {
   wait(0s)
 }
 
-// Lets time pass, and returns once the matrix and the lamps have heard of each step that fell due.
+// Lets time pass, rounded up to whole milliseconds. It returns once each step that's due has fired,
+// even if slow ones move the clock on meanwhile, and the matrix and the lamps have heard of them.
 pub fn wait(time: Duration) {
   _ = tasks.sleep(time)
 
-  // These pass no time, and give the run's few tasks more turns than they need to catch up.
-  // Each step that panics costs them some more.
+  // These pass no time, and give the run's few tasks more turns than they need to reach the next
+  // steps that are due. So if they reach none, they've caught up.
   loop {
-    panics = sim.panic_count()
+    before = progress()
     for _ in 0..turns_for_drivers + 16 { _ = tasks.sleep(0s) }
-    if sim.panic_count() == panics { return }
+    if progress() == before { return }
   }
+}
+
+// Goes up whenever a run begins to fire some steps, or has to start again after a panic.
+fn progress() -> Int {
+  Firing.begin_press.calls.size + Firing.begin_moment.calls.size + sim.panic_count()
 }
 
 // A matrix in memory, in which every crosspoint starts off.
