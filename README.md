@@ -89,8 +89,9 @@ pub fn booth() -> Layout {
   layout
 }
 ```
-- Put the mute and the route in one step. They then reach the matrix in one call, as they do again
-  at the release. If the matrix refuses the mute alone, he's on air until a retry gets through.
+- Put the mute and the route in one step. They then reach the matrix in one call, with the cut
+  first, as they do again at the release. If the matrix refuses the mute alone, he's on air until a
+  retry gets through.
 - Several keys may mute a route, and it comes back when the last of them lets go. Muting it twice in
   one press is the same as once.
 - A muted route is off however it's ducked. It comes back at the deepest duck that's still held.
@@ -135,9 +136,12 @@ test "the director cuts out the producer, whose lamp shows it" with intercom {
   })
 }
 ```
-To try a faulty matrix, set `Matrix.is_down`, or add a crosspoint to `Matrix.refuses`. To take the
-lamps down, set `Lamps.is_down`. Under `simulate`, a rehearsal can fail with any `RunError`, since
-the faults include panics and cancels.
+A `wait` returns once every step that's due has fired. Each one rounds up to whole milliseconds, so
+thirty waits of `1s / 30` take 1.02 s.
+
+To try a faulty matrix, set `Matrix.is_down`, add a crosspoint to `Matrix.refuses`, or call
+`Matrix.restart()`. To take the lamps down, set `Lamps.is_down`. Under `simulate`, a rehearsal can
+fail with any `RunError`, since the faults include panics and cancels.
 
 ## Run it
 Provide two ports, and call `intercom.run(studio)`. [demo/main.stet](demo/main.stet) is a whole
@@ -148,7 +152,7 @@ muted routes off.
 | Port | What your provider does |
 |-|-|
 | `Panels.next()` | Waits for a key, and returns `:pressed(key)` or `:released(key)`, or `:closed` to end the run. If a panel drops out, it reports that panel's keys as released. |
-| `Matrix.set(levels)` | Sets each crosspoint to `:off`, `:on` or `:ducked(decibels)` within 2 s, and returns `:done`, `:refused(crosspoints)` or `:unconfirmed`. A call that timed out or was canceled mustn't take effect after a later one. |
+| `Matrix.set(levels)` | Sets each crosspoint to `:off`, `:on` or `:ducked(decibels)` within 2 s, together or else in the order given. It returns `:done`, `:refused(crosspoints)`, `:unconfirmed` or `:restarted`. A call that timed out or was canceled must return promptly, and mustn't take effect after a later one. |
 
 A change that the matrix misses is sent again for as long as it's still wanted. When the panels
 close or the task is canceled, every key counts as released, which puts the muted routes back up. If
@@ -157,13 +161,46 @@ call to the panels breaks, it releases every key and fails with `:panels_broke`.
 the panels panics, or it or a step runs out of memory, that's logged, and it releases every key and
 fails with `:crashed`.
 
+Clearing starts at the cancel, and has 4 s, even if your driver for the panels goes on waiting.
+Nothing that it reports afterward opens a route, but `run` doesn't return until it has. If it keeps
+retrying its canceled waits, Stet stops it after 5 s, which counts as a panic.
+
 A step's panic is logged too, but the show goes on. The run fails with `:crashed` when it does end,
 unless it has another error to report. In a flood of panics, Stet's log leaves some out.
 
 The matrix and the lamps are left as they were if the process dies, or if a panic comes from
-`make_layout` or your driver for the matrix. A panic in a method that edits a shared value ends the
-process, even if a step called it. A new run won't take down what an earlier one left, after those
-or after `:not_cleared`, so have your driver reset the matrix before each run.
+`make_layout` or from a driver for the matrix that isn't protected. A panic in a method that edits a
+shared value ends the process, even if a step called it. A new run won't take down what an earlier
+one left, after those or after `:not_cleared`, so have your driver reset the matrix before each run.
+
+### Protect the show from the matrix's driver
+Provide `ProtectedMatrix` after your driver, as the demo does.
+```text
+with Matrix = MyDriver {}, Matrix = intercom.ProtectedMatrix {} { intercom.run(studio) }
+```
+A panic in the driver is then logged, and counts as a call with no answer, and the show goes on. Any
+driver can have this unless it edits itself (`fn set(edit self, …)`), which won't compile here. A
+`shared type` that edits itself does compile, but a panic in that method still ends the process. So
+keep such a driver's state behind a shared port of its own, and keep what may panic out of that.
+
+### If the matrix is slow
+Once a call has run out of time, what's waiting goes in smaller calls, until the matrix has caught
+up. So every change gets through, if the matrix can set one crosspoint in 2 s and doesn't refuse it.
+That's the only time that changes which belong together are split. Whatever turns a crosspoint off
+goes ahead of whatever opens one, within a call and across calls, though a refused crosspoint holds
+nothing up.
+
+A call has run out of time if it ends with no answer after more than 1 s. If your driver has a
+shorter limit of its own, have it return `:timed_out`. A run that's ending still has only 4 s, so it
+can fail with `:not_cleared` if there's more to change than one call has time for.
+
+### If the matrix restarts
+Have your driver answer one call with `:restarted`, whether or not it made that call's changes. Each
+route that should be up is then sent again at its present level, even in a run that's ending, and no
+step runs again.
+
+**A restart is noticed only at the next call,** and the package calls only when something has to
+change. Until then the routes stay off, and a run that ends with nothing to change still succeeds.
 
 ### Light the busy lamps
 Provide a third port, and call `intercom.run_with_lamps(studio)` in place of `run`, as the demo
@@ -174,10 +211,10 @@ does. `run` itself never calls a lamp driver.
 | `Lamps.set(lamps)` | Sets each key's lamp to `:lit` or `:dark` within 2 s, and returns `:done`, `:refused(keys)` or `:unconfirmed`. A call that timed out or was canceled must return promptly, and mustn't take effect after a later one. |
 
 The package takes every lamp to start dark. Like the matrix, the lamps get only their latest states,
-and a change that they miss is sent again for as long as it's still wanted. A driver that's slow or
-down, or that panics, doesn't delay the audio, end the run or make it fail. Its panic is logged. A
-run that's ending tries once, for up to 2 s, to darken each lamp that may be lit, while it clears
-the matrix.
+and a change that they miss is sent again for as long as it's still wanted, in smaller calls if
+they're slow. A driver that's slow or down, or that panics, doesn't delay the audio, end the run or
+make it fail. Its panic is logged. A run that's ending tries once, for up to 2 s, to darken each
+lamp that may be lit, while it clears the matrix.
 
 Your driver shares a thread with the show, so it has to be slow by waiting, as on a connection. One
 that computes or blocks for long holds up everything, and one that ignores a cancel holds up the
@@ -200,8 +237,8 @@ These hold for that record, whatever the keys do:
 - A duck never opens or cuts a route, and the deepest duck among the held keys applies.
 - A mute turns off the standing route that it names, unless a key holds that crosspoint up. It opens
   nothing, and changes no other crosspoint. The route is back once no held key mutes it.
-- No change is overlooked. Whatever was missed before, one confirmed call brings the matrix to the
-  record's levels. Likewise, one confirmed call leaves just the busy keys' lamps lit.
+- No change is overlooked. Whatever was missed before, the matrix is at the record's levels once it
+  has confirmed the changes that are waiting. Likewise, just the busy keys' lamps are then lit.
 
 These hold for the code that runs the show, whatever your drivers answer:
 - Assigning a key replaces its macro and no other. A press gets its own key's steps, each due its
@@ -211,16 +248,20 @@ These hold for the code that runs the show, whatever your drivers answer:
 - No step fires early, even after a panic.
 - When a step fires, its key comes to own just the actions that it returned. No release can come in
   the middle of that.
-- Each call to the matrix or the lamps has just the changes that they haven't confirmed. A retry
-  during the show has the latest ones. A call's changes count as made only if its answer says so.
+- Each call to the matrix or the lamps has only changes that they haven't confirmed, and has all of
+  those unless calls are being split. A retry during the show has the latest ones. A call's changes
+  count as made only if its answer says so.
+- No call to the matrix lists a route that it may open ahead of one that it cuts. Nor does it open
+  one while a cut is left for a later call, unless that crosspoint is noted as refused.
+- Once a driver reports a restart, no route counts as up until it's confirmed again, and the levels
+  that are wanted stay as they were.
 - A run succeeds only if, by its notes of what the matrix has confirmed, the standing routes are at
   full level and all else is off.
 
 ### Where the proofs stop
 - **They take your drivers at their word.** They assume that the matrix and the lamps start with
-  everything off, that calls take effect in order, and that nothing else changes them. If the matrix
-  restarts and loses its routes, the package doesn't send them again, and the run can still succeed.
-  So have your driver put them back.
+  everything off, that calls take effect in order, and that nothing else changes them, except for a
+  restart that's reported.
 - **They don't show that anything happens in time, or at all:** that a step fires, that a call is
   made, or that a run ends. That's only tested.
 - **The second list is proved a function at a time,** and how those fit together is only tested.
@@ -239,6 +280,11 @@ also checks that a step which fires belongs to its key's macro, and that the key
   takeover that cuts out 200 or 2,000 keys, and of a step that mutes 500 routes.
 - That changes which belong together reach the matrix in one call: those of one step, of steps that
   fall due together, of a release, and of a takeover or a handback. That includes their mutes.
+- That every change gets through to a slow matrix or slow lamps, that calls are split only after one
+  has run out of time, and that they then go whole again.
+- That a protected driver's panic costs only its call.
+- That a cancel clears the matrix without waiting for the panels' driver, and that nothing which it
+  reports afterward opens a route. test/stopping.stet tries the clearing on the real clock.
 - That faulty lamps leave the audio and the run's result alone, and that a run's end darkens them.
 - That a step's panic changes nothing else: the other steps still fire, and no press or release is
   lost.
@@ -252,6 +298,7 @@ also checks that a step which fires belongs to its key's macro, and that the key
 - The fakes and the demo.
 
 The tests compare generated layouts and key presses on two panels with a plain model, also on a slow
-matrix that makes only some changes, and on erratic lamps. They simulate lost calls, outages, a
+matrix that makes only some changes, restarts or panics, and on erratic lamps. They play generated
+shows on matrices that take up to 1.9 s for each crosspoint. They simulate lost calls, outages, a
 stalled machine, slow steps and several keys at once. They also compare shows whose steps panic with
 the same shows without the panics.
