@@ -145,6 +145,18 @@ test "a run that's ending has 4 s, in which it closes 50 microphones if not all 
   expect all_up() == ["commentator to air on"]
 }
 
+test "it does the same if it's canceled" {
+  expect tasks.cancel_when(
+    () => rehearse_on(SlowMatrix {}, with_all_call, () => {
+      hold_the_all_call()
+      wait(1h)
+    }),
+    () => wait(6s),
+  ) fails :not_cleared(_)
+
+  expect all_up() == ["commentator to air on"]
+}
+
 type SlowLamps {}
 
 SlowLamps is Lamps {
