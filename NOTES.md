@@ -30,14 +30,14 @@
 16. If the matrix can set one crosspoint in a call's time, every change that's still wanted and
     isn't refused gets through. The same goes for the lamps, until the run ends.
 17. Sending things again never opens a route that's been released or muted since.
-18. Once a driver reports a restart, each route that should be up is sent again at its present level,
-    also in a run that's ending. No step runs again.
-19. A panic in a protected matrix driver is logged, and counts as a call with no answer. The run goes
-    on, so one such panic leaves no microphone open.
+18. Once a driver reports a restart, each route that should be up is sent again at its present
+    level, also in a run that's ending. No step runs again.
+19. A panic in a protected matrix driver is logged, and counts as a call with no answer. The run
+    goes on, so one such panic leaves no microphone open.
 20. Clearing starts as soon as a run is canceled, whatever the panels' driver goes on waiting for.
     Nothing that it reports afterward opens a route.
-21. A rehearsal's wait returns only once every step that's due has fired, even those that are overdue
-    behind a slow one.
+21. A rehearsal's wait returns only once every step that's due has fired, even those that are
+    overdue behind a slow one.
 
 ## Other rules
 - A press shares a route that's already up, and the last key to let go takes it down.
@@ -52,8 +52,8 @@
   matrix get a few turns, so a release that's waiting goes first, however far behind the steps are.
 - The steps that are due at once fire at the press, so even the briefest tap runs their code.
 - Pressing a key that's held, releasing one that's up, and pressing one with no macro do nothing.
-- If a press ducks one crosspoint twice, the later depth replaces the earlier. A duck on a crosspoint
-  that's off applies once something routes it.
+- If a press ducks one crosspoint twice, the later depth replaces the earlier. A duck on a
+  crosspoint that's off applies once something routes it.
 - Assigning a key again replaces its macro. A layout can't change during a run, though a step's code
   can choose different actions each time.
 - The matrix is sent only the latest levels. One step's changes go in one call, and a route that
@@ -67,7 +67,8 @@
   take turns, starting from the end of the call that ran out of time. A refused crosspoint goes to
   the back, even if it's a cut.
 - A restart counts as a missed change to all that was up, and to all that was in its call. So those
-  go again after 250 ms, as off if they're no longer wanted, and are in doubt until they're confirmed.
+  go again after 250 ms, as off if they're no longer wanted, and are in doubt until they're
+  confirmed.
 - If the matrix couldn't be cleared, the run fails with `:not_cleared`, whatever else went wrong.
   A step's panic is reported as `:crashed` when the run ends, unless there's another error.
 - A press that's reported after a cancel fires no step. The run doesn't return until the panels'

@@ -152,7 +152,7 @@ muted routes off.
 | Port | What your provider does |
 |-|-|
 | `Panels.next()` | Waits for a key, and returns `:pressed(key)` or `:released(key)`, or `:closed` to end the run. If a panel drops out, it reports that panel's keys as released. |
-| `Matrix.set(levels)` | Sets each crosspoint to `:off`, `:on` or `:ducked(decibels)` within 2 s, together or else in the order given. It returns `:done`, `:refused(crosspoints)`, `:unconfirmed` or `:restarted`. A call that timed out or was canceled must return promptly, and mustn't take effect after a later one. |
+| `Matrix.set(levels)` | Sets each crosspoint to `:off`, `:on` or `:ducked(decibels)` within 2 s, together or else in the order given. It returns `:done`, `:refused(crosspoints)`, `:unconfirmed` or `:restarted`. A call that timed out or was canceled mustn't take effect after a later one. |
 
 A change that the matrix misses is sent again for as long as it's still wanted. When the panels
 close or the task is canceled, every key counts as released, which puts the muted routes back up. If
@@ -163,7 +163,8 @@ fails with `:crashed`.
 
 Clearing starts at the cancel, and has 4 s, even if your driver for the panels goes on waiting.
 Nothing that it reports afterward opens a route, but `run` doesn't return until it has. If it keeps
-retrying its canceled waits, Stet stops it after 5 s, which counts as a panic.
+retrying its canceled waits, Stet stops it after 5 s, which counts as a panic. The matrix gets
+one call at a time, so its own driver does hold up the clearing if it ignores a cancel.
 
 A step's panic is logged too, but the show goes on. The run fails with `:crashed` when it does end,
 unless it has another error to report. In a flood of panics, Stet's log leaves some out.
