@@ -3,6 +3,16 @@
 
 import ./terms { PanelKey }
 
+pub shared port Firing = Batches {
+  is_idle,
+  press,
+  begin_press,
+  end_press,
+  moment,
+  begin_moment,
+  end_moment,
+}
+
 pub type Batches {
   press: (PanelKey, MonotonicTime)? = none,  // This key's first steps, with when it was pressed.
   moment: MonotonicTime? = none,             // The timed steps that fell due then.

@@ -10,9 +10,9 @@ part lamps, layout, matrix, scheduler
 import runs
 import tasks { Notify }
 import ./board { Board, Cue }
-import ./firing { Batches }
-import ./mirror { LampMirror, MatrixMirror, Mirror }
-import ./pace { LampPace, MatrixPace }
+import ./calls { Answer }
+import ./device { Device }
+import ./firing { Batches, Firing }
 import ./terms
 
 pub type PanelKey = terms.PanelKey

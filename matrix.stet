@@ -2,6 +2,9 @@
 
 part of intercom
 
+// How long a run that's ending tries to clear the matrix. A canceled task only has 5 s to clean up.
+const clearing_time = 4s
+
 // Your driver for the matrix. The package makes one call at a time.
 pub port Matrix {
   // Sets each crosspoint to its level, together if the matrix can, or else in the order given. It
@@ -34,95 +37,84 @@ pub ProtectedMatrix is Matrix {
   }
 }
 
-// Sends the matrix what it lacks of the wanted levels, or as much as the pace allows. Returns true
-// if it's known to have them all.
-fn update_matrix(edit mirror: MatrixMirror, edit pace: MatrixPace) -> Bool {
-  claim result == is_confirmed(mirror)
-  claim every crosspoint: Crosspoint {
-    mirror.wanted(crosspoint) == (old mirror).wanted(crosspoint)
+type MatrixDevice = Device<Crosspoint, Level>
+
+// Keeps the matrix up to date until `ended` is woken or the task is canceled, and then clears it.
+fn run_matrix(idle: Board, changed: Notify, ended: Notify, has_ended: Bool) fails RunError {
+  // The device hears of all that the keys have changed, and never in the middle of a batch.
+  claim before Desk.take_touched { last Firing.is_idle returned true }
+  claim Desk.take_touched.calls.size == Device.want.calls.size
+  claim before MatrixDevice.want(_, levels) {
+    last Desk.take_touched returned news and identical(news, levels)
   }
 
-  // There's one call if anything is lacking, and it has nothing else. It has all that's lacking,
-  // unless the pace has a limit.
-  claim Matrix.set.calls.size == if is_confirmed(old mirror) { 0 } else { 1 }
-  claim before Matrix.set(levels) {
-    every crosspoint: Crosspoint {
-      level = (old mirror).wanted(crosspoint)
-      is_lacking = (old mirror).level(crosspoint) != level
-      levels.get(crosspoint) == (if is_lacking { some(level) } else { none })
-        or ((old pace).limit is not none and not levels.has(crosspoint))
-    }
+  // The driver gets just the calls that were chosen for it, and each of its answers is recorded.
+  claim set_matrix.calls.size == Device.record.calls.size
+  claim before set_matrix(levels) {
+    last MatrixDevice.next_call returned call and identical(call, levels)
   }
 
-  claim before Matrix.set(levels) { not levels.is_empty() }
-
-  // No route is opened while a later part of the call has yet to cut one.
-  claim before Matrix.set(levels) { (old mirror).cuts_first(levels) }
-
-  // Nor while a cut is left for a later call, unless the matrix has refused that.
-  claim before Matrix.set(levels) {
-    every crosspoint: Crosspoint, cut: Crosspoint {
-      is_left =
-        (old mirror).wanted(cut) == :off and (old mirror).level(cut) != :off and not levels.has(cut)
-      if is_left and not (old pace).refused.has(cut) { (levels.get(crosspoint) else :off) == :off }
-    }
+  claim before MatrixDevice.record(_, call) {
+    last set_matrix returned answer and identical(answer, call.answer)
   }
 
-  // A change counts as made only on the matrix's word. Without a whole answer, it's in doubt.
-  // After a restart, so is all that was up.
-  claim every crosspoint: Crosspoint {
-    level = (old mirror).wanted(crosspoint)
-    before = (old mirror).level(crosspoint)
-    if has_restarted() and before != :off {
-      mirror.level(crosspoint) is none
-    } else if before == level or not any Matrix.set(levels) returned _ { levels.has(crosspoint) } {
-      mirror.level(crosspoint) == before
-    } else if last Matrix.set returned :done {
-      mirror.level(crosspoint) == level
-    } else if last Matrix.set returned :refused(refused) {
-      mirror.level(crosspoint) == if refused.has(crosspoint) { before } else { some(level) }
-    } else {
-      mirror.level(crosspoint) is none
-    }
+  var matrix = MatrixDevice.new()
+  if not has_ended {
+    tasks.cancel_on_wake(ended, () => matrix.follow_keys(changed, Desk.take_touched, set_matrix))
   }
 
-  call = pace.next_call(mirror.changes())
-  if call.is_empty() { return true }
-
-  sent = call.keys()
-  began = Clock.monotonic()
-  answer = Matrix.set(call)
-  was_slow = was_slow_call(began, answer == :timed_out)
-  match answer {
-    :done => {
-      mirror.confirm(sent, Set())
-      pace.note_answer(sent, Set(), was_slow)
-    }
-    :refused(crosspoints) => {
-      mirror.confirm(sent, crosspoints)
-      pace.note_answer(sent, crosspoints, was_slow)
-    }
-    // A driver says this only once, so it counts even if it's late. The routes are in doubt, and
-    // not known to be off, since an earlier call may have reached the matrix after the restart.
-    :restarted | :cut_short(:restarted) => {
-      mirror.doubt(sent)
-      mirror.doubt_all()
-      pace.note_silence(sent, was_slow and answer != :restarted)
-    }
-    :unconfirmed | :timed_out | :canceled | :malformed | :cut_short(_) => {
-      mirror.doubt(sent)
-      pace.note_silence(sent, was_slow)
-    }
-  }
-
-  mirror.changes().is_empty()
+  ended.wake_all()
+  as_cleanup(() => clear_matrix(edit matrix, idle.levels()))
 }
 
-// The matrix has confirmed each wanted level.
-spec fn is_confirmed(mirror: MatrixMirror) -> Bool {
-  every crosspoint: Crosspoint { mirror.level(crosspoint) == mirror.wanted(crosspoint) }
+// Unlike the lamps, the matrix can restart. A driver says so only once, so that counts even if it's
+// late.
+fn set_matrix(levels: Map<Crosspoint, Level>) -> Answer<Crosspoint> {
+  claim Matrix.set.calls.size == 1
+  claim before Matrix.set(sent) { identical(sent, levels) }
+  claim match result {
+    :confirmed(refused) => last Matrix.set returned :refused(refused)
+      or (last Matrix.set returned :done and refused.is_empty())
+    :restarted | :restarted_late => has_restarted()
+    :unconfirmed | :timed_out => not (has_restarted()
+      or last Matrix.set returned :done
+      or last Matrix.set returned :refused(_))
+  }
+
+  match Matrix.set(levels) {
+    :done => :confirmed(Set())
+    :refused(crosspoints) => :confirmed(crosspoints)
+    :restarted => :restarted
+    :cut_short(:restarted) => :restarted_late
+    :timed_out => :timed_out
+    :unconfirmed | :canceled | :malformed | :cut_short(_) => :unconfirmed
+  }
 }
 
 spec fn has_restarted() -> Bool {
   last Matrix.set returned :restarted or last Matrix.set returned :cut_short(:restarted)
+}
+
+// Brings the matrix back to just the standing routes, or fails once its time is up.
+fn clear_matrix(edit matrix: MatrixDevice, standing: Map<Crosspoint, Level>) fails RunError {
+  // It reports exactly the crosspoints that may be wrong, if there are any.
+  claim succeeds == every crosspoint: Crosspoint {
+    matrix.mirror.level(crosspoint) == (standing.get(crosspoint) else :off)
+  }
+
+  claim if fails problem {
+    problem is :not_cleared(reported) and every crosspoint: Crosspoint {
+      reported.has(crosspoint)
+        == (matrix.mirror.level(crosspoint) != (standing.get(crosspoint) else :off))
+    }
+  }
+
+  matrix.want_only(standing)
+  tasks.limit_waits(clearing_time, () => {
+    while not matrix.update(set_matrix) {
+      if tasks.sleep(matrix.pace.pause()) is not :woke {
+        fail RunError.not_cleared(matrix.mirror.changes().keys())
+      }
+    }
+  })
 }

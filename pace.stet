@@ -4,11 +4,14 @@
 //
 // The line has only names. What's sent for each is whatever is wanted when its turn comes.
 
+import ./calls { Call }
 import ./mirror { Setting }
-import ./terms { Crosspoint, PanelKey }
 
-pub type MatrixPace = Pace<Crosspoint>
-pub type LampPace = Pace<PanelKey>
+// How long a device is left alone after missing a change, unless there's a new one.
+const retry_delay = 250ms
+
+// Half of a call's time. A call that took longer had no room for twice as many changes.
+const slow_call_time = 1s
 
 pub type Limit = Size where it >= 1
 
@@ -18,7 +21,7 @@ pub type Pace<Name: Key + Copy + Owned> {
   pub readonly refused: Set<Name> = Set(),  // These have been refused since they joined the line.
 
   // The last call was answered, and some changes have yet to be tried, so the next needn't wait.
-  pub readonly can_go_on: Bool = false,
+  can_go_on: Bool = false,
 }
 
 pub fn Pace.new() -> Pace<Name> {
@@ -106,8 +109,25 @@ spec fn has_cuts_first<Name: Key + Copy + Owned, State: Setting>(call: Map<Name,
   }
 }
 
+// How long to wait before the next call, if the device still lacks something.
+pub fn Pace.pause(self) -> Duration {
+  if @can_go_on { 0s } else { retry_delay }
+}
+
+// Sets the pace by how a call went.
+pub fn Pace.record(edit self, call: Call<Name>) {
+  // A slow call that has no answer ran out of time, even if its driver saw that coming and gave up
+  // early. One that was canceled says nothing about the device.
+  was_slow = (call.answer == :timed_out or call.took > slow_call_time) and not call.was_canceled
+  match call.answer {
+    :confirmed(refused) => @note_answer(call.sent, refused, was_slow)
+    :restarted => @note_silence(call.sent, false)
+    :unconfirmed | :timed_out | :restarted_late => @note_silence(call.sent, was_slow)
+  }
+}
+
 // Records that the device made a call's changes, apart from those that it refused.
-pub fn Pace.note_answer(edit self, sent: [Name], refused: Set<Name>, was_slow: Bool) {
+fn Pace.note_answer(edit self, sent: [Name], refused: Set<Name>, was_slow: Bool) {
   claim if (old @limit) is none { @limit is none }
   claim every name: Name {
     if @refused.has(name) { (old @refused).has(name) or refused.has(name) }
@@ -131,7 +151,7 @@ pub fn Pace.note_answer(edit self, sent: [Name], refused: Set<Name>, was_slow: B
 }
 
 // Records that a call got no answer.
-pub fn Pace.note_silence(edit self, sent: [Name], ran_out_of_time: Bool) {
+fn Pace.note_silence(edit self, sent: [Name], ran_out_of_time: Bool) {
   claim if ran_out_of_time {
     @limit is some(limit) and (limit == 1 or limit < sent.size)
   } else {

@@ -4,15 +4,6 @@
 
 part of intercom
 
-// How long the matrix or the lamps are left alone after missing a change, unless there's a new one.
-const retry_delay = 250ms
-
-// Half of a call's time. A call that took longer had no room for twice as many changes.
-const slow_call_time = 1s
-
-// How long a run that's ending tries to clear the matrix. A canceled task only has 5 s to clean up.
-const clearing_time = 4s
-
 // How many turns the other tasks get before a timed step fires. A release takes one for each task
 // that it passes through, such as a driver's that reads a connection.
 const turns_for_drivers = 8
@@ -46,16 +37,6 @@ RunError is Shown {
 
 shared port Desk = Board { press, release, apply, take_due, next_cue, take_touched, take_lamps }
 
-shared port Firing = Batches {
-  is_idle,
-  press,
-  begin_press,
-  end_press,
-  moment,
-  begin_moment,
-  end_moment,
-}
-
 // Builds a layout, and runs its macros until the panels close or the task is canceled. Every key
 // then counts as released, and only the standing routes are left up.
 //
@@ -87,20 +68,18 @@ pub fn run_with_lamps(make_layout: scope fn() -> Layout) fails RunError
   claim before Firing.begin_press(_, time) { has_come(time) }
   claim before Firing.begin_moment(time) { has_come(time) }
 
-  // The mirror sees every call to the matrix.
-  claim never uses Matrix except [update_matrix, make_layout, Panels.next, Lamps.set]
-
-  // It also hears of every level that the keys have touched.
-  claim never uses Desk.take_touched except [catch_up]
-
-  // The same goes for the lamps' mirror.
-  claim never uses Lamps except [update_lamps, make_layout, Panels.next, Matrix.set]
-  claim never uses Desk.take_lamps except [catch_up_lamps]
+  // Each device is called from just one place, and so is the news for it taken.
+  claim never uses Matrix except [set_matrix, make_layout, Panels.next, Lamps.set]
+  claim never uses set_matrix except [run_matrix]
+  claim never uses Desk.take_touched except [run_matrix]
+  claim never uses Lamps except [set_lamps, make_layout, Panels.next, Matrix.set]
+  claim never uses set_lamps except [run_lamps]
+  claim never uses Desk.take_lamps except [run_lamps]
 
   // However a run ends, it clears all but the standing routes, or else it fails.
   claim clear_matrix called
   claim if succeeds { clear_matrix never failed }
-  claim before clear_matrix(_, _, levels) {
+  claim before clear_matrix(_, levels) {
     last Board.new(standing) returned _ and every crosspoint: Crosspoint {
       (levels.get(crosspoint) else :off) == if standing.has(crosspoint) { :on } else { :off }
     }
@@ -111,20 +90,12 @@ pub fn run_with_lamps(make_layout: scope fn() -> Layout) fails RunError
     idle = Board.new(layout.standing)
     changed = Notify.new()
     ended = Notify.new()
-    var mirror = MatrixMirror.new(), pace = MatrixPace.new()
     with Desk = copy idle, Firing = Batches.new() {
       // None of these waits for another before it cleans up, so no other driver can keep the matrix
       // from being cleared. They start from the last, so only the first could miss the end.
       (_, problem, _) = ended.watch(
         end => tasks.all(
-          () => {
-            if not end.was_woken() {
-              tasks.cancel_on_wake(ended, () => drive_matrix(edit mirror, edit pace, changed))
-            }
-
-            ended.wake_all()
-            as_cleanup(() => clear_matrix(edit mirror, edit pace, idle.levels()))
-          },
+          () => run_matrix(idle, changed, ended, end.was_woken()),
           () => {
             problem = tasks.cancel_on_wake(ended, () => run_macros(layout, changed, ended))
             ended.wake_all()
@@ -355,65 +326,3 @@ fn fire_step(layout: Layout, key: PanelKey, cue: Cue) {
 
 // Has the compiler check that `work` can't wait, so that no other task runs in the middle of it.
 fn without_waiting(work: nonblocking fn()) { work() }
-
-fn drive_matrix(edit mirror: MatrixMirror, edit pace: MatrixPace, changed: Notify) {
-  // Each update, even a retry, is of levels that were read for it.
-  claim before update_matrix(_, _) {
-    catch_up called and after update_matrix(_, _) returned _ { catch_up called }
-  }
-
-  claim never uses Mirror.want except [catch_up]
-
-  // Steps that fire together reach the matrix together, even if one of them panics.
-  claim before catch_up(_) { last Firing.is_idle returned true }
-
-  while changed.wait_until(forever, () => Firing.is_idle()) and not tasks.is_canceled() {
-    _ = catch_up(edit mirror)
-    timeout = if update_matrix(edit mirror, edit pace) { forever } else { pause(pace.can_go_on) }
-    _ = changed.wait_until(timeout, () => Firing.is_idle() and catch_up(edit mirror))
-  }
-}
-
-// How long a device that still lacks something is left alone after a call.
-fn pause(can_go_on: Bool) -> Duration {
-  if can_go_on { 0s } else { retry_delay }
-}
-
-// A slow call that has no answer ran out of time, even if its driver saw that coming and gave up
-// early. One that was canceled says nothing about the device.
-fn was_slow_call(began: MonotonicTime, did_time_out: Bool) -> Bool {
-  (did_time_out or Clock.monotonic() - began > slow_call_time) and not tasks.is_canceled()
-}
-
-// Tells the mirror of the levels that the keys have touched. Returns true if any has changed.
-fn catch_up(edit mirror: MatrixMirror) -> Bool {
-  claim Desk.take_touched.calls.size == 1
-  claim last Desk.take_touched returned levels and every crosspoint: Crosspoint {
-    mirror.wanted(crosspoint) == (levels.get(crosspoint) else (old mirror).wanted(crosspoint))
-  }
-
-  mirror.want(Desk.take_touched())
-}
-
-fn clear_matrix(edit mirror: MatrixMirror, edit pace: MatrixPace, standing: Map<Crosspoint, Level>)
-    fails RunError {
-  // It reports exactly the crosspoints that may be wrong, if there are any.
-  claim succeeds == every crosspoint: Crosspoint {
-    mirror.level(crosspoint) == (standing.get(crosspoint) else :off)
-  }
-
-  claim if fails problem {
-    problem is :not_cleared(reported) and every crosspoint: Crosspoint {
-      reported.has(crosspoint) == (mirror.level(crosspoint) != (standing.get(crosspoint) else :off))
-    }
-  }
-
-  mirror.want_only(standing)
-  tasks.limit_waits(clearing_time, () => {
-    while not update_matrix(edit mirror, edit pace) {
-      if tasks.sleep(pause(pace.can_go_on)) is not :woke {
-        fail RunError.not_cleared(mirror.changes().keys())
-      }
-    }
-  })
-}
