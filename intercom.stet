@@ -5,7 +5,7 @@
 
 pub module
 
-part lamps, layout, matrix, scheduler
+part lamps, layout, matrix, panels, run, scheduler
 
 import runs
 import tasks { Notify }
