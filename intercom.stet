@@ -5,7 +5,7 @@
 
 pub module
 
-part lamps, layout, matrix, panels, run, scheduler
+part ending, lamps, layout, matrix, panels, run, scheduler
 
 import runs
 import tasks { Notify }

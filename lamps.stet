@@ -23,12 +23,12 @@ NoLamps is Lamps {
 
 type LampDevice = Device<PanelKey, Lamp>
 
-// Shows the busy keys until `ended` is woken or the task is canceled, and then tries once to darken
-// each lamp that may be lit.
-fn run_lamps(changed: Notify, ended: Notify) {
-  // Of the shared record, the lamps change only their own part.
+// Shows the busy keys until the run ends, and then tries once to darken each lamp that may be lit.
+fn run_lamps(changed: Notify) {
+  // Of the shared record, the lamps change only their own part, and they never end the run.
   claim never uses Desk except [Desk.take_lamps]
   claim never uses Firing except [Firing.is_idle]
+  claim never uses Ending.report
 
   // The device hears of all that the keys have changed, and never in the middle of a batch.
   claim before Desk.take_lamps { last Firing.is_idle returned true }
@@ -48,7 +48,7 @@ fn run_lamps(changed: Notify, ended: Notify) {
   }
 
   var device = LampDevice.new()
-  tasks.cancel_on_wake(ended, () => device.follow_keys(changed, Desk.take_lamps, set_lamps))
+  until_the_end(() => device.follow_keys(changed, Desk.take_lamps, set_lamps))
   device.want_only(Map())
   device.reset_pace()  // The one try has to have every lamp.
   _ = as_cleanup(() => device.update(set_lamps))

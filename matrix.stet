@@ -39,8 +39,8 @@ pub ProtectedMatrix is Matrix {
 
 type MatrixDevice = Device<Crosspoint, Level>
 
-// Keeps the matrix up to date until `ended` is woken or the task is canceled, and then clears it.
-fn run_matrix(idle: Board, changed: Notify, ended: Notify, has_ended: Bool) fails RunError {
+// Keeps the matrix up to date until the run ends, and then clears it.
+fn run_matrix(idle: Board, changed: Notify) fails RunError {
   // The device hears of all that the keys have changed, and never in the middle of a batch.
   claim before Desk.take_touched { last Firing.is_idle returned true }
   claim Desk.take_touched.calls.size == Device.want.calls.size
@@ -59,11 +59,8 @@ fn run_matrix(idle: Board, changed: Notify, ended: Notify, has_ended: Bool) fail
   }
 
   var matrix = MatrixDevice.new()
-  if not has_ended {
-    tasks.cancel_on_wake(ended, () => matrix.follow_keys(changed, Desk.take_touched, set_matrix))
-  }
-
-  ended.wake_all()
+  until_the_end(() => matrix.follow_keys(changed, Desk.take_touched, set_matrix))
+  Ending.report(:stopped)
   as_cleanup(() => clear_matrix(edit matrix, idle.levels()))
 }
 

@@ -11,8 +11,8 @@ pub port Panels {
   next() within forever -> pressed(PanelKey) | released(PanelKey) | closed
 }
 
-// Returns true if the panels closed, and false if a call broke or was canceled.
-fn follow_panels(layout: Layout, changed: Notify) -> Bool {
+// Records each press and release, until the panels close, or a call breaks or is canceled.
+fn follow_panels(layout: Layout, changed: Notify) -> Outcome {
   // A key goes down or up only when the panels have just said so of that very key.
   claim before Desk.press(key, _) { last Panels.next returned :pressed(key) }
   claim before Desk.release(key) { last Panels.next returned :released(key) }
@@ -39,14 +39,15 @@ fn follow_panels(layout: Layout, changed: Notify) -> Bool {
 
   loop {
     match Panels.next() {
-      :pressed(_) if tasks.is_canceled() => return false  // Every key counts as released by now.
+      // Every key counts as released by now, so this ends as any other canceled call does.
+      :pressed(_) if tasks.is_canceled() => return :panels_broke
       :pressed(key) => {
         now = Clock.monotonic()
         if Desk.press(key, layout.cues(key, now)) { fire_press(layout, key, now) }
       }
       :released(key) => Desk.release(key)
-      :closed => return true
-      :canceled | :timed_out | :malformed => return false
+      :closed => return :stopped
+      :canceled | :timed_out | :malformed => return :panels_broke
     }
 
     changed.wake_all()

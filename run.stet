@@ -4,24 +4,6 @@
 
 part of intercom
 
-pub type RunError =
-  | not_cleared(List<Crosspoint>)  // The matrix didn't confirm these, so they may be open or muted.
-  | panels_broke                   // A call to the panels broke, so a release may have been missed.
-  | crashed                        // A step or the panels' driver panicked, or ran out of memory.
-
-RunError is Shown {
-  fn text(self) -> Text {
-    match self {
-      :not_cleared(crosspoints) => {
-        paths = crosspoints.map(path => "{path.source} to {path.destination}")
-        "the matrix didn't confirm {paths.join(", ")}"
-      }
-      :panels_broke => "a call to the panels broke, so every key was released"
-      :crashed => "a step or the panels' driver crashed"
-    }
-  }
-}
-
 shared port Desk = Board { press, release, apply, take_due, next_cue, take_touched, take_lamps }
 
 // Builds a layout, and runs its macros until the panels close or the task is canceled. Every key
@@ -72,92 +54,62 @@ pub fn run_with_lamps(make_layout: scope fn() -> Layout) fails RunError
     }
   }
 
-  runs.keeping(() => {
-    layout = make_layout()
-    idle = Board.new(layout.standing)
-    changed = Notify.new()
-    ended = Notify.new()
-    with Desk = copy idle, Firing = Batches.new() {
-      // None of these waits for another before it cleans up, so no other driver can keep the matrix
-      // from being cleared. They start from the last, so only the first could miss the end.
-      (_, problem, _) = ended.watch(
-        end => tasks.all(
-          () => run_matrix(idle, changed, ended, end.was_woken()),
-          () => {
-            problem = tasks.cancel_on_wake(ended, () => run_macros(layout, changed, ended))
-            ended.wake_all()
-            problem
-          },
-          () => run_lamps(changed, ended),
-        )
-      )
+  runs.keeping(() => run_layout(make_layout()))
+}
 
-      if problem is some(error) { fail error }
-    }
-  })
+fn run_layout(layout: Layout) fails RunError {
+  idle = Board.new(layout.standing)
+  changed = Notify.new()
+  with Desk = copy idle, Firing = Batches.new(), Ending = Reports.new() {
+    // None of these waits for another before it cleans up, so no other driver can keep the matrix
+    // from being cleared. The first runs in this task, which lets the matrix's driver edit itself.
+    _ = tasks.all(
+      () => run_matrix(idle, changed),
+      () => run_keys(layout, changed),
+      () => run_lamps(changed),
+    )
+
+    if Ending.error() is some(error) { fail error }
+  }
 }
 
 spec fn has_come(time: MonotonicTime) -> Bool {
   any Clock.monotonic returned now { time <= now }
 }
 
-// Follows the keys and fires their steps, and returns what went wrong, if anything did. It's
-// isolated so that a panic in the importer's code leaves the mirror, to clear the matrix by.
+// Follows the panels and fires the steps, until the run ends. A panic in the importer's code stops
+// only this, so the matrix can still be cleared.
 //
 // A step that panics at a press stops all of this, between two calls to the panels, and it starts
 // again. The timer stops with it, so nothing overdue fires while a release couldn't be heard.
-fn run_macros(layout: Layout, changed: Notify, ended: Notify) -> RunError? {
-  var problem: RunError? = none
-  loop {
-    (timer, did_close) = tasks.isolated(() => {
-      tasks.race(
-        () => {
-          end = run_timer(layout, changed)
-          if end == :gave_up { ended.wake_all() }  // The race may wait long for the panels' driver.
-          end
-        },
-        () => {
-          if Firing.press() is some((key, pressed_at)) {
-            fire_press(layout, key, resuming_time(pressed_at))
-          }
+fn run_keys(layout: Layout, changed: Notify) {
+  until_the_end(() => {
+    outcome = outlast_step_panics(is_firing_a_press, () => race_timer_and_panels(layout, changed))
 
-          changed.wake_all()
-          follow_panels(layout, changed)
-        },
-      )
-    }) catch report {
-      // If the run was canceled before this began, it's reported as a stop too.
-      if report.reason == :canceled and tasks.is_canceled() { return problem }
+    // A call that the run's own end canceled isn't the panels' fault.
+    if outcome == :panels_broke and not tasks.is_canceled() { Ending.report(:panels_broke) }
+  })
 
-      // The panels' driver may have lost a release, and a lack of memory may have split a step.
-      if Firing.press() is none or report.reason != :panic { return :crashed }
-      problem = :crashed
-      continue
-    }
-
-    if timer == :gave_up { return :crashed }
-    if not did_close and not tasks.is_canceled() { return :panels_broke }
-    return if timer == :outlasted_a_panic { :crashed } else { problem }
-  }
+  Ending.report(:stopped)
 }
 
-type TimerEnd = untroubled | outlasted_a_panic | gave_up
+fn race_timer_and_panels(layout: Layout, changed: Notify) -> Outcome {
+  (_, outcome) = tasks.race(
+    () => run_timer(layout, changed),
+    () => {
+      resume_press(layout, changed)
+      follow_panels(layout, changed)
+    },
+  )
 
-// Fires timed steps until it's canceled, and starts again if one panics. They're isolated from the
-// panels' driver, which could lose an event if it were stopped in the middle of a call.
-fn run_timer(layout: Layout, changed: Notify) -> TimerEnd {
-  var end = TimerEnd.untroubled
-  while not tasks.is_canceled() {
-    tasks.isolated(() => {
-      if Firing.moment() is some(moment) { fire_moment(layout, resuming_time(moment)) }
-      changed.wake_all()
-      keep_time(layout, changed)
-    }) catch report {
-      if report.reason == :canceled and tasks.is_canceled() { break }
-      if Firing.moment() is none or report.reason != :panic { return :gave_up }
-      end = :outlasted_a_panic
-    }
-  }
+  outcome
+}
 
-  end
+// Fires the timed steps. Their panics are kept from the panels' driver, which could lose an event
+// if it were stopped in the middle of a call.
+fn run_timer(layout: Layout, changed: Notify) {
+  _ = outlast_step_panics(is_firing_a_moment, () => {
+    resume_moment(layout, changed)
+    keep_time(layout, changed)
+  })
 }

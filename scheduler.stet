@@ -6,6 +6,24 @@ part of intercom
 // that it passes through, such as a driver's that reads a connection.
 const turns_for_drivers = 8
 
+fn is_firing_a_press() -> Bool { Firing.press() is not none }
+
+fn is_firing_a_moment() -> Bool { Firing.moment() is not none }
+
+// These two fire the rest of a batch, if a step's panic has cut one short.
+fn resume_press(layout: Layout, changed: Notify) {
+  if Firing.press() is some((key, pressed_at)) {
+    fire_press(layout, key, resuming_time(pressed_at))
+  }
+
+  changed.wake_all()
+}
+
+fn resume_moment(layout: Layout, changed: Notify) {
+  if Firing.moment() is some(moment) { fire_moment(layout, resuming_time(moment)) }
+  changed.wake_all()
+}
+
 // Only the clock can make a step due. So a batch that's taken up after a panic goes by the time
 // that was kept for it only as far as the clock agrees.
 fn resuming_time(kept: MonotonicTime) -> MonotonicTime { min(kept, Clock.monotonic()) }
@@ -22,6 +40,7 @@ fn fire_press(layout: Layout, key: PanelKey, pressed_at: MonotonicTime) {
   Firing.end_press()
 }
 
+// Fires the timed steps as they fall due, until the task is canceled.
 fn keep_time(layout: Layout, changed: Notify) {
   // However far behind the steps are, the other tasks get their turns before any more are fired.
   claim before fire_moment(_, _) {
