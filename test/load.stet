@@ -2,11 +2,11 @@
 // this, since the package's own work takes none of it.
 
 import intercom { Crosspoint, Lamp, Lamps, Layout, Level, Matrix, PanelKey, Panels, Step }
-import intercom { after, at_once, mute, route }
+import intercom { after, at_once, interrupt, mute, route }
 import queue
 import tasks
 
-const interrupt = PanelKey { panel: "director", number: 1 }
+const urgent = PanelKey { panel: "director", number: 1 }
 const feed = Crosspoint { source: "director", destination: "presenter" }
 const delay = 200ms
 const tolerance = 20ms
@@ -39,23 +39,22 @@ const loads = [
   Load { keys: 0, pause: 300ms, rivals: 2000, rivalry: :one_source },
 ]
 
-fn key_of(number: Int) -> PanelKey { PanelKey { panel: "crew", number } }
+fn crew_key(number: Int) -> PanelKey { PanelKey { panel: "crew", number } }
 
 fn takeover_layout(load: Load) -> Layout {
   var layout = Layout.new()
   for number in 0..load.keys {
-    action = intercom.interrupt("crew {number}", "listener {number}", 1)
-    layout.assign(key_of(number), [at_once(() => [action])])
+    action = interrupt("crew {number}", "listener {number}", 1)
+    layout.assign(crew_key(number), [at_once(() => [action])])
   }
 
   for number in 0..load.rivals {
     source = if load.rivalry == :one_source { "rival" } else { "rival {number}" }
-    action =
-      intercom.interrupt(source, "presenter", if load.rivalry == :rising { number + 1 } else { 1 })
-    layout.assign(key_of(load.keys + number), [at_once(() => [action])])
+    action = interrupt(source, "presenter", if load.rivalry == :rising { number + 1 } else { 1 })
+    layout.assign(crew_key(load.keys + number), [at_once(() => [action])])
   }
 
-  layout.assign(interrupt, [after(delay, () => [:interrupt(feed, load.rivals + 1)])])
+  layout.assign(urgent, [after(delay, () => [:interrupt(feed, load.rivals + 1)])])
   layout
 }
 
@@ -69,11 +68,11 @@ fn layout_of(load: Load) -> Layout {
       steps.push(after(20ms, () => [route(source, "channel {step}")]))
     }
 
-    layout.assign(key_of(number), steps)
+    layout.assign(crew_key(number), steps)
   }
 
   mutes = List.filled_by(load.muted, number => mute("program", "listener {number}"))
-  layout.assign(interrupt, [after(delay, () => mutes + [:route(feed)])])
+  layout.assign(urgent, [after(delay, () => mutes + [:route(feed)])])
   layout
 }
 
@@ -134,7 +133,7 @@ fn run_under(load: Load) {
 
   with EverLit = KeySet {}, Lamps = WatchingLamps {} {
     intercom.run_with_lamps(() => takeover_layout(load))
-    rivals = List.filled_by(load.rivals, number => key_of(load.keys + number))
+    rivals = List.filled_by(load.rivals, number => crew_key(load.keys + number))
     if EverLit.keys() != Set.of(rivals) { panic("the lamps that lit weren't just the rivals'") }
   }
 }
@@ -142,9 +141,9 @@ fn run_under(load: Load) {
 // Returns when the interrupt was pressed.
 fn press_keys(load: Load) -> MonotonicTime {
   _ = tasks.sleep(100ms)  // The run starts in this time.
-  for number in 0..load.keys + load.rivals { _ = queue.put(inbox, :pressed(key_of(number))) }
+  for number in 0..load.keys + load.rivals { _ = queue.put(inbox, :pressed(crew_key(number))) }
   if load.pause > 0s { _ = tasks.sleep(load.pause) }
-  _ = queue.put(inbox, :pressed(interrupt))
+  _ = queue.put(inbox, :pressed(urgent))
   Clock.monotonic()
 }
 

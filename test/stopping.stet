@@ -13,7 +13,7 @@ const pressed_for = 300ms
 // The run would take 5 s if it waited for the driver. The rest allows for a busy machine.
 const tolerance = 1s
 
-fn booth() -> Layout {
+fn talkback_only() -> Layout {
   var layout = Layout.new()
   layout.keep_up("commentator", "air")
   layout.assign(talkback, [
@@ -61,7 +61,10 @@ fn main() -> u8 {
   var matrix = WatchingMatrix {}
   canceled_at = Clock.monotonic() + pressed_for
   with Keys = Pending { press: talkback }, Panels = RetryingPanels {}, Matrix = edit matrix {
-    tasks.cancel_when(() => intercom.run(booth), () => { _ = tasks.sleep(pressed_for) }) catch e {
+    tasks.cancel_when(
+      () => intercom.run(talkback_only),
+      () => { _ = tasks.sleep(pressed_for) },
+    ) catch e {
       Console.print("the run failed: {e}")
       if e != :crashed { return 1 }
     }

@@ -1,9 +1,10 @@
 // Plays a generated show twice. Its bad steps panic in one, and return no actions in the other. The
 // same steps must fire at the same times, and the matrix must get the same calls.
 
-import intercom { Action, Crosspoint, KeyEvents, Layout, Level, Matrix, PanelKey, Step }
+import intercom { Action, Crosspoint, KeyEvents, Layout, Level, Matrix, Step }
 import intercom { after, duck, mute, rehearse, route, wait }
 import sim
+import ./helpers/layouts { crew_key }
 
 with intercom
 
@@ -24,8 +25,6 @@ type Events = List<Event> where it.size <= 40
 port Tally {
   light(line: Int, at: Duration)
 }
-
-fn key_of(number: Number) -> PanelKey { PanelKey { panel: "producer", number } }
 
 fn perform(deed: Deed, bugs_panic: Bool) -> List<Action> {
   match deed {
@@ -49,7 +48,7 @@ fn layout_of(lines: Lines, bugs_panic: Bool, start: MonotonicTime) -> Layout {
       }))
     }
 
-    layout.assign(key_of(key), steps)
+    layout.assign(crew_key(key), steps)
   }
 
   layout
@@ -68,8 +67,8 @@ fn record(lines: Lines, events: Events, bugs_panic: Bool) -> Record {
     () => {
       for event in events {
         match event {
-          :press(key) => KeyEvents.send(:pressed(key_of(key)))
-          :release(key) => KeyEvents.send(:released(key_of(key)))
+          :press(key) => KeyEvents.send(:pressed(crew_key(key)))
+          :release(key) => KeyEvents.send(:released(crew_key(key)))
           :wait(ticks) => wait(tick * ticks)
         }
       }

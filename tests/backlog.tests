@@ -1,9 +1,11 @@
 // Plays generated shows on generated slow matrices. Each key takes its own microphone off air, and
 // routes it to some beltpacks.
 
-import intercom { Crosspoint, Layout, Matrix, PanelKey, at_once, mute, press, release, wait }
+import intercom { Crosspoint, Layout, Matrix, at_once, mute, press, release, wait }
 import sim
-import ./booth { Calls, Driver, SlowMatrix, beltpacks, path, rehearse_on }
+import ./helpers/drivers { Calls, Driver, SlowMatrix, rehearse_on }
+import ./helpers/hearing { path }
+import ./helpers/layouts { beltpacks, crew_key }
 
 with intercom
 
@@ -31,8 +33,6 @@ type Events = List<Event> where it.size <= 20
 // Each key has this many beltpacks, and one in every `bad_every` is bad.
 data Show { counts: [Count; 3], bad_every: Count }
 
-fn key_of(number: Int) -> PanelKey { PanelKey { panel: "crew", number } }
-
 fn on_air(number: Int) -> Crosspoint { path("mic {number}", "air") }
 
 fn Show.layout(self) -> Layout {
@@ -40,7 +40,7 @@ fn Show.layout(self) -> Layout {
   for number, count in @counts {
     layout.keep_up("mic {number}", "air")
     actions = beltpacks("mic {number}", 0, count) + [mute("mic {number}", "air")]
-    layout.assign(key_of(number), [at_once(() => actions)])
+    layout.assign(crew_key(number), [at_once(() => actions)])
   }
 
   layout
@@ -76,11 +76,11 @@ fn Show.play(self, event: Event, edit held: Set<Number>) {
   before = @wanted(held)
   match event {
     :press(number) => {
-      press(key_of(number))
+      press(crew_key(number))
       held.add(number)
     }
     :release(number) => {
-      release(key_of(number))
+      release(crew_key(number))
       _ = held.swap_remove(number)
     }
     :wait(tenths) => wait(100ms * tenths)

@@ -1,30 +1,30 @@
 // Pins down some corners of today's behavior, before the code is reshaped.
 
-import intercom { Crosspoint, Lamp, Lamps, Layout, Level, Matrix, PanelKey, Step, after, at_once }
-import intercom { interrupt, press, rehearse, release, route, wait }
+import intercom { Crosspoint, Lamp, Lamps, Layout, Level, Matrix, PanelKey, Step }
+import intercom { after, at_once, interrupt, press, rehearse, release, route, wait }
 import sim
 import tasks
-import ./booth { Connection, SlowMatrix, Wire, all_up, booth, commentator, path, producer, urgent }
+import ./helpers/drivers { Connection, SlowMatrix, Wire }
+import ./helpers/hearing { all_up, path }
+import ./helpers/layouts { booth, commentator, crew_key, director, producer }
 
 with intercom
 
 fn ranked_booth() -> Layout {
   var layout = booth()
   layout.assign(producer, [at_once(() => [interrupt("producer", "presenter", 4)])])
-  layout.assign(urgent, [at_once(() => [interrupt("director", "presenter", 5)])])
+  layout.assign(director, [at_once(() => [interrupt("director", "presenter", 5)])])
   layout
 }
-
-fn crew_key(number: Int) -> PanelKey { PanelKey { panel: "crew", number } }
 
 test "priorities needn't begin at 1" {
   rehearse(ranked_booth, () => {
     press(producer)
-    press(urgent)
+    press(director)
     expect all_up() == ["commentator to air on", "director to presenter on"]
     expect Lamps.lit.keys() == [producer]
 
-    release(urgent)
+    release(director)
     expect all_up() == ["commentator to air on", "producer to presenter on"]
     expect Lamps.lit.is_empty()
   })
@@ -141,7 +141,7 @@ test "nor do calls to the lamps" {
       for number in 0..80 { press(crew_key(number)) }
       wait(1m)
       start = Clock.monotonic()
-      press(urgent)
+      press(director)
       wait(1m)
       expect sizes_since(start) == [(0ms, 80), (2250ms, 40), (3450ms, 40)]
     })
@@ -201,7 +201,7 @@ test "the commentator stays on air for as long as the matrix refuses his mute" {
 test "a lamp that one run couldn't darken stays lit in the next" {
   rehearse(ranked_booth, () => {
     press(producer)
-    press(urgent)
+    press(director)
     Lamps.is_down = true
   })
 

@@ -1,11 +1,12 @@
 // One step's panic mustn't silence the show. All else goes on as if it had returned no actions.
 
-import intercom { Crosspoint, KeyEvents, Layout, Matrix, PanelKey, Panels, Step }
+import intercom { Crosspoint, KeyEvents, Layout, Matrix, Panels, Step }
 import intercom { after, at_once, duck, press, rehearse, release, route, run, wait }
 import sim
 import tasks
-import ./machine { BusyMachine, Machine }
-import ./studio { cameras, interrupt, studio }
+import ./helpers/hearing { has_only_the_program }
+import ./helpers/layouts { cameras, crew_key, feed, studio }
+import ./helpers/machine { BusyMachine, Machine }
 
 with intercom
 with Machine = BusyMachine {}
@@ -26,14 +27,8 @@ fn bad_step(delay: Duration) -> Step {
 // The producer's key gets these steps.
 fn studio_with(take steps: List<Step>) -> Layout {
   var layout = studio()
-  layout.assign(interrupt, steps)
+  layout.assign(feed, steps)
   layout
-}
-
-fn key_of(number: Int) -> PanelKey { PanelKey { panel: "crew", number } }
-
-fn has_only_the_program() -> Bool {
-  Matrix.levels.size == 1 and Matrix.level("program", "presenter") == :on
 }
 
 test "a timed step's panic leaves its key's other steps and the director's route alone" {
@@ -46,7 +41,7 @@ test "a timed step's panic leaves its key's other steps and the director's route
     ]),
     () => {
       press(cameras)
-      press(interrupt)
+      press(feed)
       wait(299ms)
       expect Matrix.level("director", "cameras") == :on
       expect Matrix.level("producer", "presenter") == :on
@@ -55,7 +50,7 @@ test "a timed step's panic leaves its key's other steps and the director's route
       wait(1ms)
       expect Matrix.level("program", "presenter") == :ducked(12)
 
-      release(interrupt)
+      release(feed)
       expect Matrix.level("producer", "presenter") == :off
       expect Matrix.level("program", "presenter") == :on
       expect Matrix.level("director", "cameras") == :on
@@ -72,16 +67,16 @@ test "a step that panics at the press leaves the next to fire, and is tried once
   expect rehearse(
     () => studio_with([bad_step(0s), at_once(() => [route("producer", "presenter")])]),
     () => {
-      press(interrupt)
+      press(feed)
       expect Matrix.level("producer", "presenter") == :on
 
-      press(interrupt)
+      press(feed)
       expect Tally.light.calls.size == 1
 
-      release(interrupt)
+      release(feed)
       expect Matrix.level("producer", "presenter") == :off
 
-      press(interrupt)
+      press(feed)
       expect Matrix.level("producer", "presenter") == :on
       expect Tally.light.calls.size == 2
 
@@ -97,13 +92,13 @@ test "the other steps of a moment reach the matrix in one call, however many of 
   expect rehearse(
     () => {
       var layout = studio()
-      layout.assign(key_of(0), [after(100ms, () => [route("a", "x")])])
-      for number in 1..=panics { layout.assign(key_of(number), [bad_step(100ms)]) }
-      layout.assign(key_of(panics + 1), [after(100ms, () => [route("c", "x")])])
+      layout.assign(crew_key(0), [after(100ms, () => [route("a", "x")])])
+      for number in 1..=panics { layout.assign(crew_key(number), [bad_step(100ms)]) }
+      layout.assign(crew_key(panics + 1), [after(100ms, () => [route("c", "x")])])
       layout
     },
     () => {
-      for number in 0..panics + 2 { press(key_of(number)) }
+      for number in 0..panics + 2 { press(crew_key(number)) }
       calls = Matrix.set.calls.size
       wait(100ms)
       expect Matrix.level("a", "x") == :on and Matrix.level("c", "x") == :on
@@ -132,7 +127,7 @@ test "a release isn't lost if the driver has it in hand when a step panics" {
       () => studio_with([bad_step(100ms)]),
       () => {
         press(cameras)
-        press(interrupt)
+        press(feed)
         wait(115ms)
         release(cameras)
         expect Tally.light never called and Matrix.level("director", "cameras") == :on
@@ -159,7 +154,7 @@ test "slow steps that all panic don't keep a release from the matrix" {
     () => studio_with(List.filled_by(100, _ => slow_bad_step())),
     () => {
       press(cameras)
-      press(interrupt)
+      press(feed)
       _ = tasks.sleep(40ms)
       release(cameras)
       wait(1m)
@@ -174,9 +169,9 @@ test "a step that would panic does no harm if its key is released first" {
   rehearse(
     () => studio_with([bad_step(200ms)]),
     () => {
-      press(interrupt)
+      press(feed)
       wait(199ms)
-      release(interrupt)
+      release(feed)
       wait(801ms)
     },
   )
@@ -190,7 +185,7 @@ test "a matrix that can't be cleared is reported ahead of a step's panic" {
   expect rehearse(
     () => studio_with([bad_step(delay)]),
     () => {
-      press(interrupt)
+      press(feed)
       wait(1s)
       press(cameras)
       Matrix.is_down = true
@@ -204,7 +199,7 @@ test "so is a broken call to the panels" {
   expect rehearse(
     () => studio_with([bad_step(delay)]),
     () => {
-      press(interrupt)
+      press(feed)
       wait(1s)
       KeyEvents.send(:malformed)
     },
@@ -217,7 +212,7 @@ test "a step's panic is reported however soon after it the run is closed or canc
   delay = each(0ms, 100ms)
   is_closed = each(true, false)
   KeyEvents.send(:pressed(cameras))
-  KeyEvents.send(:pressed(interrupt))
+  KeyEvents.send(:pressed(feed))
   expect tasks.cancel_when(
     () => run(() => studio_with([
       bad_step(delay),
@@ -249,7 +244,7 @@ test "running out of memory in the middle of a step still ends the run, so no ha
     rehearse(
       () => studio_with([after(delay, () => feeds)]),
       () => {
-        press(interrupt)
+        press(feed)
         wait(1h)
       },
     )
@@ -267,7 +262,7 @@ test "in any order of tasks, the held keys get their routes, and the released on
       () => {
         var layout = studio()
         for number in 0..3 {
-          layout.assign(key_of(number), [
+          layout.assign(crew_key(number), [
             bad_step(0s),
             at_once(() => [route("crew {number}", "left")]),
             bad_step(100ms),
@@ -280,9 +275,9 @@ test "in any order of tasks, the held keys get their routes, and the released on
       },
       () => {
         tasks.each_index(3, number => {
-          press(key_of(number))
+          press(crew_key(number))
           _ = tasks.sleep(sim.one_of([0ms, 100ms]))
-          if number == 0 { release(key_of(number)) }
+          if number == 0 { release(crew_key(number)) }
         })
 
         wait(1s)

@@ -1,25 +1,23 @@
 // Steps run late if each one's work grows with the size of the show. That work takes no simulated
 // time, so it's measured here by what it allocates. test/load.stet uses the real clock.
 
-import intercom { KeyEvents, Layout, Matrix, PanelKey, after, at_once, duck, route }
-import intercom { press, rehearse, release, wait }
+import intercom { KeyEvents, Layout, Matrix }
+import intercom { after, at_once, duck, interrupt, press, rehearse, release, route, wait }
 import sim
-import ./studio { interrupt, studio }
+import ./helpers/layouts { crew_key, feed, studio }
 
 with intercom
 
 // What else there's a lot of.
 type Crowd = standing_routes | held_routes | waiting_steps
 
-fn key_of(number: Int) -> PanelKey { PanelKey { panel: "crew", number } }
-
 fn with_crowd(crowd: Crowd, size: Size) -> Layout {
   var layout = studio()
   for number in 0..size {
     match crowd {
       :standing_routes => layout.keep_up("program", "listener {number}")
-      :held_routes => layout.assign(key_of(number), [at_once(() => [route("crew", "{number}")])])
-      :waiting_steps => layout.assign(key_of(number), [after(1h, () => [])])
+      :held_routes => layout.assign(crew_key(number), [at_once(() => [route("crew", "{number}")])])
+      :waiting_steps => layout.assign(crew_key(number), [after(1h, () => [])])
     }
   }
 
@@ -30,7 +28,7 @@ fn with_crowd(crowd: Crowd, size: Size) -> Layout {
 // more, when a table happens to grow.
 fn cost_of_an_interrupt(make_layout: scope fn() -> Layout, size: Size) -> Int {
   rehearse(make_layout, () => {
-    for number in 0..size { KeyEvents.send(:pressed(key_of(number))) }
+    for number in 0..size { KeyEvents.send(:pressed(crew_key(number))) }
     wait(1s)
     for _ in 0..4 { Meter.record(sim.bytes_allocated(use_the_interrupt)) }
   })
@@ -43,11 +41,11 @@ port Meter {
 }
 
 fn use_the_interrupt() {
-  press(interrupt)
+  press(feed)
   wait(200ms)
   wait(50ms)
   expect Matrix.level("program", "presenter") == :ducked(12)
-  release(interrupt)
+  release(feed)
 }
 
 test "a key's work doesn't grow with the routes and the keys that are in use" {
@@ -64,13 +62,13 @@ fn with_rivals(rivals: Rivals, size: Size) -> Layout {
   for number in 0..size {
     destination = if rivals == :elsewhere { "listener {number}" } else { "presenter" }
     priority = if rivals == :outranking { 4 } else { 1 }
-    action = intercom.interrupt("crew {number}", destination, priority)
-    layout.assign(key_of(number), [at_once(() => [action])])
+    action = interrupt("crew {number}", destination, priority)
+    layout.assign(crew_key(number), [at_once(() => [action])])
   }
 
-  layout.assign(key_of(size), [at_once(() => [intercom.interrupt("floor", "presenter", 2)])])
-  layout.assign(interrupt, [
-    after(200ms, () => [intercom.interrupt("producer", "presenter", 3)]),
+  layout.assign(crew_key(size), [at_once(() => [interrupt("floor", "presenter", 2)])])
+  layout.assign(feed, [
+    after(200ms, () => [interrupt("producer", "presenter", 3)]),
     after(50ms, () => [duck("program", "presenter", 12)]),
   ])
 

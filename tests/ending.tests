@@ -2,19 +2,16 @@
 
 import intercom { Crosspoint, KeyEvents, Matrix, press, rehearse, run, wait }
 import tasks
-import ./studio { cameras, interrupt, studio }
+import ./helpers/hearing { has_only_the_program }
+import ./helpers/layouts { cameras, feed, studio }
 
 with intercom
-
-fn has_only_the_program() -> Bool {
-  Matrix.levels.size == 1 and Matrix.level("program", "presenter") == :on
-}
 
 test "closing the panels releases the keys that are still held" {
   held_for = each(0ms, 220ms, 1s)
   rehearse(studio, () => {
     press(cameras)
-    press(interrupt)
+    press(feed)
     wait(held_for)
   })
 
@@ -22,7 +19,7 @@ test "closing the panels releases the keys that are still held" {
 }
 
 test "a cancel or a deadline releases them too" {
-  KeyEvents.send(:pressed(interrupt))
+  KeyEvents.send(:pressed(feed))
   if each(true, false) {
     tasks.cancel_when(() => run(studio), () => wait(1s))
   } else {
@@ -88,7 +85,7 @@ test "a route that's stuck is reported even if the panels broke too" {
 test "a duck that can't be lifted is reported, and what was cleared isn't" {
   program = Crosspoint { source: "program", destination: "presenter" }
   expect rehearse(studio, () => {
-    press(interrupt)
+    press(feed)
     wait(250ms)
     Matrix.refuses.add(program)
   }) fails :not_cleared([program])

@@ -1,25 +1,26 @@
 // The rules have to hold when the matrix is slow or unreliable, and when panels act at once.
 
-import intercom { Crosspoint, Layout, Level, Matrix, after, at_once, mute, route }
-import intercom { press, rehearse, release, wait }
+import intercom { Crosspoint, Layout, Level, Matrix }
+import intercom { after, at_once, mute, press, rehearse, release, route, wait }
 import sim
 import tasks
-import ./studio { all_call, cameras, interrupt, studio }
+import ./helpers/hearing { to_presenter }
+import ./helpers/layouts { all_call, cameras, feed, studio }
 
 with intercom
 
 test "a route that's released during an outage is never opened afterward" {
   rehearse(studio, () => {
     Matrix.is_down = true
-    press(interrupt)
+    press(feed)
     wait(1s)
-    release(interrupt)
+    release(feed)
     calls = Matrix.set.calls.size
     Matrix.is_down = false
     wait(1s)
 
-    feed = Crosspoint { source: "producer", destination: "presenter" }
-    expect Matrix.set.calls[calls..].map(call => call.args.levels.get(feed)) == [some(Level.off)]
+    opened = to_presenter("producer")
+    expect Matrix.set.calls[calls..].map(call => call.args.levels.get(opened)) == [some(Level.off)]
     expect Matrix.level("program", "presenter") == :on
   })
 }
@@ -52,7 +53,7 @@ port Tally {
 fn with_tally() -> Layout {
   var layout = Layout.new()
   layout.keep_up("program", "presenter")  // This keeps a slow matrix busy from the start.
-  layout.assign(interrupt, [
+  layout.assign(feed, [
     after(200ms, () => {
       Tally.light()
       [route("producer", "presenter")]
@@ -65,9 +66,9 @@ test "while the matrix is busy, a step still fires on time, and a release still 
   held_for = each(199ms, 200ms)
   with Matrix = SlowMatrix {} {
     rehearse(with_tally, () => {
-      press(interrupt)
+      press(feed)
       wait(held_for)
-      release(interrupt)
+      release(feed)
       wait(1m)
     })
   }
@@ -80,7 +81,7 @@ const outlast_any_outage = 35m  // A simulation may string together three of 10 
 
 // Three people work their keys at once. Only the cameras key is still held afterward.
 fn work_the_keys() {
-  keys = [all_call, cameras, interrupt]
+  keys = [all_call, cameras, feed]
   tasks.each_index(keys.size, person => {
     press(keys[person])
     wait(sim.one_of([0ms, 200ms, 300ms]))
@@ -128,7 +129,7 @@ fn with_mutes() -> Layout {
     layout.assign(key, [at_once(() => [mute("program", "presenter"), route("director", "sound")])])
   }
 
-  layout.assign(interrupt, [after(200ms, () => [mute("program", "presenter")])])
+  layout.assign(feed, [after(200ms, () => [mute("program", "presenter")])])
   layout
 }
 

@@ -1,14 +1,14 @@
 // Tests the package from outside, as an importer would test a layout.
 
-import intercom { Crosspoint, Matrix, PanelKey, Step, after, at_once, duck, route }
-import intercom { press, rehearse, release, wait }
-import ./studio { all_call, cameras, interrupt, studio }
+import intercom { Crosspoint, Matrix, PanelKey, Step }
+import intercom { after, at_once, duck, press, rehearse, release, route, wait }
+import ./helpers/layouts { all_call, cameras, feed, studio }
 
 with intercom
 
 test "an interrupt feed opens after its delay, and then ducks the program" {
   rehearse(studio, () => {
-    press(interrupt)
+    press(feed)
     wait(199ms)
     expect Matrix.level("producer", "presenter") == :off
 
@@ -19,7 +19,7 @@ test "an interrupt feed opens after its delay, and then ducks the program" {
     wait(50ms)
     expect Matrix.level("program", "presenter") == :ducked(12)
 
-    release(interrupt)
+    release(feed)
     expect Matrix.level("producer", "presenter") == :off
     expect Matrix.level("program", "presenter") == :on
   })
@@ -46,7 +46,7 @@ test "timed steps that fall due at the same moment reach the matrix in one call"
     },
     () => {
       press(cameras)
-      press(interrupt)
+      press(feed)
       calls = Matrix.set.calls.size
       wait(200ms)
       expect Matrix.set.calls.size == calls + 1
@@ -73,24 +73,24 @@ test "a route that another key holds stays up, without a break" {
 }
 
 test "a release leaves alone the key with the same number on another panel" {
-  expect all_call.number == interrupt.number
-  released = each(all_call, interrupt)
+  expect all_call.number == feed.number
+  released = each(all_call, feed)
   rehearse(studio, () => {
     press(all_call)
-    press(interrupt)
+    press(feed)
     release(released)
     wait(200ms)
     expect Matrix.level("director", "sound") == if released == all_call { :off } else { :on }
-    expect Matrix.level("producer", "presenter") == if released == interrupt { :off } else { :on }
+    expect Matrix.level("producer", "presenter") == if released == feed { :off } else { :on }
   })
 }
 
 test "a step that hasn't fired by the release never does" {
   held_for = each(0ms, 199ms, 200ms, 249ms)
   rehearse(studio, () => {
-    press(interrupt)
+    press(feed)
     wait(held_for)
-    release(interrupt)
+    release(feed)
     calls = Matrix.set.calls.size
 
     wait(1h)
@@ -102,10 +102,10 @@ test "a step that hasn't fired by the release never does" {
 
 test "a second press waits its own full delay" {
   rehearse(studio, () => {
-    press(interrupt)
+    press(feed)
     wait(150ms)
-    release(interrupt)
-    press(interrupt)
+    release(feed)
+    press(feed)
     wait(199ms)
     expect Matrix.level("producer", "presenter") == :off
 
@@ -138,7 +138,7 @@ test "assigning a key again replaces its macro, and no other key's" {
       expect Matrix.level("director", "sound") == :off
 
       press(cameras)
-      press(interrupt)
+      press(feed)
       wait(200ms)
       expect Matrix.level("director", "cameras") == :on
       expect Matrix.level("producer", "presenter") == :on

@@ -5,8 +5,9 @@ import intercom { Crosspoint, KeyEvents, Lamp, Lamps, Level, Matrix, PanelKey, P
 import intercom { after, at_once, interrupt, press, rehearse, release, run, run_with_lamps, wait }
 import sim
 import tasks
-import ./gallery { director, gallery, heard_by, producer, to_presenter }
-import ./machine { BusyMachine, Machine }
+import ./helpers/hearing { presenter_hears, to_presenter }
+import ./helpers/layouts { director, gallery, producer, take_over }
+import ./helpers/machine { BusyMachine, Machine }
 
 with intercom
 with Machine = BusyMachine {}
@@ -69,12 +70,6 @@ fn matrix_calls_since(start: MonotonicTime) -> List<(Duration, Map<Crosspoint, L
 
 fn lamp_calls_since(start: MonotonicTime) -> List<Duration> {
   Calls.to_lamps.calls.map(call => call.args.at - start).filter(time => time >= 0s)
-}
-
-fn take_over() {
-  press(producer)
-  press(director)
-  wait(200ms)
 }
 
 fn take_over_and_hand_back() {
@@ -203,7 +198,7 @@ test "however a run ends, it tries the lamps once, for at most 2 s, and clears t
   expect lamp_calls_since(end) == [0ms]
   expect Clock.monotonic() - end == if fault == :silent { 2s } else { 0s }
   expect matrix_calls_since(end).map(call => call.0) == [0ms]
-  expect heard_by("presenter", Matrix.levels) == ["program"]
+  expect presenter_hears() == ["program"]
 }
 
 test "a matrix that can't be cleared doesn't keep the lamps lit" {
@@ -284,8 +279,7 @@ test "whatever calls are lost, the earpiece and the lamps settle on what the hel
     wait(outlast_any_outage)
     if tasks.is_canceled() { return }  // A fault has ended the run.
 
-    expect heard_by("presenter", Matrix.levels)
-      == [if is_handed_back { "producer" } else { "director" }, "program"]
+    expect presenter_hears() == [if is_handed_back { "producer" } else { "director" }, "program"]
     expect Lamps.lit.keys() == if is_handed_back { [] } else { [producer] }
   })) catch _ {
     expect sim.had_generated_fault()

@@ -1,8 +1,8 @@
 // Plays generated key presses on generated layouts, and compares the matrix and the lamps with a
 // plain model.
 
-import intercom { Crosspoint, Lamp, Lamps, Layout, Level, Matrix, PanelKey, after, run_with_lamps }
-import intercom { ProtectedMatrix, press, rehearse, release, wait }
+import intercom { Crosspoint, Lamp, Lamps, Layout, Level, Matrix, PanelKey, ProtectedMatrix }
+import intercom { after, duck, press, rehearse, release, run_with_lamps, wait }
 import sim
 import tasks
 
@@ -18,6 +18,8 @@ table Button | panel: Str | number: Int {
   producer_1 | "producer" | 1
   producer_2 | "producer" | 2
 }
+
+fn Button.key(self) -> PanelKey { PanelKey { panel: @panel, number: @number } }
 
 type Channel = cameras | sound | presenter
 type Source = mic | phone
@@ -46,13 +48,11 @@ fn layout_of(lines: [Line]) -> Layout {
     steps = lines
       .filter(line => line.button == button)
       .map(line => { after(tick * line.delay, () => line.deeds.map(action_of)) })
-    layout.assign(key_of(button), steps)
+    layout.assign(button.key(), steps)
   }
 
   layout
 }
-
-fn key_of(button: Button) -> PanelKey { PanelKey { panel: button.panel, number: button.number } }
 
 fn action_of(deed: Deed) -> intercom.Action {
   match deed {
@@ -118,11 +118,11 @@ fn is_busy(lines: [Line], held_for: Map<Button, Int>, button: Button) -> Bool {
 fn play(event: Event, edit held_for: Map<Button, Int>) {
   match event {
     :press(button) => {
-      press(key_of(button))
+      press(button.key())
       _ = held_for.get_or_insert(button, 0)
     }
     :release(button) => {
-      release(key_of(button))
+      release(button.key())
       _ = held_for.swap_remove(button)
     }
     :wait(ticks) => pass_time(ticks, edit held_for)
@@ -159,7 +159,7 @@ fn expect_model_levels(lines: [Line], held_for: Map<Button, Int>) {
 
 fn expect_model_lamps(lines: [Line], held_for: Map<Button, Int>) {
   for button in Button.all {
-    expect Lamps.is_lit(key_of(button)) == is_busy(lines, held_for, button)
+    expect Lamps.is_lit(button.key()) == is_busy(lines, held_for, button)
   }
 }
 
@@ -287,7 +287,7 @@ ErraticLamps is Lamps {
     _ = tasks.sleep(tick * mishap.takes)
 
     var made = copy lamps
-    made.retain((key, _) => not mishap.skipped.map(key_of).has(key))
+    made.retain((key, _) => not mishap.skipped.any(button => button.key() == key))
     if Lamps.set(made) is not :done { return :unconfirmed }
     if mishap.panics { panic("a bug in the importer's driver") }
     :refused(Set.of(lamps.keys().filter(key => not made.has(key))))

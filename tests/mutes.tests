@@ -1,48 +1,31 @@
 // A key turns a standing route off, and it comes back when the last key that mutes it lets go.
 
-import intercom { Crosspoint, Lamps, Layout, Level, Matrix, PanelKey, after, at_once }
-import intercom { duck, interrupt, mute, press, rehearse, release, route, wait }
+import intercom { Crosspoint, Lamps, Layout, Level, Matrix, PanelKey }
+import intercom { after, at_once, duck, interrupt, mute, press, rehearse, release, route, wait }
 import sim
-import ./gallery { director, heard_by, producer }
+import ./helpers/hearing { presenter_hears, sent_by }
+import ./helpers/layouts { booth, commentator, director, producer }
 
 with intercom
 
-const commentator = PanelKey { panel: "commentator", number: 1 }
 const a = PanelKey { panel: "crew", number: 1 }
 const b = PanelKey { panel: "crew", number: 2 }
 const c = PanelKey { panel: "crew", number: 3 }
 
-fn booth() -> Layout {
-  var layout = Layout.new()
+fn with_a_timed_mute() -> Layout {
+  var layout = booth()
   layout.keep_up("program", "presenter")
-  layout.keep_up("commentator", "air")
-  layout.assign(commentator, [
-    at_once(() => [mute("commentator", "air"), route("commentator", "producer")]),
-  ])
-
   layout.assign(producer, [
     after(200ms, () => [mute("program", "presenter"), interrupt("producer", "presenter", 1)]),
   ])
 
-  layout.assign(director, [at_once(() => [interrupt("director", "presenter", 2)])])
   layout
 }
 
 fn program() -> Level { Matrix.level("program", "presenter") }
 
-fn presenter_hears() -> List<Text> { heard_by("presenter", Matrix.levels) }
-
-// Returns the calls that the matrix gets during `work`, each with its changes in order.
-fn sent_by(work: fn()) -> List<List<Text>> {
-  earlier = Matrix.set.calls.size
-  work()
-  Matrix.set.calls[earlier..].map(call => {
-    call.args.levels.map((path, level) => "{path.source} to {path.destination} {level}")
-  })
-}
-
 test "the commentator goes off air and over to the producer in one call, and back in another" {
-  rehearse(booth, () => {
+  rehearse(with_a_timed_mute, () => {
     expect sent_by(() => press(commentator))
       == [["commentator to air off", "commentator to producer on"]]
     expect sent_by(() => release(commentator))
@@ -51,7 +34,7 @@ test "the commentator goes off air and over to the producer in one call, and bac
 }
 
 test "a timed mute comes with its step, and a brushed key mutes nothing" {
-  rehearse(booth, () => {
+  rehearse(with_a_timed_mute, () => {
     press(producer)
     wait(199ms)
     expect program() == :on
@@ -69,7 +52,7 @@ test "a timed mute comes with its step, and a brushed key mutes nothing" {
 }
 
 fn with_two_muters() -> Layout {
-  var layout = booth()
+  var layout = with_a_timed_mute()
   layout.assign(a, [
     at_once(() => [mute("program", "presenter")]),
     after(100ms, () => [mute("program", "presenter")]),
@@ -96,7 +79,7 @@ test "a route comes back when its last muter lets go, and muting twice is the sa
 }
 
 fn with_ducks() -> Layout {
-  var layout = booth()
+  var layout = with_a_timed_mute()
   layout.assign(a, [at_once(() => [duck("program", "presenter", 12)])])
   layout.assign(b, [at_once(() => [mute("program", "presenter")])])
   layout.assign(c, [at_once(() => [duck("program", "presenter", 20)])])
@@ -117,7 +100,7 @@ test "a muted route is off however it's ducked, and comes back at the deepest du
 }
 
 test "an outranked key's mute still applies" {
-  rehearse(booth, () => {
+  rehearse(with_a_timed_mute, () => {
     press(producer)
     wait(1s)
     expect sent_by(() => press(director))
@@ -131,7 +114,7 @@ test "an outranked key's mute still applies" {
 }
 
 fn with_mistakes() -> Layout {
-  var layout = booth()
+  var layout = with_a_timed_mute()
   depths = [0]
   layout.assign(a, [at_once(() => [mute("guest", "presenter")])])
   layout.assign(b, [
@@ -152,7 +135,7 @@ test "a mute with no standing route does nothing, and nor does one in a step tha
 }
 
 test "a run that's ending puts a muted route back up" {
-  rehearse(booth, () => {
+  rehearse(with_a_timed_mute, () => {
     press(commentator)
     expect Matrix.level("commentator", "air") == :off
   })
@@ -163,14 +146,14 @@ test "a run that's ending puts a muted route back up" {
 
 test "a muted route that can't be put back up is reported" {
   on_air = Crosspoint { source: "commentator", destination: "air" }
-  expect rehearse(booth, () => {
+  expect rehearse(with_a_timed_mute, () => {
     press(commentator)
     Matrix.refuses.add(on_air)
   }) fails :not_cleared([on_air])
 }
 
 fn with_a_route_under_a_mute(source: Str) -> Layout {
-  var layout = booth()
+  var layout = with_a_timed_mute()
   name: Text = source
   layout.assign(a, [at_once(() => [route(name, "presenter")])])
   layout.assign(b, [at_once(() => [mute(name, "presenter")])])
@@ -195,7 +178,7 @@ test "a mute cuts no ordinary route, with or without a standing one there" {
 }
 
 fn with_an_interrupt_under_a_mute() -> Layout {
-  var layout = booth()
+  var layout = with_a_timed_mute()
   layout.assign(a, [at_once(() => [interrupt("program", "presenter", 1)])])
   layout.assign(b, [at_once(() => [mute("program", "presenter")])])
   layout

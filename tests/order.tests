@@ -1,7 +1,8 @@
 // A matrix may set a call's crosspoints one at a time, so whatever turns one off has to come first.
 
 import intercom { Matrix, press, rehearse, release, wait }
-import ./booth { booth, commentator, listed }
+import ./helpers/hearing { listed }
+import ./helpers/layouts { booth, commentator }
 
 with intercom
 

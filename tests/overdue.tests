@@ -1,11 +1,10 @@
 // Steps fall behind when their code is slow or the machine stalls. Catching up on them mustn't hold
 // up a release.
 
-import intercom { KeyEvents, Layout, Matrix, PanelKey, Panels, after, route }
-import intercom { press, rehearse, release, wait }
+import intercom { KeyEvents, Layout, Matrix, Panels, after, press, rehearse, release, route, wait }
 import tasks
-import ./machine { BusyMachine, Machine }
-import ./studio { cameras, interrupt, studio }
+import ./helpers/layouts { cameras, crew_key, feed, studio }
+import ./helpers/machine { BusyMachine, Machine }
 
 with intercom
 with Machine = BusyMachine {}
@@ -14,7 +13,7 @@ port Tally {
   light()
 }
 
-// The interrupt key's steps are 10 ms apart, and each takes 20 ms, so they're always behind.
+// The feed key's steps are 10 ms apart, and each takes 20 ms, so they're always behind.
 fn with_slow_steps() -> Layout {
   var layout = studio()
   steps = List.filled_by(100, step => {
@@ -25,15 +24,15 @@ fn with_slow_steps() -> Layout {
     })
   })
 
-  layout.assign(interrupt, steps)
+  layout.assign(feed, steps)
   layout
 }
 
 test "a release stops a macro whose steps are running behind" {
   rehearse(with_slow_steps, () => {
-    press(interrupt)
+    press(feed)
     _ = tasks.sleep(40ms)
-    release(interrupt)
+    release(feed)
     wait(1m)
   })
 
@@ -42,11 +41,11 @@ test "a release stops a macro whose steps are running behind" {
 }
 
 test "a release cancels an overdue step, even if it's reported behind a press" {
-  pressed = each(cameras, interrupt)
+  pressed = each(cameras, feed)
   rehearse(with_slow_steps, () => {
-    press(interrupt)
+    press(feed)
     KeyEvents.send(:pressed(pressed))
-    KeyEvents.send(:released(interrupt))
+    KeyEvents.send(:released(feed))
     Machine.stall(1s)
     wait(1m)
   })
@@ -65,8 +64,6 @@ data Chore { delay: Ticks, takes: Ticks }
 data Grip { chores: List<Chore>, pauses: List<Ticks> }
 
 type Grips = List<Grip> where it.size <= 4
-
-fn key_of(number: Int) -> PanelKey { PanelKey { panel: "producer", number } }
 
 // Keys go up halfway between ticks, so a release never ties with a step.
 fn Grip.release_time(self) -> Duration { tick * @pauses.sum() + tick / 2 }
@@ -88,7 +85,7 @@ fn layout_of(grips: Grips, start: MonotonicTime) -> Layout {
       })
     })
 
-    layout.assign(key_of(number), steps)
+    layout.assign(crew_key(number), steps)
   }
 
   layout
@@ -108,13 +105,13 @@ test "however far behind steps are, none fires until each earlier release has ta
     () => tasks.each_index(grips.size, number => {
       // The keys go down 1 ms apart, since steps that fall due at the same moment fire as one.
       var time = start + 1ms * number
-      report_at(time, :pressed(key_of(number)))
+      report_at(time, :pressed(crew_key(number)))
       for pause in grips[number].pauses {
         time += tick * pause
-        report_at(time, :pressed(key_of(number)))
+        report_at(time, :pressed(crew_key(number)))
       }
 
-      report_at(start + grips[number].release_time(), :released(key_of(number)))
+      report_at(start + grips[number].release_time(), :released(crew_key(number)))
     }),
   )
 }

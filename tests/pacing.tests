@@ -1,23 +1,21 @@
 // Tests when calls are split, and that no change loses its turn. The sizes and times are those of
 // NOTES.md, written out so that a change to the code's own is noticed.
 
-import intercom { Crosspoint, Lamp, Lamps, Layout, Level, Matrix, PanelKey, at_once, interrupt }
-import intercom { press, rehearse, release, route, wait }
+import intercom { Crosspoint, Lamp, Lamps, Layout, Level, Matrix, PanelKey }
+import intercom { at_once, press, rehearse, release, route, wait }
 import tasks
-import ./booth { Calls, SlowMatrix, beltpacks, booth, commentator, open_beltpacks, path }
-import ./booth { rehearse_on, urgent }
+import ./helpers/drivers { Calls, SlowMatrix, rehearse_on }
+import ./helpers/hearing { open_beltpacks, path }
+import ./helpers/layouts { beltpack_call, beltpacks, booth, booth_with_rivals, commentator }
+import ./helpers/layouts { crew_key, director }
 
 with intercom
 
-const all_call = PanelKey { panel: "director", number: 2 }
-
-fn key_of(number: Int) -> PanelKey { PanelKey { panel: "crew", number } }
-
-fn with_all_call(count: Size) -> Layout {
+fn with_beltpacks(count: Size) -> Layout {
   var layout = booth()
-  layout.assign(all_call, [at_once(() => beltpacks("director", 0, count))])
+  layout.assign(beltpack_call, [at_once(() => beltpacks("director", 0, count))])
   for number in 0..2 {
-    layout.assign(key_of(number), [at_once(() => [route("crew {number}", "stage")])])
+    layout.assign(crew_key(number), [at_once(() => [route("crew {number}", "stage")])])
   }
 
   layout
@@ -41,7 +39,7 @@ FailingMatrix is Matrix {
 }
 
 fn call_everyone() {
-  press(all_call)
+  press(beltpack_call)
   wait(1m)
 }
 
@@ -51,7 +49,7 @@ test "no fault but running out of time splits a call" {
   (takes, answer) =
     each<(Duration, Matrix.set)>((1s, :unconfirmed), (1s, :malformed), (1999ms, refusal))
   with Matrix = FailingMatrix { takes, answer, calls: 2 } {
-    rehearse(() => with_all_call(8), call_everyone)
+    rehearse(() => with_beltpacks(8), call_everyone)
   }
 
   expect call_sizes() == [8, 8, 8, 8]
@@ -61,7 +59,7 @@ test "calls halve while they run out of time, and double again after quick answe
   (takes, answer) =
     each<(Duration, Matrix.set)>((forever, :done), (1001ms, :unconfirmed), (0s, :timed_out))
   with Matrix = FailingMatrix { takes, answer, calls: 5 } {
-    rehearse(() => with_all_call(16), call_everyone)
+    rehearse(() => with_beltpacks(16), call_everyone)
   }
 
   // The last one clears the matrix.
@@ -71,9 +69,9 @@ test "calls halve while they run out of time, and double again after quick answe
 test "a call that the run's end cancels hasn't run out of time" {
   with Matrix = FailingMatrix { takes: forever, answer: :unconfirmed, calls: 1 } {
     rehearse(
-      () => with_all_call(8),
+      () => with_beltpacks(8),
       () => {
-        press(all_call)
+        press(beltpack_call)
         wait(1900ms)
       },
     )
@@ -85,7 +83,7 @@ test "a call that the run's end cancels hasn't run out of time" {
 test "a crosspoint that's refused for good doesn't keep the calls small" {
   rehearse_on(
     SlowMatrix { takes: 600ms },
-    () => with_all_call(4),
+    () => with_beltpacks(4),
     () => {
       wait(1s)
       Matrix.refuses.add(path("director", "beltpack 0"))
@@ -97,7 +95,7 @@ test "a crosspoint that's refused for good doesn't keep the calls small" {
 
       // This matrix is too slow to confirm so much at the run's end.
       Matrix.refuses = Set()
-      release(all_call)
+      release(beltpack_call)
       wait(1m)
     },
   )
@@ -107,20 +105,20 @@ test "keys that chatter can't keep a change out, even one that has been refused"
   hold = each(400ms, 750ms, 1500ms)
   rehearse_on(
     SlowMatrix { takes: 1500ms },
-    () => with_all_call(5),
+    () => with_beltpacks(5),
     () => {
       call_everyone()
       Matrix.refuses.extend(Matrix.levels.keys().filter(way => way.source == "director"))
-      release(all_call)
+      release(beltpack_call)
       for round in 0..200 {
         if round == 50 { Matrix.refuses = Set() }
-        press(key_of(round % 2))
-        release(key_of(1 - round % 2))
+        press(crew_key(round % 2))
+        release(crew_key(1 - round % 2))
         wait(hold)
       }
 
       expect open_beltpacks("director") == 0
-      release(key_of(1))
+      release(crew_key(1))
       wait(1m)
     },
   )
@@ -141,10 +139,10 @@ test "a cut that never gets an answer doesn't keep the other microphones open" {
   sticky = path("director", "beltpack {each(0..8)}")
   with Matrix = StickyMatrix { sticky } {
     expect rehearse(
-      () => with_all_call(8),
+      () => with_beltpacks(8),
       () => {
         call_everyone()
-        release(all_call)
+        release(beltpack_call)
         wait(1m)
       },
     ) fails :not_cleared([sticky])
@@ -162,22 +160,16 @@ StickyLamps is Lamps {
   }
 }
 
-fn with_rivals() -> Layout {
-  var layout = booth()
-  for number in 0..8 {
-    layout.assign(key_of(number), [at_once(() => [interrupt("crew {number}", "presenter", 1)])])
-  }
-
-  layout
-}
-
 test "a run that's ending darkens all of its lamps in its one try, however small the calls were" {
   with Lamps = StickyLamps {} {
-    rehearse(with_rivals, () => {
-      for number in 0..8 { press(key_of(number)) }
-      press(urgent)
-      wait(1m)
-    })
+    rehearse(
+      () => booth_with_rivals(8),
+      () => {
+        for number in 0..8 { press(crew_key(number)) }
+        press(director)
+        wait(1m)
+      },
+    )
   }
 
   expect Lamps.set.calls.last_items(2).map(call => call.args.lamps.size) == [1, 8]

@@ -1,9 +1,8 @@
 // A bug in a step's code or in the panels' driver mustn't leave a microphone open.
 
-import intercom { Layout, Matrix, PanelKey, Panels, after, duck, route }
-import intercom { press, rehearse, release, wait }
+import intercom { Layout, Matrix, Panels, after, duck, press, rehearse, release, route, wait }
 import sim
-import ./studio { cameras, interrupt, studio }
+import ./helpers/layouts { cameras, crew_key, feed, studio }
 
 with intercom
 
@@ -13,7 +12,7 @@ port Fader {
 
 fn with_a_fader() -> Layout {
   var layout = studio()
-  layout.assign(interrupt, [after(200ms, () => [duck("program", "presenter", Fader.depth())])])
+  layout.assign(feed, [after(200ms, () => [duck("program", "presenter", Fader.depth())])])
   layout
 }
 
@@ -22,7 +21,7 @@ test "a step that panics leaves no other key's microphone open" {
   Fader.depth.answer_next(0)
   expect rehearse(with_a_fader, () => {
     press(cameras)
-    press(interrupt)
+    press(feed)
     wait(1s)
   }) fails :crashed
 
@@ -53,8 +52,6 @@ BuggyPanels is Panels {
 type Number = Int where 0 <= it <= 2
 type Event = press(Number) | release(Number) | wait
 
-fn key_of(number: Number) -> PanelKey { PanelKey { panel: "producer", number } }
-
 fn with_buggy_steps(last: Int) -> Layout {
   var layout = Layout.new()
   layout.keep_up("program", "presenter")
@@ -67,7 +64,7 @@ fn with_buggy_steps(last: Int) -> Layout {
       })
     })
 
-    layout.assign(key_of(number), steps)
+    layout.assign(crew_key(number), steps)
   }
 
   layout
@@ -87,8 +84,8 @@ test "wherever a step or the panels' driver panics, the run clears the matrix an
       () => {
         for event in events {
           match event {
-            :press(number) => press(key_of(number))
-            :release(number) => release(key_of(number))
+            :press(number) => press(crew_key(number))
+            :release(number) => release(crew_key(number))
             :wait => wait(100ms)
           }
         }
@@ -107,11 +104,11 @@ test "a panic in the panels' driver ends the run at once, even after a step's pa
   with Panels = BuggyPanels { last: 3 } {
     expect rehearse(with_a_fader, () => {
       press(cameras)
-      press(interrupt)
+      press(feed)
       wait(1s)
       expect Matrix.level("director", "cameras") == :on
 
-      press(key_of(2))
+      press(crew_key(2))
       wait(1h)
     }) fails :crashed
   }

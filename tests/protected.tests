@@ -1,13 +1,12 @@
 // A panic in the matrix's driver counts as a call with no answer, and the show goes on.
 
-import intercom {
-  Crosspoint, Lamps, Level, Matrix, ProtectedMatrix, press, rehearse, release, wait,
-}
+import intercom { Crosspoint, Lamps, Level, Matrix, ProtectedMatrix }
+import intercom { press, rehearse, release, wait }
 import sim
 import tasks
-import ./booth {
-  Connection, SlowMatrix, Wire, all_up, booth, commentator, open_beltpacks, path, producer, urgent,
-}
+import ./helpers/drivers { Connection, SlowMatrix, Wire }
+import ./helpers/hearing { all_up, open_beltpacks, path }
+import ./helpers/layouts { booth, booth_with_program, commentator, director, producer }
 
 with intercom
 
@@ -28,7 +27,7 @@ fn rehearse_with_panics(panics: Int, script: concurrent fn()) {
 }
 
 fn talk_back_during_a_takeover() {
-  for key in [producer, urgent, commentator] { press(key) }
+  for key in [producer, director, commentator] { press(key) }
   release(commentator)
   expect Lamps.is_lit(producer) and sim.panic_count() == 1
 }
@@ -78,7 +77,7 @@ test "whichever call panics, even one that's clearing the matrix, no microphone 
   fuse: u8,
   sets_first: Bool,
 ) {
-  keys = [commentator, producer, urgent]
+  keys = [commentator, producer, director]
   sim.allow_panics(1)
   with Matrix = FusedMatrix { call: Int(fuse) % (events.size + 2), sets_first },
       Matrix = ProtectedMatrix {} {
@@ -98,14 +97,7 @@ test "whichever call panics, even one that's clearing the matrix, no microphone 
 
 test "a protected driver that's slow still gets smaller calls" {
   with Wire = Connection.new(), Matrix = SlowMatrix {}, Matrix = ProtectedMatrix {} {
-    rehearse(
-      () => {
-        var layout = booth()
-        for number in 0..50 { layout.keep_up("program", "beltpack {number}") }
-        layout
-      },
-      () => wait(10s),
-    )
+    rehearse(() => booth_with_program(50), () => wait(10s))
   }
 
   expect open_beltpacks("program") == 50

@@ -1,10 +1,9 @@
 // Tests the fakes that importers rehearse their layouts with.
 
-import intercom { KeyEvents, Layout, Matrix, PanelKey, after, duck, route }
-import intercom { press, rehearse, wait }
+import intercom { KeyEvents, Layout, Matrix, after, duck, press, rehearse, route, wait }
 import sim
-import ./machine { BusyMachine, Machine }
-import ./studio { all_call, cameras, studio }
+import ./helpers/layouts { all_call, cameras, crew_key, studio }
+import ./helpers/machine { BusyMachine, Machine }
 
 with intercom
 with Machine = BusyMachine {}
@@ -39,17 +38,18 @@ test "nothing that one rehearsal's script sends reaches the next" (events: List<
   })
 }
 
-fn key_of(number: Int) -> PanelKey { PanelKey { panel: "crew", number } }
-
 fn with_close_steps() -> Layout {
   var layout = Layout.new()
-  layout.assign(key_of(0), List.filled_by(5, step => after(200us, () => [route("mic", "{step}")])))
+  layout.assign(
+    crew_key(0),
+    List.filled_by(5, step => after(200us, () => [route("mic", "{step}")])),
+  )
   layout
 }
 
 test "a wait fires all of the steps that fell due within one millisecond" {
   rehearse(with_close_steps, () => {
-    press(key_of(0))
+    press(crew_key(0))
     wait(1ms)
     expect Matrix.levels.size == 5
   })
@@ -62,7 +62,7 @@ fn with_fades() -> Layout {
   for steps in fades {
     layout.keep_up("music", "{steps}")
     layout.assign(
-      key_of(steps),
+      crew_key(steps),
       List.filled_by(steps, step => {
         after(1s / steps, () => [duck("music", "{steps}", step + 1)])
       }),
@@ -74,7 +74,7 @@ fn with_fades() -> Layout {
 
 test "four fades that each take a second have all finished after a wait of one" {
   rehearse(with_fades, () => {
-    for steps in fades { press(key_of(steps)) }
+    for steps in fades { press(crew_key(steps)) }
     wait(1s)
     for steps in fades { expect Matrix.level("music", "{steps}") == :ducked(steps) }
   })
@@ -117,7 +117,7 @@ fn layout_of(macros: Macros) -> Layout {
       })
     })
 
-    layout.assign(key_of(number), steps)
+    layout.assign(crew_key(number), steps)
   }
 
   layout
@@ -145,7 +145,7 @@ test "after each press or wait, just the steps that are due have fired, however 
     () => layout_of(macros),
     () => {
       for number in 0..macros.size {
-        press(key_of(number))
+        press(crew_key(number))
         expect_just_the_due_steps(macros)
       }
 

@@ -1,8 +1,9 @@
 // A matrix that restarts comes back with everything off, and has to be sent its routes again.
 
-import intercom { Action, Layout, Matrix, PanelKey, at_once, duck, interrupt, mute, route }
-import intercom { press, rehearse, release, wait }
-import ./booth { all_up, booth, commentator, path, producer }
+import intercom { Action, Layout, Matrix, PanelKey }
+import intercom { at_once, duck, interrupt, mute, press, rehearse, release, route, wait }
+import ./helpers/hearing { all_up, path }
+import ./helpers/layouts { booth, commentator, producer }
 
 with intercom
 

@@ -4,7 +4,7 @@
 import intercom { Crosspoint, KeyEvents, Level, Matrix, press, rehearse, run, wait }
 import sim
 import tasks
-import ./studio { all_call, cameras, studio }
+import ./helpers/layouts { all_call, cameras, studio }
 
 with intercom
 

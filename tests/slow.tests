@@ -1,21 +1,19 @@
 // However much has to change, it all gets through to a matrix or lamps that are slow.
 
-import intercom { Crosspoint, Lamp, Lamps, Layout, Level, Matrix, PanelKey, after, at_once }
-import intercom { interrupt, mute, press, rehearse, release, route, wait }
+import intercom { Lamp, Lamps, Layout, Matrix, PanelKey }
+import intercom { after, at_once, mute, press, rehearse, release, route, wait }
 import sim
 import tasks
-import ./booth { Calls, Driver, SlowMatrix, all_up, beltpacks, booth, commentator, listed }
-import ./booth { open_beltpacks, path, producer, rehearse_on, urgent }
+import ./helpers/drivers { Calls, Driver, SlowMatrix, rehearse_on }
+import ./helpers/hearing { all_up, listed, open_beltpacks, path }
+import ./helpers/layouts { beltpack_call, beltpacks, booth, booth_with_program, booth_with_rivals }
+import ./helpers/layouts { commentator, crew_key, director, producer }
 
 with intercom
 
-const all_call = PanelKey { panel: "director", number: 2 }
-
-fn key_of(number: Int) -> PanelKey { PanelKey { panel: "crew", number } }
-
-fn with_all_call() -> Layout {
+fn with_a_growing_call() -> Layout {
   var layout = booth()
-  layout.assign(all_call, [
+  layout.assign(beltpack_call, [
     at_once(() => beltpacks("director", 0, 25)),
     after(2s, () => beltpacks("director", 25, 50)),
   ])
@@ -23,17 +21,17 @@ fn with_all_call() -> Layout {
   layout
 }
 
-fn hold_the_all_call() {
+fn hold_the_beltpack_call() {
   wait(1s)
-  press(all_call)
+  press(beltpack_call)
   wait(4s)
   expect open_beltpacks("director") == 50
 }
 
 test "a release of 50 routes gets through, and then changes go in one call again" {
-  rehearse_on(SlowMatrix { driver: each(Driver.all) }, with_all_call, () => {
-    hold_the_all_call()
-    release(all_call)
+  rehearse_on(SlowMatrix { driver: each(Driver.all) }, with_a_growing_call, () => {
+    hold_the_beltpack_call()
+    release(beltpack_call)
     wait(10s)
     expect all_up() == ["commentator to air on"]
 
@@ -49,10 +47,10 @@ test "a release of 50 routes gets through, and then changes go in one call again
 
 test "a crosspoint that's refused holds up neither the other 49 nor the next key" {
   number = each(0, 24, 49)
-  rehearse_on(SlowMatrix { driver: each(Driver.all) }, with_all_call, () => {
-    hold_the_all_call()
+  rehearse_on(SlowMatrix { driver: each(Driver.all) }, with_a_growing_call, () => {
+    hold_the_beltpack_call()
     Matrix.refuses.add(path("director", "beltpack {number}"))
-    release(all_call)
+    release(beltpack_call)
     wait(10s)
     expect all_up() == ["commentator to air on", "director to beltpack {number} on"]
 
@@ -66,17 +64,11 @@ test "a crosspoint that's refused holds up neither the other 49 nor the next key
   })
 }
 
-fn with_standing_routes(count: Size) -> Layout {
-  var layout = booth()
-  for number in 0..count { layout.keep_up("program", "beltpack {number}") }
-  layout
-}
-
 test "many standing routes all come up, even if a call has time for just one" {
   (takes, count, time) = each((50ms, 50, 10s), (1500ms, 10, 2m))
   rehearse_on(
     SlowMatrix { driver: each(Driver.all), takes },
-    () => with_standing_routes(count),
+    () => booth_with_program(count),
     () => {
       wait(time)
       expect open_beltpacks("program") == count and Matrix.level("commentator", "air") == :on
@@ -87,7 +79,7 @@ test "many standing routes all come up, even if a call has time for just one" {
 fn with_45_keys() -> Layout {
   var layout = booth()
   for number in 0..45 {
-    layout.assign(key_of(number), [at_once(() => [route("crew", "beltpack {number}")])])
+    layout.assign(crew_key(number), [at_once(() => [route("crew", "beltpack {number}")])])
   }
 
   layout
@@ -100,9 +92,9 @@ test "after an outage in which 45 keys were tapped, the next is heard, and none 
       wait(1s)
       Matrix.is_down = true
       for number in 0..45 {
-        press(key_of(number))
+        press(crew_key(number))
         wait(500ms)
-        release(key_of(number))
+        release(crew_key(number))
       }
 
       Matrix.is_down = false
@@ -115,7 +107,7 @@ test "after an outage in which 45 keys were tapped, the next is heard, and none 
 
 fn with_an_aside() -> Layout {
   var layout = booth()
-  layout.assign(key_of(0), [
+  layout.assign(crew_key(0), [
     at_once(() => beltpacks("commentator", 0, 50) + [mute("commentator", "air")]),
   ])
 
@@ -127,11 +119,11 @@ test "the commentator is never both on air and open to one of 50 beltpacks" {
     () => Matrix.level("commentator", "air") == :off or open_beltpacks("commentator") == 0,
     () => rehearse_on(SlowMatrix { driver: each(Driver.all) }, with_an_aside, () => {
       wait(1s)
-      press(key_of(0))
+      press(crew_key(0))
       wait(20s)
       expect open_beltpacks("commentator") == 50
 
-      release(key_of(0))
+      release(crew_key(0))
       wait(10s)
       expect all_up() == ["commentator to air on"]
     }),
@@ -140,15 +132,17 @@ test "the commentator is never both on air and open to one of 50 beltpacks" {
 
 test "a run that's ending has 4 s, in which it closes 50 microphones if not all are confirmed" {
   start = Clock.monotonic()
-  expect rehearse_on(SlowMatrix {}, with_all_call, hold_the_all_call) fails :not_cleared(_)
+  expect rehearse_on(SlowMatrix {}, with_a_growing_call, hold_the_beltpack_call) fails :not_cleared(
+    _
+  )
   expect Clock.monotonic() - start == 5s + 4s
   expect all_up() == ["commentator to air on"]
 }
 
 test "it does the same if it's canceled" {
   expect tasks.cancel_when(
-    () => rehearse_on(SlowMatrix {}, with_all_call, () => {
-      hold_the_all_call()
+    () => rehearse_on(SlowMatrix {}, with_a_growing_call, () => {
+      hold_the_beltpack_call()
       wait(1h)
     }),
     () => wait(6s),
@@ -174,24 +168,18 @@ fn rehearse_on_slow_lamps(make_layout: scope fn() -> Layout, script: concurrent 
   with Lamps = SlowLamps {} { rehearse(make_layout, script) }
 }
 
-fn with_50_rivals() -> Layout {
-  var layout = booth()
-  for number in 0..50 {
-    layout.assign(key_of(number), [at_once(() => [interrupt("crew {number}", "presenter", 1)])])
-  }
-
-  layout
-}
-
 test "50 slow lamps all light at a takeover, and all go dark at the handback" {
-  rehearse_on_slow_lamps(with_50_rivals, () => {
-    for number in 0..50 { press(key_of(number)) }
-    press(urgent)
-    wait(10s)
-    expect Lamps.lit.size == 50
+  rehearse_on_slow_lamps(
+    () => booth_with_rivals(50),
+    () => {
+      for number in 0..50 { press(crew_key(number)) }
+      press(director)
+      wait(10s)
+      expect Lamps.lit.size == 50
 
-    release(urgent)
-    wait(10s)
-    expect Lamps.lit.is_empty()
-  })
+      release(director)
+      wait(10s)
+      expect Lamps.lit.is_empty()
+    },
+  )
 }

@@ -1,10 +1,11 @@
 // A panels' driver may go on waiting after a cancel. The matrix is cleared without waiting for it.
 
-import intercom { Lamps, Layout, Matrix, PanelKey, Panels, after, route }
-import intercom { press, release, run_with_lamps, wait }
+import intercom { Lamps, Layout, Matrix, PanelKey, Panels }
+import intercom { after, press, release, route, run_with_lamps, wait }
 import sim
 import tasks
-import ./booth { all_up, booth, commentator, path, producer, urgent }
+import ./helpers/hearing { all_up, path }
+import ./helpers/layouts { booth, commentator, director, producer }
 
 with intercom
 
@@ -64,7 +65,7 @@ type Event = press(Person) | release(Person) | wait
 type Events = List<Event> where it.size <= 20
 type Report = pressed(Person) | released(Person) | closed | broke | canceled
 
-const keys = [commentator, producer, urgent, delayed]
+const keys = [commentator, producer, director, delayed]
 
 fn event_of(report: Report) -> Panels.next {
   match report {

@@ -1,10 +1,11 @@
 // An urgent interrupt takes over an earpiece, and hands it back when its key is released. Whoever
 // it cuts out has a lamp lit.
 
-import intercom { Lamps, Layout, Level, Matrix, PanelKey, after, at_once, duck, interrupt }
-import intercom { press, rehearse, release, route, wait }
+import intercom { Lamps, Layout, Level, Matrix, PanelKey }
+import intercom { after, at_once, duck, interrupt, press, rehearse, release, route, wait }
 import sim
-import ./gallery { director, gallery, heard_by, producer, to_presenter }
+import ./helpers/hearing { presenter_hears, to_presenter }
+import ./helpers/layouts { director, gallery, producer, take_over }
 
 with intercom
 
@@ -12,9 +13,8 @@ port Tally {
   light()
 }
 
-fn key_of(panel: Str) -> PanelKey { PanelKey { panel, number: 2 } }
-
-fn presenter_hears() -> List<Text> { heard_by("presenter", Matrix.levels) }
+// Returns a key on this panel that the gallery doesn't use.
+fn key_on(panel: Str) -> PanelKey { PanelKey { panel, number: 2 } }
 
 fn lit_panels() -> List<Text> { Lamps.lit.keys().map(key => key.panel).sorted() }
 
@@ -27,12 +27,6 @@ fn calls_after(earlier: Size) -> List<List<(Text, Level)>> {
 
 fn was_producer_sent_on(earlier: Size) -> Bool {
   calls_after(earlier).any(changes => changes.has(("producer", :on)))
-}
-
-fn let_the_director_take_over() {
-  press(producer)
-  press(director)
-  wait(200ms)
 }
 
 fn with_tally() -> Layout {
@@ -91,29 +85,29 @@ test "an interrupt that's outranked from the start ducks the program, and is nev
 
 fn with_four_keys() -> Layout {
   var layout = gallery()
-  layout.assign(key_of("a"), [
+  layout.assign(key_on("a"), [
     at_once(() => [interrupt("a", "presenter", 1), interrupt("a", "guest", 1)]),
   ])
 
-  layout.assign(key_of("b"), [at_once(() => [interrupt("b", "presenter", 2)])])
-  layout.assign(key_of("c"), [at_once(() => [interrupt("c", "presenter", 2)])])
-  layout.assign(key_of("d"), [at_once(() => [interrupt("d", "presenter", 3)])])
+  layout.assign(key_on("b"), [at_once(() => [interrupt("b", "presenter", 2)])])
+  layout.assign(key_on("c"), [at_once(() => [interrupt("c", "presenter", 2)])])
+  layout.assign(key_on("d"), [at_once(() => [interrupt("d", "presenter", 3)])])
   layout
 }
 
 test "equals are heard together, and each destination is settled apart from the others" {
   rehearse(with_four_keys, () => {
-    for name in each(["a", "b", "c", "d"], ["d", "c", "b", "a"]) { press(key_of(name)) }
+    for name in each(["a", "b", "c", "d"], ["d", "c", "b", "a"]) { press(key_on(name)) }
     expect presenter_hears() == ["d", "program"] and Matrix.level("a", "guest") == :on
     expect lit_panels() == ["a", "b", "c"]
 
-    release(key_of("d"))
+    release(key_on("d"))
     expect presenter_hears() == ["b", "c", "program"] and lit_panels() == ["a"]
 
-    release(key_of("b"))
+    release(key_on("b"))
     expect presenter_hears() == ["c", "program"] and lit_panels() == ["a"]
 
-    release(key_of("c"))
+    release(key_on("c"))
     expect presenter_hears() == ["a", "program"] and Matrix.level("a", "guest") == :on
     expect lit_panels().is_empty()
   })
@@ -121,21 +115,21 @@ test "equals are heard together, and each destination is settled apart from the 
 
 fn with_helpers() -> Layout {
   var layout = gallery()
-  layout.assign(key_of("third"), [at_once(() => [route("producer", "presenter")])])
-  layout.assign(key_of("fourth"), [at_once(() => [interrupt("producer", "presenter", 3)])])
+  layout.assign(key_on("third"), [at_once(() => [route("producer", "presenter")])])
+  layout.assign(key_on("fourth"), [at_once(() => [interrupt("producer", "presenter", 3)])])
   layout
 }
 
 test "an outranked interrupt is heard while something else holds its crosspoint up" {
   rehearse(with_helpers, () => {
-    let_the_director_take_over()
-    press(key_of("third"))
+    take_over()
+    press(key_on("third"))
     expect presenter_hears() == ["director", "producer", "program"] and lit_panels().is_empty()
 
-    release(key_of("third"))
+    release(key_on("third"))
     expect presenter_hears() == ["director", "program"] and lit_panels() == ["producer"]
 
-    press(key_of("fourth"))
+    press(key_on("fourth"))
     expect presenter_hears() == ["producer", "program"] and lit_panels() == ["director"]
   })
 }
@@ -146,7 +140,7 @@ fn with_a_floor_manager() -> Layout {
     after(delay, () => [interrupt("floor", "presenter", priority)])
   })
 
-  layout.assign(key_of("floor"), steps)
+  layout.assign(key_on("floor"), steps)
   layout
 }
 
@@ -155,7 +149,7 @@ test "a later priority replaces the earlier, up or down, and one below 1 panics"
   expect rehearse(with_a_floor_manager, () => {
     press(director)
     wait(1s)
-    press(key_of("floor"))
+    press(key_on("floor"))
     expect lit_panels() == ["floor"]
 
     wait(999ms)
@@ -186,7 +180,7 @@ test "a step that panics cuts nobody, even by an interrupt that it had made" {
       layout
     },
     () => {
-      let_the_director_take_over()
+      take_over()
       expect presenter_hears() == ["producer", "program"]
     },
   ) fails :crashed
@@ -213,7 +207,7 @@ test "a key outranks itself, and its own ordinary route stays up" {
 
 test "an outranked interrupt doesn't come on after its release, or as the run ends" {
   rehearse(gallery, () => {
-    let_the_director_take_over()
+    take_over()
     Matrix.is_down = true
     expect lit_panels() == ["producer"]
 
@@ -227,7 +221,7 @@ test "an outranked interrupt doesn't come on after its release, or as the run en
     expect Matrix.levels == Map.of_pairs([(to_presenter("program"), Level.on)])
     expect not was_producer_sent_on(calls)
 
-    let_the_director_take_over()
+    take_over()
     wait(800ms)
     expect lit_panels() == ["producer"]
   })

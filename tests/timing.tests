@@ -1,8 +1,8 @@
 // Tests when a step's code runs, which the matrix alone doesn't show.
 
 import intercom { KeyEvents, Layout, Matrix, Panels, after, press, rehearse, release, route, wait }
-import ./machine { BusyMachine, Machine }
-import ./studio { cameras, interrupt }
+import ./helpers/layouts { cameras, feed }
+import ./helpers/machine { BusyMachine, Machine }
 
 with intercom
 with Machine = BusyMachine {}
@@ -11,7 +11,7 @@ port Tally {
   light(step: Int, at: MonotonicTime)
 }
 
-// The interrupt key gets a step for each delay, which lights the tally and opens a route.
+// The feed key gets a step for each delay, which lights the tally and opens a route.
 fn with_delays(delays: [Duration]) -> Layout {
   var layout = Layout.new()
   steps = List.filled_by(delays.size, step => {
@@ -21,7 +21,7 @@ fn with_delays(delays: [Duration]) -> Layout {
     })
   })
 
-  layout.assign(interrupt, steps)
+  layout.assign(feed, steps)
   layout
 }
 
@@ -36,7 +36,7 @@ test "each step fires once, in order and on time, however often its key is repor
     () => with_delays([0s, 200ms, 0s, 50ms]),
     () => {
       for _ in 0..4 {
-        press(interrupt)
+        press(feed)
         wait(100ms)
       }
     },
@@ -50,8 +50,8 @@ test "the briefest tap fires the steps that are due at once, and no other" {
   rehearse(
     () => with_delays([0s, 0s, 1us]),
     () => {
-      KeyEvents.send(:pressed(interrupt))
-      release(interrupt)
+      KeyEvents.send(:pressed(feed))
+      release(feed)
       wait(1s)
     },
   )
@@ -66,7 +66,7 @@ test "a step can wait for years, and delays too long to add up never fall due" {
   rehearse(
     () => with_delays([year, forever, forever, 0s]),
     () => {
-      press(interrupt)
+      press(feed)
       wait(year * 10)
     },
   )
@@ -79,7 +79,7 @@ test "a step that fires late doesn't delay the next" {
   rehearse(
     () => with_delays([200ms, 200ms]),
     () => {
-      press(interrupt)
+      press(feed)
       Machine.stall(300ms)
       wait(1s)
     },
@@ -107,8 +107,8 @@ test "a release cancels a step that's overdue, and so does the end of the run" {
     rehearse(
       () => with_delays([200ms]),
       () => {
-        press(interrupt)
-        if is_released { release(interrupt) }
+        press(feed)
+        if is_released { release(feed) }
       },
     )
   }
@@ -124,7 +124,7 @@ test "a release leaves another key's overdue step to fire" {
     rehearse(
       () => with_delays([200ms]),
       () => {
-        press(interrupt)
+        press(feed)
         press(cameras)
         release(cameras)
         expect fired_since(start) == [(0, 1s)]

@@ -4,8 +4,8 @@
 import intercom { KeyEvents, Layout, Panels, after, at_once, press, rehearse, route, wait }
 import sim
 import tasks
-import ./machine { BusyMachine, Machine }
-import ./studio { cameras, interrupt }
+import ./helpers/layouts { cameras, feed }
+import ./helpers/machine { BusyMachine, Machine }
 
 with intercom
 with Machine = BusyMachine {}
@@ -16,7 +16,7 @@ port Tally {
 
 fn with_tally() -> Layout {
   var layout = Layout.new()
-  layout.assign(interrupt, [
+  layout.assign(feed, [
     after(200ms, () => {
       Tally.light()
       [route("producer", "presenter")]
@@ -44,8 +44,8 @@ RelayedPanels is Panels {
 test "a driver has 8 turns to pass on a release before an overdue step fires" {
   with Panels = RelayedPanels { turns: each(0..=8) } {
     rehearse(with_tally, () => {
-      press(interrupt)
-      KeyEvents.send(:released(interrupt))
+      press(feed)
+      KeyEvents.send(:released(feed))
       Machine.stall(1s)
       wait(1m)
     })
@@ -58,9 +58,9 @@ test "the driver has all of those turns, however soon after the press the machin
   turns = each(0..=8)
   with Panels = RelayedPanels { turns } {
     rehearse(with_tally, () => {
-      KeyEvents.send(:pressed(interrupt))
+      KeyEvents.send(:pressed(feed))
       take_turns(each(0..32))
-      KeyEvents.send(:released(interrupt))
+      KeyEvents.send(:released(feed))
       Machine.stall(1s)
       wait(1m)
     })
@@ -85,8 +85,8 @@ test "an overdue step doesn't fire once the driver has panicked over its release
   sim.allow_panics(1)
   with Panels = LosingPanels { turns: each(0..=8) } {
     expect rehearse(with_tally, () => {
-      press(interrupt)
-      KeyEvents.send(:released(interrupt))
+      press(feed)
+      KeyEvents.send(:released(feed))
       Machine.stall(1s)
       wait(1m)
     }) fails :crashed
@@ -105,13 +105,13 @@ test "a release goes ahead of an overdue step, even if it's behind presses whose
       layout
     },
     () => {
-      press(interrupt)
+      press(feed)
       for _ in 0..presses {
         KeyEvents.send(:pressed(cameras))
         KeyEvents.send(:released(cameras))
       }
 
-      KeyEvents.send(:released(interrupt))
+      KeyEvents.send(:released(feed))
       Machine.stall(1s)
       wait(1m)
     },
