@@ -5,6 +5,7 @@ import intercom { Action, Crosspoint, KeyEvents, Layout, Level, Matrix, Step }
 import intercom { after, duck, mute, rehearse, route, wait }
 import sim
 import ./helpers/layouts { crew_key }
+import ./helpers/tally { Tally, light_tally }
 
 with intercom
 
@@ -22,10 +23,6 @@ type Event = press(Number) | release(Number) | wait(Number)
 type Lines = List<Line> where it.size <= 20
 type Events = List<Event> where it.size <= 40
 
-port Tally {
-  light(line: Int, at: Duration)
-}
-
 fn perform(deed: Deed, bugs_panic: Bool) -> List<Action> {
   match deed {
     :route(channel) => [route("mic", "{channel}")]
@@ -35,7 +32,7 @@ fn perform(deed: Deed, bugs_panic: Bool) -> List<Action> {
   }
 }
 
-fn layout_of(lines: Lines, bugs_panic: Bool, start: MonotonicTime) -> Layout {
+fn layout_of(lines: Lines, bugs_panic: Bool) -> Layout {
   var layout = Layout.new()
   layout.keep_up("mic", "0")
   for key in 0..=2 {
@@ -43,7 +40,7 @@ fn layout_of(lines: Lines, bugs_panic: Bool, start: MonotonicTime) -> Layout {
     for at, line in lines {
       if line.key != key { continue }
       steps.push(after(tick * line.delay, () => {
-        Tally.light(at, Clock.monotonic() - start)
+        light_tally(step: at)
         perform(line.deed, bugs_panic)
       }))
     }
@@ -63,7 +60,7 @@ fn record(lines: Lines, events: Events, bugs_panic: Bool) -> Record {
   earlier_calls = Matrix.set.calls.size
   var did_crash = false
   rehearse(
-    () => layout_of(lines, bugs_panic, start),
+    () => layout_of(lines, bugs_panic),
     () => {
       for event in events {
         match event {
@@ -80,7 +77,7 @@ fn record(lines: Lines, events: Events, bugs_panic: Bool) -> Record {
   }
 
   Record {
-    fired: Tally.light.calls[earlier_steps..].map(call => (call.args.line, call.args.at)),
+    fired: Tally.light.calls[earlier_steps..].map(call => (call.args.step, call.args.at - start)),
     calls: Matrix.set.calls[earlier_calls..].map(call => call.args.levels),
     did_crash,
   }

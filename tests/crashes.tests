@@ -7,19 +7,16 @@ import tasks
 import ./helpers/hearing { has_only_the_program }
 import ./helpers/layouts { cameras, crew_key, feed, studio }
 import ./helpers/machine { BusyMachine, Machine }
+import ./helpers/tally { Tally, light_tally }
 
 with intercom
 with Machine = BusyMachine {}
 
 const to_cameras = Crosspoint { source: "director", destination: "cameras" }
 
-port Tally {
-  light()
-}
-
 fn bad_step(delay: Duration) -> Step {
   after(delay, () => {
-    Tally.light()
+    light_tally()
     panic("a bug in the importer's code")
   })
 }
@@ -142,7 +139,7 @@ test "a release isn't lost if the driver has it in hand when a step panics" {
 // It lights the tally if the director's microphone is open as it begins.
 fn slow_bad_step() -> Step {
   after(10ms, () => {
-    if Matrix.level("director", "cameras") == :on { Tally.light() }
+    if Matrix.level("director", "cameras") == :on { light_tally() }
     Machine.stall(20ms)
     panic("a bug in the importer's code")
   })

@@ -5,7 +5,8 @@ import intercom { after, at_once, mute, press, rehearse, release, route, wait }
 import sim
 import tasks
 import ./helpers/hearing { to_presenter }
-import ./helpers/layouts { all_call, cameras, feed, studio }
+import ./helpers/layouts { all_call, cameras, feed, studio, tallied_feed }
+import ./helpers/tally { Tally }
 
 with intercom
 
@@ -46,26 +47,16 @@ SlowMatrix is Matrix {
   }
 }
 
-port Tally {
-  light()
-}
-
-fn with_tally() -> Layout {
-  var layout = Layout.new()
+fn with_a_busy_start() -> Layout {
+  var layout = tallied_feed()
   layout.keep_up("program", "presenter")  // This keeps a slow matrix busy from the start.
-  layout.assign(feed, [
-    after(200ms, () => {
-      Tally.light()
-      [route("producer", "presenter")]
-    }),
-  ])
   layout
 }
 
 test "while the matrix is busy, a step still fires on time, and a release still cancels it" {
   held_for = each(199ms, 200ms)
   with Matrix = SlowMatrix {} {
-    rehearse(with_tally, () => {
+    rehearse(with_a_busy_start, () => {
       press(feed)
       wait(held_for)
       release(feed)

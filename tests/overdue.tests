@@ -5,20 +5,17 @@ import intercom { KeyEvents, Layout, Matrix, Panels, after, press, rehearse, rel
 import tasks
 import ./helpers/layouts { cameras, crew_key, feed, studio }
 import ./helpers/machine { BusyMachine, Machine }
+import ./helpers/tally { Tally, light_tally }
 
 with intercom
 with Machine = BusyMachine {}
-
-port Tally {
-  light()
-}
 
 // The feed key's steps are 10 ms apart, and each takes 20 ms, so they're always behind.
 fn with_slow_steps() -> Layout {
   var layout = studio()
   steps = List.filled_by(100, step => {
     after(10ms, () => {
-      Tally.light()
+      light_tally()
       Machine.stall(20ms)
       [route("producer", "channel {step}")]
     })

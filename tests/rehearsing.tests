@@ -4,6 +4,7 @@ import intercom { KeyEvents, Layout, Matrix, after, duck, press, rehearse, route
 import sim
 import ./helpers/layouts { all_call, cameras, crew_key, studio }
 import ./helpers/machine { BusyMachine, Machine }
+import ./helpers/tally { Tally, light_tally }
 
 with intercom
 with Machine = BusyMachine {}
@@ -91,10 +92,6 @@ type Chores = List<Chore> where it.size <= 20
 type Macros = List<Chores> where it.size <= 3
 type Waits = List<Millis> where it.size <= 10
 
-port Tally {
-  light(number: Int, step: Int, at: MonotonicTime)
-}
-
 // Each macro begins with a step that's due at once, which shows when its key was pressed.
 fn layout_of(macros: Macros) -> Layout {
   var layout = Layout.new()
@@ -107,7 +104,7 @@ fn layout_of(macros: Macros) -> Layout {
       }
 
       after(1us * chore.delay, () => {
-        Tally.light(number, step, Clock.monotonic())
+        light_tally(crew_key(number), step)
         Machine.stall(1ms * chore.takes)
         match chore.deed {
           :route => [route("{number}", "{step}")]
@@ -125,7 +122,7 @@ fn layout_of(macros: Macros) -> Layout {
 
 fn expect_just_the_due_steps(macros: Macros) {
   for number, chores in macros {
-    fired = Tally.light.calls.filter(call => call.args.number == number)
+    fired = Tally.light.calls.filter(call => call.args.key == crew_key(number))
     var due = (fired.first() else continue).args.at
     for at, chore in chores {
       due += 1us * chore.delay

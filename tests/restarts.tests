@@ -4,19 +4,16 @@ import intercom { Action, Layout, Matrix, PanelKey }
 import intercom { at_once, duck, interrupt, mute, press, rehearse, release, route, wait }
 import ./helpers/hearing { all_up, path }
 import ./helpers/layouts { booth, commentator, producer }
+import ./helpers/tally { Tally, light_tally }
 
 with intercom
 
 const dimmer = PanelKey { panel: "presenter", number: 1 }
 
-port Tally {
-  light(key: PanelKey)
-}
-
 fn assign_with_tally(edit layout: Layout, key: PanelKey, actions: List<Action>) {
   layout.assign(key, [
     at_once(() => {
-      Tally.light(key)
+      light_tally(key)
       actions
     }),
   ])
@@ -56,7 +53,8 @@ test "after a restart, each route comes back at its present level, and no step r
     expect Matrix.level("commentator", "air") == :on
   })
 
-  expect Tally.light.calls.map(call => call.args.key) == [dimmer, commentator, producer]
+  expect Tally.light.calls.map(call => call.args.key)
+    == [some(dimmer), some(commentator), some(producer)]
 }
 
 test "a run that's ending puts all of the standing routes back" {

@@ -6,6 +6,7 @@ import sim
 import tasks
 import ./helpers/hearing { all_up, path }
 import ./helpers/layouts { booth, commentator, director, producer }
+import ./helpers/tally { Tally, light_tally }
 
 with intercom
 
@@ -40,18 +41,14 @@ test "a cancel puts the commentator back on air at once, and a later press opens
   expect Matrix.set.calls.all(call => not call.args.levels.has(path("producer", "presenter")))
 }
 
-port Tally {
-  light(at: MonotonicTime)
-}
-
 const delayed = PanelKey { panel: "floor", number: 1 }
 
 // One more key has a step at once and a timed one, and each notes when its code runs.
-fn with_tally() -> Layout {
+fn with_a_delayed_key() -> Layout {
   var layout = booth()
   layout.assign(delayed, [0ms, 300ms].map(delay => {
     after(delay, () => {
-      Tally.light(Clock.monotonic())
+      light_tally()
       [route("floor", "stage after {delay}")]
     })
   }))
@@ -89,9 +86,12 @@ test "whatever is held, and whatever the driver reports later, a cancel ends the
   _ = tasks.all(
     () => with Panels = StubbornPanels { lingers: 100ms * lingers, report: event_of(report) } {
       if is_deadline {
-        tasks.limit_waits(length, () => run_with_lamps(with_tally))
+        tasks.limit_waits(length, () => run_with_lamps(with_a_delayed_key))
       } else {
-        tasks.cancel_when(() => run_with_lamps(with_tally), () => { _ = tasks.sleep(length) })
+        tasks.cancel_when(
+          () => run_with_lamps(with_a_delayed_key),
+          () => { _ = tasks.sleep(length) },
+        )
       }
     },
     () => {
@@ -121,7 +121,7 @@ test "nor does the driver hold up the clearing when a step that runs out of memo
     () => with Panels = StubbornPanels { lingers: 1s, report: :pressed(producer) } {
       expect simulate(
         replay: "task_panic(Desk.apply, 4)",
-        () => run_with_lamps(with_tally),
+        () => run_with_lamps(with_a_delayed_key),
       ) fails :crashed
     },
     () => {

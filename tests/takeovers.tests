@@ -6,12 +6,9 @@ import intercom { after, at_once, duck, interrupt, press, rehearse, release, rou
 import sim
 import ./helpers/hearing { presenter_hears, to_presenter }
 import ./helpers/layouts { director, gallery, producer, take_over }
+import ./helpers/tally { Tally, light_tally }
 
 with intercom
-
-port Tally {
-  light()
-}
 
 // Returns a key on this panel that the gallery doesn't use.
 fn key_on(panel: Str) -> PanelKey { PanelKey { panel, number: 2 } }
@@ -29,11 +26,11 @@ fn was_producer_sent_on(earlier: Size) -> Bool {
   calls_after(earlier).any(changes => changes.has(("producer", :on)))
 }
 
-fn with_tally() -> Layout {
+fn with_a_tallied_producer() -> Layout {
   var layout = gallery()
   layout.assign(producer, [
     at_once(() => {
-      Tally.light()
+      light_tally()
       [interrupt("producer", "presenter", 1), duck("program", "presenter", 12)]
     }),
   ])
@@ -42,7 +39,7 @@ fn with_tally() -> Layout {
 }
 
 test "a takeover and a handback are one call each, and a brushed key cuts nobody" {
-  rehearse(with_tally, () => {
+  rehearse(with_a_tallied_producer, () => {
     press(producer)
     press(director)
     wait(199ms)

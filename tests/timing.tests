@@ -3,20 +3,17 @@
 import intercom { KeyEvents, Layout, Matrix, Panels, after, press, rehearse, release, route, wait }
 import ./helpers/layouts { cameras, feed }
 import ./helpers/machine { BusyMachine, Machine }
+import ./helpers/tally { Tally, light_tally }
 
 with intercom
 with Machine = BusyMachine {}
-
-port Tally {
-  light(step: Int, at: MonotonicTime)
-}
 
 // The feed key gets a step for each delay, which lights the tally and opens a route.
 fn with_delays(delays: [Duration]) -> Layout {
   var layout = Layout.new()
   steps = List.filled_by(delays.size, step => {
     after(delays[step], () => {
-      Tally.light(step, Clock.monotonic())
+      light_tally(step: step)
       [route("producer", "channel {step}")]
     })
   })

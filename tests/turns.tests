@@ -1,30 +1,15 @@
 // README.md promises a driver 8 turns to pass on a release before an overdue step fires. The number
 // is written out here, so that a change to the code's own is noticed.
 
-import intercom { KeyEvents, Layout, Panels, after, at_once, press, rehearse, route, wait }
+import intercom { KeyEvents, Panels, at_once, press, rehearse, wait }
 import sim
 import tasks
-import ./helpers/layouts { cameras, feed }
+import ./helpers/layouts { cameras, feed, tallied_feed }
 import ./helpers/machine { BusyMachine, Machine }
+import ./helpers/tally { Tally }
 
 with intercom
 with Machine = BusyMachine {}
-
-port Tally {
-  light()
-}
-
-fn with_tally() -> Layout {
-  var layout = Layout.new()
-  layout.assign(feed, [
-    after(200ms, () => {
-      Tally.light()
-      [route("producer", "presenter")]
-    }),
-  ])
-
-  layout
-}
 
 fn take_turns(turns: Int) {
   for _ in 0..turns { _ = tasks.sleep(0s) }
@@ -43,7 +28,7 @@ RelayedPanels is Panels {
 
 test "a driver has 8 turns to pass on a release before an overdue step fires" {
   with Panels = RelayedPanels { turns: each(0..=8) } {
-    rehearse(with_tally, () => {
+    rehearse(tallied_feed, () => {
       press(feed)
       KeyEvents.send(:released(feed))
       Machine.stall(1s)
@@ -57,7 +42,7 @@ test "a driver has 8 turns to pass on a release before an overdue step fires" {
 test "the driver has all of those turns, however soon after the press the machine stalls" {
   turns = each(0..=8)
   with Panels = RelayedPanels { turns } {
-    rehearse(with_tally, () => {
+    rehearse(tallied_feed, () => {
       KeyEvents.send(:pressed(feed))
       take_turns(each(0..32))
       KeyEvents.send(:released(feed))
@@ -84,7 +69,7 @@ LosingPanels is Panels {
 test "an overdue step doesn't fire once the driver has panicked over its release" {
   sim.allow_panics(1)
   with Panels = LosingPanels { turns: each(0..=8) } {
-    expect rehearse(with_tally, () => {
+    expect rehearse(tallied_feed, () => {
       press(feed)
       KeyEvents.send(:released(feed))
       Machine.stall(1s)
@@ -100,7 +85,7 @@ test "a release goes ahead of an overdue step, even if it's behind presses whose
   sim.allow_panics(presses)
   expect rehearse(
     () => {
-      var layout = with_tally()
+      var layout = tallied_feed()
       layout.assign(cameras, [at_once(() => panic("a bug in the importer's code"))])
       layout
     },

@@ -2,6 +2,7 @@
 
 import intercom { Action, Layout, PanelKey }
 import intercom { after, at_once, duck, interrupt, mute, press, route, wait }
+import ./tally { light_tally }
 
 // Returns one of as many more keys as a test needs. The layouts here leave them free, unless they
 // say otherwise.
@@ -85,4 +86,17 @@ pub const beltpack_call = PanelKey { panel: "director", number: 2 }
 
 pub fn beltpacks(source: Str, from: Int, to: Int) -> List<Action> {
   List.filled_by(to - from, n => route(source, "beltpack {from + n}"))
+}
+
+// This has only the feed key, whose one step lights the tally.
+pub fn tallied_feed() -> Layout {
+  var layout = Layout.new()
+  layout.assign(feed, [
+    after(200ms, () => {
+      light_tally()
+      [route("producer", "presenter")]
+    }),
+  ])
+
+  layout
 }
