@@ -3,7 +3,8 @@
 
 import intercom { Crosspoint, Layout, Matrix, at_once, mute, press, release, wait }
 import sim
-import ./helpers/drivers { Calls, Driver, SlowMatrix, rehearse_on }
+import ./helpers/calls { Calls }
+import ./helpers/drivers { Driver, SlowMatrix, rehearse_on }
 import ./helpers/hearing { path }
 import ./helpers/layouts { beltpacks, crew_key }
 

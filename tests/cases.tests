@@ -1,21 +1,16 @@
 // Pins down some corners of today's behavior, before the code is reshaped.
 
-import intercom { Crosspoint, Lamp, Lamps, Layout, Level, Matrix, PanelKey, Step }
-import intercom { after, at_once, interrupt, press, rehearse, release, route, wait }
+import intercom { Crosspoint, Lamps, Layout, Level, Matrix, Step }
+import intercom { after, at_once, press, rehearse, release, route, wait }
 import sim
 import tasks
-import ./helpers/drivers { Connection, SlowMatrix, Wire }
+import ./helpers/calls { TimedMatrix, lamp_calls_since, matrix_calls_since, times_and_sizes_of }
+import ./helpers/drivers { Connection, LateMatrix, SlowLamps, SlowMatrix, Wire }
 import ./helpers/hearing { all_up, path }
-import ./helpers/layouts { booth, commentator, crew_key, director, producer }
+import ./helpers/layouts { booth_with_program, booth_with_rivals, commentator, crew_key, director }
+import ./helpers/layouts { producer, ranked, ranked_booth }
 
 with intercom
-
-fn ranked_booth() -> Layout {
-  var layout = booth()
-  layout.assign(producer, [at_once(() => [interrupt("producer", "presenter", 4)])])
-  layout.assign(director, [at_once(() => [interrupt("director", "presenter", 5)])])
-  layout
-}
 
 test "priorities needn't begin at 1" {
   rehearse(ranked_booth, () => {
@@ -78,90 +73,36 @@ test "a matrix that answers in the middle of a batch's panics still gets the bat
   })
 }
 
-port Sizes {
-  began(at: MonotonicTime, size: Int)
-}
-
-fn sizes_since(start: MonotonicTime) -> List<(Duration, Int)> {
-  calls = Sizes.began.calls.filter(call => call.args.at >= start)
-  calls.map(call => (call.args.at - start, call.args.size))
-}
-
-type TimedMatrix {}
-
-TimedMatrix is Matrix {
-  fn set(self, levels: Map<Crosspoint, Level>) -> Matrix.set {
-    Sizes.began(Clock.monotonic(), levels.size)
-    Matrix.set(levels)
-  }
-}
-
-fn with_80_standing_routes() -> Layout {
-  var layout = ranked_booth()
-  for number in 1..80 { layout.keep_up("program", "beltpack {number}") }
-  layout
-}
-
 test "calls to the matrix don't grow after a slow answer, and follow it at once" {
   start = Clock.monotonic()
-  with Wire = Connection.new(), Matrix = SlowMatrix { takes: 30ms }, Matrix = TimedMatrix {} {
-    rehearse(with_80_standing_routes, () => wait(1m))
+  with Wire = Connection.new(), Matrix = SlowMatrix { takes: 30ms } {
+    rehearse(() => ranked(booth_with_program(79)), () => wait(1m))
   }
 
-  expect sizes_since(start) == [(0ms, 80), (2250ms, 40), (3450ms, 40)]
+  expect times_and_sizes_of(matrix_calls_since(start)) == [(0ms, 80), (2250ms, 40), (3450ms, 40)]
   expect Matrix.levels.size == 80
 }
 
-type SlowLamps {}
-
-SlowLamps is Lamps {
-  fn set(self, lamps: Map<PanelKey, Lamp>) -> Lamps.set {
-    Sizes.began(Clock.monotonic(), lamps.size)
-    for key, lamp in lamps {
-      if tasks.sleep(30ms) is not :woke { return :unconfirmed }
-      _ = Lamps.set(Map.of_pairs([(key, lamp)]))
-    }
-
-    :done
-  }
-}
-
-fn with_80_rivals() -> Layout {
-  var layout = ranked_booth()
-  for number in 0..80 {
-    layout.assign(crew_key(number), [at_once(() => [interrupt("crew {number}", "presenter", 1)])])
-  }
-
-  layout
-}
-
 test "nor do calls to the lamps" {
-  with Lamps = SlowLamps {} {
-    rehearse(with_80_rivals, () => {
-      for number in 0..80 { press(crew_key(number)) }
-      wait(1m)
-      start = Clock.monotonic()
-      press(director)
-      wait(1m)
-      expect sizes_since(start) == [(0ms, 80), (2250ms, 40), (3450ms, 40)]
-    })
-  }
-}
-
-// Takes this long to report a restart.
-type LateMatrix { takes: Duration }
-
-LateMatrix is Matrix {
-  fn set(self, levels: Map<Crosspoint, Level>) -> Matrix.set {
-    answer = Matrix.set(levels)
-    if answer == :restarted { _ = tasks.sleep(@takes) }
-    answer
+  with Lamps = SlowLamps { takes: 30ms } {
+    rehearse(
+      () => ranked(booth_with_rivals(80)),
+      () => {
+        for number in 0..80 { press(crew_key(number)) }
+        wait(1m)
+        start = Clock.monotonic()
+        press(director)
+        wait(1m)
+        expect times_and_sizes_of(lamp_calls_since(start))
+          == [(0ms, 80), (2250ms, 40), (3450ms, 40)]
+      },
+    )
   }
 }
 
 fn rehearse_late(script: concurrent fn()) {
   with Matrix = LateMatrix { takes: 1500ms }, Matrix = TimedMatrix {} {
-    rehearse(with_80_standing_routes, script)
+    rehearse(() => ranked(booth_with_program(79)), script)
   }
 }
 
@@ -172,7 +113,7 @@ test "a driver that's slow to report a restart hasn't run out of time" {
     start = Clock.monotonic()
     press(producer)
     wait(1m)
-    expect sizes_since(start) == [(0ms, 1), (1750ms, 81)]
+    expect times_and_sizes_of(matrix_calls_since(start)) == [(0ms, 1), (1750ms, 81)]
   })
 }
 

@@ -1,11 +1,12 @@
 // The rules have to hold when the matrix is slow or unreliable, and when panels act at once.
 
-import intercom { Crosspoint, Layout, Level, Matrix }
+import intercom { Crosspoint, Lamps, Layout, Level, Matrix }
 import intercom { after, at_once, mute, press, rehearse, release, route, wait }
 import sim
 import tasks
-import ./helpers/hearing { to_presenter }
-import ./helpers/layouts { all_call, cameras, feed, studio, tallied_feed }
+import ./helpers/hearing { presenter_hears, to_presenter }
+import ./helpers/layouts { all_call, cameras, director, feed, gallery, producer, studio }
+import ./helpers/layouts { tallied_feed }
 import ./helpers/tally { Tally }
 
 with intercom
@@ -38,9 +39,10 @@ test "a crosspoint that's always refused doesn't delay a release" {
   })
 }
 
-type SlowMatrix {}
+// Takes 1 s over each call, however few changes it has.
+type DelayedMatrix {}
 
-SlowMatrix is Matrix {
+DelayedMatrix is Matrix {
   fn set(self, levels: Map<Crosspoint, Level>) -> Matrix.set {
     _ = tasks.sleep(1s)
     Matrix.set(levels)
@@ -55,7 +57,7 @@ fn with_a_busy_start() -> Layout {
 
 test "while the matrix is busy, a step still fires on time, and a release still cancels it" {
   held_for = each(199ms, 200ms)
-  with Matrix = SlowMatrix {} {
+  with Matrix = DelayedMatrix {} {
     rehearse(with_a_busy_start, () => {
       press(feed)
       wait(held_for)
@@ -140,4 +142,26 @@ test "whatever calls are lost, a muted route settles off, and comes back after i
 
 test "whatever calls are lost, a run that ends leaves nothing muted unreported" {
   rehearse_with_faults(with_mutes, work_the_keys)
+}
+
+test "whatever calls are lost, the earpiece and the lamps settle on what the held keys ask for" {
+  keys = [producer, director]
+  is_handed_back = each(false, true)
+
+  // No caller could tell that a late request had undone a later one, so the ports rule those out.
+  simulate(except: [:late_request], () => rehearse(gallery, () => {
+    tasks.each_index(keys.size, person => {
+      press(keys[person])
+      wait(sim.one_of([0ms, 200ms, 300ms]))
+      if keys[person] == director and is_handed_back { release(director) }
+    })
+
+    wait(outlast_any_outage)
+    if tasks.is_canceled() { return }  // A fault has ended the run.
+
+    expect presenter_hears() == [if is_handed_back { "producer" } else { "director" }, "program"]
+    expect Lamps.lit.keys() == if is_handed_back { [] } else { [producer] }
+  })) catch _ {
+    expect sim.had_generated_fault()
+  }
 }

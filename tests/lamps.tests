@@ -1,10 +1,12 @@
 // Whatever goes wrong with the lamps, the show is as it would be without them. The times are those
 // of NOTES.md, written out so that a change to the code's own is noticed.
 
-import intercom { Crosspoint, KeyEvents, Lamp, Lamps, Level, Matrix, PanelKey, Panels }
+import intercom { KeyEvents, Lamp, Lamps, Matrix, PanelKey, Panels }
 import intercom { after, at_once, interrupt, press, rehearse, release, run, run_with_lamps, wait }
 import sim
 import tasks
+import ./helpers/calls { Calls, TimedMatrix, lamp_calls_since, matrix_calls_since, times_of }
+import ./helpers/endings { Ending, run_until }
 import ./helpers/hearing { presenter_hears, to_presenter }
 import ./helpers/layouts { director, gallery, producer, take_over }
 import ./helpers/machine { BusyMachine, Machine }
@@ -12,24 +14,18 @@ import ./helpers/machine { BusyMachine, Machine }
 with intercom
 with Machine = BusyMachine {}
 
-port Calls {
-  to_matrix(at: MonotonicTime, levels: Map<Crosspoint, Level>)
-  to_lamps(at: MonotonicTime, lamps: Map<PanelKey, Lamp>)
-}
-
-type TimedMatrix {}
-
-TimedMatrix is Matrix {
-  fn set(self, levels: Map<Crosspoint, Level>) -> Matrix.set {
-    Calls.to_matrix(Clock.monotonic(), levels)
-    Matrix.set(levels)
-  }
-}
-
-type Fault = unconfirmed | refused | silent | panics | slow | answer_lost | slow_to_stop | stalls
+type LampFault =
+  | unconfirmed
+  | refused
+  | silent
+  | panics
+  | slow
+  | answer_lost
+  | slow_to_stop
+  | stalls
 
 // Has its fault in every call until the given time.
-type FaultyLamps { fault: Fault, until: MonotonicTime }
+type FaultyLamps { fault: LampFault, until: MonotonicTime }
 
 FaultyLamps is Lamps {
   fn set(self, lamps: Map<PanelKey, Lamp>) -> Lamps.set {
@@ -62,16 +58,6 @@ FaultyLamps is Lamps {
   }
 }
 
-// These return how long after `start` each call began, leaving out the earlier ones.
-fn matrix_calls_since(start: MonotonicTime) -> List<(Duration, Map<Crosspoint, Level>)> {
-  calls = Calls.to_matrix.calls.filter(call => call.args.at >= start)
-  calls.map(call => (call.args.at - start, copy call.args.levels))
-}
-
-fn lamp_calls_since(start: MonotonicTime) -> List<Duration> {
-  Calls.to_lamps.calls.map(call => call.args.at - start).filter(time => time >= 0s)
-}
-
 fn take_over_and_hand_back() {
   take_over()
   release(director)
@@ -82,12 +68,12 @@ fn take_over_and_hand_back() {
 
 test "the matrix gets the same calls at the same times with faulty lamps, or with none" {
   sim.allow_panics(3)
-  fault: Fault? = each(none, :unconfirmed, :refused, :silent, :panics, :slow, :slow_to_stop)
+  fault: LampFault? = each(none, :unconfirmed, :refused, :silent, :panics, :slow, :slow_to_stop)
   with Matrix = TimedMatrix {} {
     first = Clock.monotonic()
     rehearse(gallery, take_over_and_hand_back)
     expected = matrix_calls_since(first)
-    expect expected.map(call => call.0) == [0ms, 0ms, 200ms, 200ms, 399ms]
+    expect times_of(expected) == [0ms, 0ms, 200ms, 200ms, 399ms]
 
     wait(1s)
     second = Clock.monotonic()
@@ -137,12 +123,12 @@ test "lamps that are down for a second are right within 250 ms of coming back" {
 test "a missed change is sent again after 250 ms until it's made, and a call is given 2 s" {
   sim.allow_panics(3)
   start = Clock.monotonic() + 200ms
-  fault: Fault = each(:unconfirmed, :refused, :panics, :silent)
+  fault: LampFault = each(:unconfirmed, :refused, :panics, :silent)
   with Lamps = FaultyLamps { fault, until: start + 600ms } {
     rehearse(gallery, () => {
       take_over()
       wait(1h)
-      expect lamp_calls_since(start)
+      expect times_of(lamp_calls_since(start))
         == if fault == :silent { [0ms, 2250ms] } else { [0ms, 250ms, 500ms, 750ms] }
     })
   }
@@ -162,42 +148,30 @@ test "a missed change isn't sent again once it's no longer wanted" {
   })
 }
 
-type Ending = closed | broke | canceled | deadline
-
-// Runs for 1 s, with the producer busy from 200 ms, and then ends in the given way.
-fn run_until(ending: Ending) {
-  sim.set_max_delay(0ms)
-  for key in [producer, director] { KeyEvents.send(:pressed(key)) }
-  match ending {
-    :closed => rehearse(gallery, () => wait(1s))
-    :broke => rehearse(gallery, () => {
-      wait(1s)
-      KeyEvents.send(:malformed)
-    }) catch :panels_broke {}
-    :canceled => tasks.cancel_when(() => run_with_lamps(gallery), () => wait(1s))
-    :deadline => tasks.limit_waits(1s, () => run_with_lamps(gallery))
-  }
+// The producer is busy from 200 ms, until the run ends at 1 s.
+fn stay_busy_until(ending: Ending) {
+  run_until(ending, gallery, [producer, director], has_lamps: true)
 }
 
 test "however a run ends, it darkens a lamp that's lit or in doubt" {
   end = Clock.monotonic() + 1s
   until = end - each(1s, 1ms)
-  with Lamps = FaultyLamps { fault: :answer_lost, until } { run_until(each(Ending.all)) }
+  with Lamps = FaultyLamps { fault: :answer_lost, until } { stay_busy_until(each(Ending.all)) }
   expect Lamps.set.calls[0].args.lamps.get(producer) == :lit and Lamps.lit.is_empty()
-  expect lamp_calls_since(end) == [0ms]
+  expect times_of(lamp_calls_since(end)) == [0ms]
 }
 
 test "however a run ends, it tries the lamps once, for at most 2 s, and clears the matrix at once" {
   sim.allow_panics(5)
   end = Clock.monotonic() + 1s
-  fault: Fault = each(:unconfirmed, :panics, :silent)
+  fault: LampFault = each(:unconfirmed, :panics, :silent)
   with Matrix = TimedMatrix {}, Lamps = FaultyLamps { fault, until: end + 1h } {
-    run_until(each(Ending.all))
+    stay_busy_until(each(Ending.all))
   }
 
-  expect lamp_calls_since(end) == [0ms]
+  expect times_of(lamp_calls_since(end)) == [0ms]
   expect Clock.monotonic() - end == if fault == :silent { 2s } else { 0s }
-  expect matrix_calls_since(end).map(call => call.0) == [0ms]
+  expect times_of(matrix_calls_since(end)) == [0ms]
   expect presenter_hears() == ["program"]
 }
 
@@ -206,10 +180,10 @@ test "a matrix that can't be cleared doesn't keep the lamps lit" {
   ending = each(Ending.all)
   with Lamps = FaultyLamps { fault: :slow, until: end + 1h } {
     Matrix.refuses.add(to_presenter("program"))
-    expect run_until(ending) fails :not_cleared([to_presenter("program")])
+    expect stay_busy_until(ending) fails :not_cleared([to_presenter("program")])
   }
 
-  expect lamp_calls_since(end) == [0ms] and Clock.monotonic() - end == 4s
+  expect times_of(lamp_calls_since(end)) == [0ms] and Clock.monotonic() - end == 4s
   expect Lamps.set.calls.last()?.args.lamps.get(producer) == :dark
 }
 
@@ -260,28 +234,4 @@ test "the lamps never show half of a batch, even if one of its steps panics" {
   }, take_over) fails :crashed
 
   expect Lamps.set never called
-}
-
-const outlast_any_outage = 35m  // A simulation may string together three of 10 minutes.
-
-test "whatever calls are lost, the earpiece and the lamps settle on what the held keys ask for" {
-  keys = [producer, director]
-  is_handed_back = each(false, true)
-
-  // No caller could tell that a late request had undone a later one, so the ports rule those out.
-  simulate(except: [:late_request], () => rehearse(gallery, () => {
-    tasks.each_index(keys.size, person => {
-      press(keys[person])
-      wait(sim.one_of([0ms, 200ms, 300ms]))
-      if keys[person] == director and is_handed_back { release(director) }
-    })
-
-    wait(outlast_any_outage)
-    if tasks.is_canceled() { return }  // A fault has ended the run.
-
-    expect presenter_hears() == [if is_handed_back { "producer" } else { "director" }, "program"]
-    expect Lamps.lit.keys() == if is_handed_back { [] } else { [producer] }
-  })) catch _ {
-    expect sim.had_generated_fault()
-  }
 }

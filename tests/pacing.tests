@@ -4,7 +4,8 @@
 import intercom { Crosspoint, Lamp, Lamps, Layout, Level, Matrix, PanelKey }
 import intercom { at_once, press, rehearse, release, route, wait }
 import tasks
-import ./helpers/drivers { Calls, SlowMatrix, rehearse_on }
+import ./helpers/calls { Calls }
+import ./helpers/drivers { SlowMatrix, rehearse_on }
 import ./helpers/hearing { open_beltpacks, path }
 import ./helpers/layouts { beltpack_call, beltpacks, booth, booth_with_rivals, commentator }
 import ./helpers/layouts { crew_key, director }
@@ -31,7 +32,7 @@ type FailingMatrix { takes: Duration, answer: Matrix.set, calls: Size }
 
 FailingMatrix is Matrix {
   fn set(self, levels: Map<Crosspoint, Level>) -> Matrix.set {
-    Calls.to_matrix(levels)
+    Calls.to_matrix(Clock.monotonic(), levels)
     if not (1 < Calls.to_matrix.calls.size <= 1 + @calls) { return Matrix.set(levels) }
     _ = tasks.sleep(@takes)
     copy @answer

@@ -3,8 +3,7 @@
 import intercom { Crosspoint, Lamps, Level, Matrix, ProtectedMatrix }
 import intercom { press, rehearse, release, wait }
 import sim
-import tasks
-import ./helpers/drivers { Connection, SlowMatrix, Wire }
+import ./helpers/drivers { Connection, LateMatrix, SlowMatrix, Wire }
 import ./helpers/hearing { all_up, open_beltpacks, path }
 import ./helpers/layouts { booth, booth_with_program, commentator, director, producer }
 
@@ -103,19 +102,11 @@ test "a protected driver that's slow still gets smaller calls" {
   expect open_beltpacks("program") == 50
 }
 
-// Reports a restart only once its call has been interrupted.
-type LateMatrix {}
-
-LateMatrix is Matrix {
-  fn set(self, levels: Map<Crosspoint, Level>) -> Matrix.set {
-    answer = Matrix.set(levels)
-    if answer == :restarted { _ = tasks.sleep(forever) }
-    answer
-  }
-}
-
+// The restart is reported only once its call has been interrupted.
 fn rehearse_late(script: concurrent fn()) {
-  with Matrix = LateMatrix {}, Matrix = ProtectedMatrix {} { rehearse(booth, script) }
+  with Matrix = LateMatrix { takes: forever }, Matrix = ProtectedMatrix {} {
+    rehearse(booth, script)
+  }
 }
 
 test "a protected driver's restart is heard even if its call times out, or the run ends" {

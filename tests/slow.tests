@@ -1,10 +1,11 @@
 // However much has to change, it all gets through to a matrix or lamps that are slow.
 
-import intercom { Lamp, Lamps, Layout, Matrix, PanelKey }
+import intercom { Lamps, Layout, Matrix }
 import intercom { after, at_once, mute, press, rehearse, release, route, wait }
 import sim
 import tasks
-import ./helpers/drivers { Calls, Driver, SlowMatrix, rehearse_on }
+import ./helpers/calls { Calls }
+import ./helpers/drivers { Driver, SlowLamps, SlowMatrix, rehearse_on }
 import ./helpers/hearing { all_up, listed, open_beltpacks, path }
 import ./helpers/layouts { beltpack_call, beltpacks, booth, booth_with_program, booth_with_rivals }
 import ./helpers/layouts { commentator, crew_key, director, producer }
@@ -149,19 +150,6 @@ test "it does the same if it's canceled" {
   ) fails :not_cleared(_)
 
   expect all_up() == ["commentator to air on"]
-}
-
-type SlowLamps {}
-
-SlowLamps is Lamps {
-  fn set(self, lamps: Map<PanelKey, Lamp>) -> Lamps.set {
-    for key, lamp in lamps {
-      if tasks.sleep(50ms) is not :woke { return :unconfirmed }
-      _ = Lamps.set(Map.of_pairs([(key, lamp)]))
-    }
-
-    :done
-  }
 }
 
 fn rehearse_on_slow_lamps(make_layout: scope fn() -> Layout, script: concurrent fn()) {

@@ -1,13 +1,57 @@
 // The slow and faulty drivers that several tests share.
 
-import intercom { Crosspoint, Layout, Level, Matrix, rehearse }
+import intercom { Crosspoint, Lamp, Lamps, Layout, Level, Matrix, PanelKey, rehearse }
 import tasks { Notify }
+import ./calls { Calls }
 
 with intercom
 
-// Hears of each call as a slow driver gets it.
-pub port Calls {
-  to_matrix(levels: Map<Crosspoint, Level>)
+pub type MatrixFault = unconfirmed | refused | silent
+
+// Works until `from`, and then fails every call for as long as the outage lasts.
+pub data FaultyMatrix { fault: MatrixFault, from: MonotonicTime, outage: Duration }
+
+pub FaultyMatrix is Matrix {
+  fn set(self, levels: Map<Crosspoint, Level>) -> Matrix.set {
+    now = Clock.monotonic()
+    Calls.to_matrix(now, levels)
+    if not (@from <= now < @from + @outage) { return Matrix.set(levels) }
+
+    match @fault {
+      :unconfirmed => :unconfirmed
+      :refused => :refused(Set.of(levels.keys()))
+      :silent => {
+        _ = tasks.sleep(forever)
+        :timed_out
+      }
+    }
+  }
+}
+
+// Takes this long to report a restart.
+pub data LateMatrix { takes: Duration }
+
+pub LateMatrix is Matrix {
+  fn set(self, levels: Map<Crosspoint, Level>) -> Matrix.set {
+    answer = Matrix.set(levels)
+    if answer == :restarted { _ = tasks.sleep(@takes) }
+    answer
+  }
+}
+
+// Takes this long for each lamp, and stops if its call runs out of time.
+pub data SlowLamps { takes: Duration = 50ms }
+
+pub SlowLamps is Lamps {
+  fn set(self, lamps: Map<PanelKey, Lamp>) -> Lamps.set {
+    Calls.to_lamps(Clock.monotonic(), lamps)
+    for key, lamp in lamps {
+      if tasks.sleep(@takes) is not :woke { return :unconfirmed }
+      _ = Lamps.set(Map.of_pairs([(key, lamp)]))
+    }
+
+    :done
+  }
 }
 
 // A slow matrix sets crosspoints in the order given. If a call runs out of time, its driver stops
@@ -18,7 +62,7 @@ pub data SlowMatrix { driver: Driver = :stops, takes: Duration = 50ms }
 
 pub SlowMatrix is Matrix {
   fn set(self, levels: Map<Crosspoint, Level>) -> Matrix.set {
-    Calls.to_matrix(levels)
+    Calls.to_matrix(Clock.monotonic(), levels)
     if @driver == :queues { return send_whole(levels) }
 
     var refused = Set<Crosspoint>()

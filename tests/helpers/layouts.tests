@@ -81,6 +81,15 @@ pub fn booth_with_rivals(count: Size) -> Layout {
   layout
 }
 
+// Returns a booth in which the producer and the director have priorities 4 and 5.
+pub fn ranked(take layout: Layout) -> Layout {
+  layout.assign(producer, [at_once(() => [interrupt("producer", "presenter", 4)])])
+  layout.assign(director, [at_once(() => [interrupt("director", "presenter", 5)])])
+  layout
+}
+
+pub fn ranked_booth() -> Layout { ranked(booth()) }
+
 // A key that the booth leaves free, for a test to route the director to some beltpacks.
 pub const beltpack_call = PanelKey { panel: "director", number: 2 }
 
