@@ -1,5 +1,5 @@
 // Whatever goes wrong with the lamps, the show is as it would be without them. The times are those
-// of NOTES.md, written out so that a change to the code's own is noticed.
+// of README.md, written out so that a change to the code's own is noticed.
 
 import intercom { KeyEvents, Lamp, Lamps, Matrix, PanelKey, Panels }
 import intercom { after, at_once, interrupt, press, rehearse, release, run, run_with_lamps, wait }
@@ -8,7 +8,7 @@ import tasks
 import ./helpers/calls { Calls, TimedMatrix, lamp_calls_since, matrix_calls_since, times_of }
 import ./helpers/endings { Ending, run_until }
 import ./helpers/hearing { presenter_hears, to_presenter }
-import ./helpers/layouts { director, gallery, producer, take_over }
+import ./helpers/layouts { director, gallery, producer, ranked_booth, take_over }
 import ./helpers/machine { BusyMachine, Machine }
 
 with intercom
@@ -234,4 +234,21 @@ test "the lamps never show half of a batch, even if one of its steps panics" {
   }, take_over) fails :crashed
 
   expect Lamps.set never called
+}
+
+test "a lamp that one run couldn't darken stays lit in the next" {
+  rehearse(ranked_booth, () => {
+    press(producer)
+    press(director)
+    Lamps.is_down = true
+  })
+
+  expect Lamps.is_lit(producer)
+
+  Lamps.is_down = false
+  rehearse(ranked_booth, () => {
+    press(producer)
+    wait(1h)
+    expect Lamps.is_lit(producer) and Matrix.level("producer", "presenter") == :on
+  })
 }

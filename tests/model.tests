@@ -2,7 +2,7 @@
 // plain model.
 
 import intercom { Crosspoint, Lamp, Lamps, Layout, Level, Matrix, PanelKey, ProtectedMatrix }
-import intercom { after, duck, press, rehearse, release, run_with_lamps, wait }
+import intercom { after, press, rehearse, release, run_with_lamps, wait }
 import sim
 import tasks
 

@@ -2,7 +2,7 @@
 
 import intercom { KeyEvents, Layout, Matrix, after, duck, press, rehearse, route, wait }
 import sim
-import ./helpers/layouts { all_call, cameras, crew_key, studio }
+import ./helpers/layouts { all_call, cameras, crew_key, ranked_booth, studio }
 import ./helpers/machine { BusyMachine, Machine }
 import ./helpers/tally { Tally, light_tally }
 
@@ -154,4 +154,12 @@ test "after each press or wait, just the steps that are due have fired, however 
   ) catch :crashed {
     expect sim.panic_count() > 0
   }
+}
+
+test "each wait rounds up to whole milliseconds" {
+  rehearse(ranked_booth, () => {
+    start = Clock.monotonic()
+    for _ in 0..30 { wait(1s / 30) }
+    expect Clock.monotonic() - start == 1020ms
+  })
 }

@@ -4,8 +4,8 @@
 import intercom { Lamps, Layout, Level, Matrix, PanelKey }
 import intercom { after, at_once, duck, interrupt, press, rehearse, release, route, wait }
 import sim
-import ./helpers/hearing { presenter_hears, to_presenter }
-import ./helpers/layouts { director, gallery, producer, take_over }
+import ./helpers/hearing { all_up, presenter_hears, to_presenter }
+import ./helpers/layouts { director, gallery, producer, ranked_booth, take_over }
 import ./helpers/tally { Tally, light_tally }
 
 with intercom
@@ -226,4 +226,17 @@ test "an outranked interrupt doesn't come on after its release, or as the run en
   expect lit_panels().is_empty()
   expect calls_after(0).last_items(2)
     == [[("producer", :off), ("director", :on)], [("program", :on), ("director", :off)]]
+}
+
+test "priorities needn't begin at 1" {
+  rehearse(ranked_booth, () => {
+    press(producer)
+    press(director)
+    expect all_up() == ["commentator to air on", "director to presenter on"]
+    expect Lamps.lit.keys() == [producer]
+
+    release(director)
+    expect all_up() == ["commentator to air on", "producer to presenter on"]
+    expect Lamps.lit.is_empty()
+  })
 }

@@ -109,3 +109,14 @@ pub fn tallied_feed() -> Layout {
 
   layout
 }
+
+// The studio, in which the feed key ducks the program by what the fader says. A 0 makes it panic.
+pub fn studio_with_a_fader() -> Layout {
+  var layout = studio()
+  layout.assign(feed, [after(200ms, () => [duck("program", "presenter", Fader.depth())])])
+  layout
+}
+
+pub port Fader {
+  depth() -> Int
+}

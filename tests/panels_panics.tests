@@ -1,33 +1,11 @@
-// A bug in a step's code or in the panels' driver mustn't leave a microphone open.
+// A panic in the panels' driver ends the run, which still clears the matrix. A step's panic doesn't
+// end it, and is in step_panics.tests.
 
 import intercom { Layout, Matrix, Panels, after, duck, press, rehearse, release, route, wait }
 import sim
-import ./helpers/layouts { cameras, crew_key, feed, studio }
+import ./helpers/layouts { Fader, cameras, crew_key, feed, studio_with_a_fader }
 
 with intercom
-
-port Fader {
-  depth() -> Int
-}
-
-fn with_a_fader() -> Layout {
-  var layout = studio()
-  layout.assign(feed, [after(200ms, () => [duck("program", "presenter", Fader.depth())])])
-  layout
-}
-
-test "a step that panics leaves no other key's microphone open" {
-  sim.allow_panics(1)
-  Fader.depth.answer_next(0)
-  expect rehearse(with_a_fader, () => {
-    press(cameras)
-    press(feed)
-    wait(1s)
-  }) fails :crashed
-
-  expect Fader.depth called
-  expect Matrix.level("director", "cameras") == :off
-}
 
 // The importer's code calls `burn` wherever it runs, and it panics at the call that's `last`.
 port Fuse {
@@ -102,7 +80,7 @@ test "a panic in the panels' driver ends the run at once, even after a step's pa
   Fader.depth.answer_next(if has_bad_step { 0 } else { 6 })
   start = Clock.monotonic()
   with Panels = BuggyPanels { last: 3 } {
-    expect rehearse(with_a_fader, () => {
+    expect rehearse(studio_with_a_fader, () => {
       press(cameras)
       press(feed)
       wait(1s)

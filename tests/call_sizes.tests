@@ -1,14 +1,15 @@
-// Tests when calls are split, and that no change loses its turn. The sizes and times are those of
-// NOTES.md, written out so that a change to the code's own is noticed.
+// Tests when calls to a slow device are split, into what sizes, and that no change loses its turn.
+// The sizes and times are those of NOTES.md, written out so that a change to the code's own is
+// noticed.
 
 import intercom { Crosspoint, Lamp, Lamps, Layout, Level, Matrix, PanelKey }
 import intercom { at_once, press, rehearse, release, route, wait }
 import tasks
-import ./helpers/calls { Calls }
-import ./helpers/drivers { SlowMatrix, rehearse_on }
+import ./helpers/calls { Calls, lamp_calls_since, matrix_calls_since, times_and_sizes_of }
+import ./helpers/drivers { Connection, SlowLamps, SlowMatrix, Wire, rehearse_on }
 import ./helpers/hearing { open_beltpacks, path }
-import ./helpers/layouts { beltpack_call, beltpacks, booth, booth_with_rivals, commentator }
-import ./helpers/layouts { crew_key, director }
+import ./helpers/layouts { beltpack_call, beltpacks, booth, booth_with_program, booth_with_rivals }
+import ./helpers/layouts { commentator, crew_key, director, ranked }
 
 with intercom
 
@@ -175,4 +176,31 @@ test "a run that's ending darkens all of its lamps in its one try, however small
 
   expect Lamps.set.calls.last_items(2).map(call => call.args.lamps.size) == [1, 8]
   expect Lamps.lit.is_empty()
+}
+
+test "calls to the matrix don't grow after a slow answer, and follow it at once" {
+  start = Clock.monotonic()
+  with Wire = Connection.new(), Matrix = SlowMatrix { takes: 30ms } {
+    rehearse(() => ranked(booth_with_program(79)), () => wait(1m))
+  }
+
+  expect times_and_sizes_of(matrix_calls_since(start)) == [(0ms, 80), (2250ms, 40), (3450ms, 40)]
+  expect Matrix.levels.size == 80
+}
+
+test "nor do calls to the lamps" {
+  with Lamps = SlowLamps { takes: 30ms } {
+    rehearse(
+      () => ranked(booth_with_rivals(80)),
+      () => {
+        for number in 0..80 { press(crew_key(number)) }
+        wait(1m)
+        start = Clock.monotonic()
+        press(director)
+        wait(1m)
+        expect times_and_sizes_of(lamp_calls_since(start))
+          == [(0ms, 80), (2250ms, 40), (3450ms, 40)]
+      },
+    )
+  }
 }

@@ -1,11 +1,13 @@
-// One step's panic mustn't silence the show. All else goes on as if it had returned no actions.
+// A step's panic mustn't silence the show. All else goes on as if it had returned no actions.
 
-import intercom { Crosspoint, KeyEvents, Layout, Matrix, Panels, Step }
+import intercom { Crosspoint, KeyEvents, Layout, Level, Matrix, Panels, Step }
 import intercom { after, at_once, duck, press, rehearse, release, route, run, wait }
 import sim
 import tasks
-import ./helpers/hearing { has_only_the_program }
-import ./helpers/layouts { cameras, crew_key, feed, studio }
+import ./helpers/hearing { has_only_the_program, path }
+import ./helpers/layouts { Fader }
+import ./helpers/layouts { cameras, crew_key, feed, producer, ranked_booth, studio }
+import ./helpers/layouts { studio_with_a_fader }
 import ./helpers/machine { BusyMachine, Machine }
 import ./helpers/tally { Tally, light_tally }
 
@@ -287,4 +289,65 @@ test "in any order of tasks, the held keys get their routes, and the released on
   ) fails :crashed
 
   expect has_only_the_program()
+}
+
+test "a step that panics leaves no other key's microphone open" {
+  sim.allow_panics(1)
+  Fader.depth.answer_next(0)
+  expect rehearse(studio_with_a_fader, () => {
+    press(cameras)
+    press(feed)
+    wait(1s)
+  }) fails :crashed
+
+  expect Fader.depth called
+  expect Matrix.level("director", "cameras") == :off
+}
+
+// Takes this long over the producer's press, and then answers as soon as five steps have panicked.
+type OvertakenMatrix { takes: Duration }
+
+OvertakenMatrix is Matrix {
+  fn set(self, levels: Map<Crosspoint, Level>) -> Matrix.set {
+    if levels.get(path("producer", "presenter")) == :on {
+      _ = tasks.sleep(@takes)
+      while sim.panic_count() < 5 and tasks.sleep(0s) is :woke {}
+    }
+
+    Matrix.set(levels)
+  }
+}
+
+fn with_bad_steps_between_routes(delay: Duration) -> Layout {
+  var layout = ranked_booth()
+  var steps: List<Step> = [after(delay, () => [route("crew", "left")])]
+  for _ in 0..20 {
+    steps.push(at_once(() => panic("a bug in the importer's code")))
+  }
+
+  steps.push(at_once(() => [route("crew", "right")]))
+  layout.assign(crew_key(0), steps)
+  layout
+}
+
+fn rehearse_overtaken(delay: Duration, script: concurrent fn()) {
+  with Matrix = OvertakenMatrix { takes: delay } {
+    rehearse(() => with_bad_steps_between_routes(delay), script)
+  }
+}
+
+test "a matrix that answers in the middle of a batch's panics still gets the batch in one call" {
+  sim.allow_panics(20)
+  delay = each(0ms, 100ms)
+  expect rehearse_overtaken(delay, () => {
+    press(producer)
+    press(crew_key(0))
+    wait(1s)
+    expect Matrix.level("crew", "left") == :on and Matrix.level("crew", "right") == :on
+  }) fails :crashed
+
+  expect sim.panic_count() == 20
+  expect Matrix.set.calls.all(call => {
+    call.args.levels.get(path("crew", "left")) == call.args.levels.get(path("crew", "right"))
+  })
 }

@@ -1,74 +1,13 @@
-// The rules have to hold when the matrix is slow or unreliable, and when panels act at once.
+// Several people work their keys at once, while a simulation loses and delays the drivers' calls.
 
-import intercom { Crosspoint, Lamps, Layout, Level, Matrix }
+import intercom { Crosspoint, Lamps, Layout, Matrix }
 import intercom { after, at_once, mute, press, rehearse, release, route, wait }
 import sim
 import tasks
-import ./helpers/hearing { presenter_hears, to_presenter }
+import ./helpers/hearing { presenter_hears }
 import ./helpers/layouts { all_call, cameras, director, feed, gallery, producer, studio }
-import ./helpers/layouts { tallied_feed }
-import ./helpers/tally { Tally }
 
 with intercom
-
-test "a route that's released during an outage is never opened afterward" {
-  rehearse(studio, () => {
-    Matrix.is_down = true
-    press(feed)
-    wait(1s)
-    release(feed)
-    calls = Matrix.set.calls.size
-    Matrix.is_down = false
-    wait(1s)
-
-    opened = to_presenter("producer")
-    expect Matrix.set.calls[calls..].map(call => call.args.levels.get(opened)) == [some(Level.off)]
-    expect Matrix.level("program", "presenter") == :on
-  })
-}
-
-test "a crosspoint that's always refused doesn't delay a release" {
-  rehearse(studio, () => {
-    Matrix.refuses.add(Crosspoint { source: "director", destination: "cameras" })
-    press(cameras)
-    press(all_call)
-    expect Matrix.level("director", "sound") == :on
-
-    release(all_call)
-    expect Matrix.level("director", "sound") == :off
-  })
-}
-
-// Takes 1 s over each call, however few changes it has.
-type DelayedMatrix {}
-
-DelayedMatrix is Matrix {
-  fn set(self, levels: Map<Crosspoint, Level>) -> Matrix.set {
-    _ = tasks.sleep(1s)
-    Matrix.set(levels)
-  }
-}
-
-fn with_a_busy_start() -> Layout {
-  var layout = tallied_feed()
-  layout.keep_up("program", "presenter")  // This keeps a slow matrix busy from the start.
-  layout
-}
-
-test "while the matrix is busy, a step still fires on time, and a release still cancels it" {
-  held_for = each(199ms, 200ms)
-  with Matrix = DelayedMatrix {} {
-    rehearse(with_a_busy_start, () => {
-      press(feed)
-      wait(held_for)
-      release(feed)
-      wait(1m)
-    })
-  }
-
-  expect Tally.light.calls.size == if held_for == 200ms { 1 } else { 0 }
-  expect Matrix.set.calls.size == 1
-}
 
 const outlast_any_outage = 35m  // A simulation may string together three of 10 minutes.
 

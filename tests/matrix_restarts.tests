@@ -2,8 +2,10 @@
 
 import intercom { Action, Layout, Matrix, PanelKey }
 import intercom { at_once, duck, interrupt, mute, press, rehearse, release, route, wait }
+import ./helpers/calls { TimedMatrix, matrix_calls_since, times_and_sizes_of }
+import ./helpers/drivers { LateMatrix }
 import ./helpers/hearing { all_up, path }
-import ./helpers/layouts { booth, commentator, producer }
+import ./helpers/layouts { booth, booth_with_program, commentator, producer, ranked, ranked_booth }
 import ./helpers/tally { Tally, light_tally }
 
 with intercom
@@ -76,4 +78,30 @@ test "a matrix that's down for 5 s and restarts gets back more than the change t
     wait(1s)
     expect all_up() == ["commentator to air on", "producer to presenter on"]
   })
+}
+
+fn rehearse_with_a_slow_report(script: concurrent fn()) {
+  with Matrix = LateMatrix { takes: 1500ms }, Matrix = TimedMatrix {} {
+    rehearse(() => ranked(booth_with_program(79)), script)
+  }
+}
+
+test "a driver that's slow to report a restart hasn't run out of time" {
+  rehearse_with_a_slow_report(() => {
+    wait(1s)
+    Matrix.restart()
+    start = Clock.monotonic()
+    press(producer)
+    wait(1m)
+    expect times_and_sizes_of(matrix_calls_since(start)) == [(0ms, 1), (1750ms, 81)]
+  })
+}
+
+test "a restart goes unnoticed if nothing has to change, and the run succeeds" {
+  rehearse(ranked_booth, () => {
+    Matrix.restart()
+    wait(1h)
+  })
+
+  expect Matrix.set.calls.size == 1 and Matrix.level("commentator", "air") == :off
 }
