@@ -97,7 +97,9 @@ test "the matrix gets the same calls at the same times with faulty lamps, or wit
   expect sim.panic_count() == if fault == :panics { Calls.to_lamps.calls.size } else { 0 }
 }
 
-test "a takeover reaches the matrix first, even if the lamps' driver blocks every task" {
+// This promises no audio. A driver that blocks holds up any call to the matrix that has to wait, as
+// a real one does, and the order of tasks may differ on the real clock.
+test "in simulated time, a takeover's call to the matrix begins before the lamps' driver blocks" {
   start = Clock.monotonic()
   with Matrix = TimedMatrix {}, Lamps = FaultyLamps { fault: :stalls, until: start + 1s } {
     rehearse(gallery, take_over)
