@@ -78,7 +78,7 @@ pub fn Device.update(edit self, driver: fn(Map<Name, State>) -> Answer<Name>) ->
   answer = driver(changes)
   took = Clock.monotonic() - began
   @record(Call { sent: changes.keys(), answer, took, was_canceled: tasks.is_canceled() })
-  @mirror.changes().is_empty()
+  @mirror.is_up_to_date()
 }
 
 // Returns the changes that go in the next call, in order.

@@ -2,7 +2,7 @@
 // the matrix, with a level for each crosspoint, or the lamps, with one for each key.
 //
 // A change is never queued: it's sent for as long as the device differs from what's wanted now. So
-// a retry can't open a route whose key has been released since.
+// a retry can't open a route whose key has been released since. A cut is any change to off.
 
 import ./terms { Crosspoint, Lamp, Level, PanelKey }
 
@@ -79,12 +79,26 @@ pub fn Mirror.changes(self) -> Map<Name, State> {
 
   claim @cuts_first(result)
 
-  wrong = @lacking.keys().sorted_by(name => @levels.position(name) else @levels.size)
-  Map.of(wrong.sorted_by(name => @may_open(name)), name => (name, @wanted(name)))
+  // Only the second sort is a rule. The first settles its ties, since a driver sees the order, and
+  // `lacking` has just whichever order the keys happened to touch things in.
+  names = @lacking.keys().sorted_by(name => @seniority(name))
+  Map.of(names.sorted_by(name => @may_open(name)), name => (name, @wanted(name)))
 }
 
+// Whatever may be up comes roughly in the order that it came up, and all that's off comes after.
+fn Mirror.seniority(self, name: Name) -> Int { @levels.position(name) else @levels.size }
+
+// A change opens something if that's off now, or may be. A change of duck on a route that's known
+// to be up doesn't, so it needn't wait for the cuts.
 fn Mirror.may_open(self, name: Name) -> Bool {
   @wanted(name) != State.off and (@level(name) else State.off) == State.off
+}
+
+// Returns true if the device is known to have each wanted level.
+pub fn Mirror.is_up_to_date(self) -> Bool {
+  claim result == every name: Name { @level(name) == @wanted(name) }
+
+  @lacking.is_empty()
 }
 
 // Records that the device made the changes to these names, apart from those that it refused.

@@ -91,6 +91,9 @@ fn Pace.front(self, limit: Limit, urgent: Set<Name>) -> List<Name> {
   names
 }
 
+// The line has lost the order that Mirror.changes gave, and a refused cut may stand behind an
+// opening. A pace doesn't know what's up, so it can't tell an opening from a change of duck, and
+// puts the cuts ahead of both.
 fn with_cuts_first<Name: Key + Copy + Owned, State: Setting>(
   call: Map<Name, State>,
 ) -> Map<Name, State> {
@@ -116,25 +119,49 @@ pub fn Pace.pause(self) -> Duration {
 
 // Sets the pace by how a call went.
 pub fn Pace.record(edit self, call: Call<Name>) {
-  // A slow call that has no answer ran out of time, even if its driver saw that coming and gave up
-  // early. One that was canceled says nothing about the device.
-  was_slow = (call.answer == :timed_out or call.took > slow_call_time) and not call.was_canceled
+  // No other fault splits a call.
+  claim if (old @limit) is none { (@limit is not none) == ran_out_of_time(call) }
+
+  if call.answer is :confirmed(refused) {
+    @note_answer(call.sent, refused, was_slow(call))
+  } else if ran_out_of_time(call) {
+    @note_out_of_time(call.sent)
+  } else {
+    @note_outage(call.sent)
+  }
+}
+
+// Any call can be slow, answered or not. One that was canceled says nothing about the device.
+fn was_slow<Name: Key + Copy + Owned>(call: Call<Name>) -> Bool {
+  call.took > slow_call_time and not call.was_canceled
+}
+
+// Only a call with no answer can have run out of time, which is what makes the next ones smaller.
+fn ran_out_of_time<Name: Key + Copy + Owned>(call: Call<Name>) -> Bool {
   match call.answer {
-    :confirmed(refused) => @note_answer(call.sent, refused, was_slow)
-    :restarted => @note_silence(call.sent, false)
-    :unconfirmed | :timed_out | :restarted_late => @note_silence(call.sent, was_slow)
+    // Reporting a restart is an answer, however slow. It doesn't show that the call was too large.
+    :confirmed(_) | :restarted => false
+    // The driver's own limit may be shorter than ours, so this counts however soon it comes.
+    :timed_out => not call.was_canceled
+    // A driver may see its limit coming, and give up just short of it.
+    :unconfirmed | :restarted_late => was_slow(call)
   }
 }
 
 // Records that the device made a call's changes, apart from those that it refused.
-fn Pace.note_answer(edit self, sent: [Name], refused: Set<Name>, was_slow: Bool) {
+fn Pace.note_answer(edit self, sent: [Name], refused: Set<Name>, is_slow: Bool) {
   claim if (old @limit) is none { @limit is none }
   claim every name: Name {
     if @refused.has(name) { (old @refused).has(name) or refused.has(name) }
   }
 
   limit = @limit else return
-  if sent.size == @line.size {
+
+  // A call is drawn from the line with no repeats, so one of the line's size had all that was
+  // waiting. It counts even if some was refused, or a bad crosspoint would keep calls small for
+  // good.
+  has_caught_up = sent.size == @line.size
+  if has_caught_up {
     self = Pace {}
     return
   }
@@ -147,33 +174,37 @@ fn Pace.note_answer(edit self, sent: [Name], refused: Set<Name>, was_slow: Bool)
   @can_go_on = @line.any(name => not @refused.has(name))
 
   // An outage can leave the limit far below what the device can do.
-  if not was_slow { @limit = limit * 2 }
+  if not is_slow { @limit = limit * 2 }
 }
 
-// Records that a call got no answer.
-fn Pace.note_silence(edit self, sent: [Name], ran_out_of_time: Bool) {
-  claim if ran_out_of_time {
-    @limit is some(limit) and (limit == 1 or limit < sent.size)
-  } else {
-    @limit == old @limit
-  }
+// Records that a call ran out of time, so the next has half as much.
+fn Pace.note_out_of_time(edit self, sent: [Name]) {
+  claim @limit is some(limit) and (limit == 1 or limit < sent.size)
+  claim @refused == old @refused
 
+  // The device is least likely to have reached the end of the call, so a new line starts there. A
+  // run that's ending may only have time for one more.
+  if @limit is none { @line = sent.reversed() }
+  @limit = max(sent.size / 2, 1)
+  @can_go_on = false
+
+  // A call of one can't get any smaller.
+  if sent.size == 1 { @send_to_back(sent) }
+}
+
+// Records that a call confirmed nothing, for a reason that a smaller one wouldn't help.
+fn Pace.note_outage(edit self, sent: [Name]) {
+  claim @limit == old @limit
   claim @refused == old @refused
 
   @can_go_on = false
-  if ran_out_of_time {
-    // The device is least likely to have reached the end of the call. A run that's ending may only
-    // have time for one more.
-    if @limit is none { @line = sent.reversed() }
-    @limit = max(sent.size / 2, 1)
-    if sent.size > 1 { return }
-  }
+  if @limit is not none { @send_to_back(sent) }
+}
 
-  // No smaller call would help, so the others get a turn, in case these are at fault.
-  if @limit is not none {
-    @leave_line(sent)
-    @line.extend(sent)
-  }
+// Gives the others a turn, in case these are at fault.
+fn Pace.send_to_back(edit self, names: [Name]) {
+  @leave_line(names)
+  @line.extend(names)
 }
 
 fn Pace.leave_line(edit self, names: [Name]) {
