@@ -7,7 +7,7 @@ must only panic explicitly
 import idmap { Id, ManyToMany, NamedIdMap }
 import sorted { SortedMap }
 import ./ranks { Bid, Ranks }
-import ./terms { Action, Crosspoint, Lamp, Level, PanelKey, Priority }
+import ./terms { Action, Crosspoint, Decibels, Lamp, Level, PanelKey, Priority }
 
 // Says when a step of a key's macro falls due. Steps are numbered from 0.
 pub data Cue { step: Size, due: MonotonicTime }
@@ -22,9 +22,18 @@ type Slot = (MonotonicTime, u64)
 // A crosspoint that's in use. Its name and its owners are all that's known about it.
 type Point {}
 
-// What one press asks of one crosspoint. A duck of 0 dB is no duck, and a priority of 0 is no
-// interrupt. Only an ordinary route sets `is_routed`.
-pub data Hold { is_routed: Bool = false, duck: Int = 0, priority: Int = 0, is_muted: Bool = false }
+// What one press asks of one crosspoint.
+pub data Hold {
+  is_routed: Bool = false,  // This is only for an ordinary route.
+  duck: Decibels? = none,
+  priority: Priority? = none,  // This is its interrupt's, if it has one.
+  is_muted: Bool = false,
+}
+
+// The hold has an interrupt that's higher than this priority.
+pub spec fn Hold.outranks(self, priority: Priority) -> Bool {
+  @priority is some(own) and own > priority
+}
 
 pub type Board {
   pub readonly standing: Set<Crosspoint>,  // These need no owner to be up, but can be muted.
@@ -203,7 +212,7 @@ pub fn Board.apply(edit self, key: PanelKey, action: Action) {
   }
 
   prove @hold_of(key, action.crosspoint()).priority
-    == if action is :interrupt(_, priority) { priority } else { before.priority }
+    == if action is :interrupt(_, priority) { some(priority) } else { before.priority }
   proof rest_is_unchanged(old self, self, changed)
 }
 
@@ -251,7 +260,7 @@ fn Board.bids_of(self, key: PanelKey) -> List<Bid> {
 
   press = @presses.find(key) else return []
   @holds.rights_of(press).filter_map(point => {
-    priority = try Priority.of(@holds.at(press, point).priority)
+    priority = try @holds.at(press, point).priority
     Bid { key, crosspoint: @points.name_of(point), priority }
   })
 }
@@ -313,7 +322,9 @@ fn Board.check_cuts(edit self) {
   restored = @unchecked.keys().filter(path => @cut.has(path) and not @is_cut(path))
   owners = (silenced + restored).flat_map(path => @owners_of(path))
   prove every key: PanelKey, path: Crosspoint {
-    if @hold_of(key, path).priority > 0 and (silenced + restored).has(path) { owners.has(key) }
+    if @hold_of(key, path).priority is not none and (silenced + restored).has(path) {
+      owners.has(key)
+    }
   }
 
   prove every path: Crosspoint {
@@ -336,7 +347,7 @@ fn Board.check_cuts(edit self) {
 // A key's lamp, by the crosspoints that were cut when the lamps were last taken.
 pub fn Board.lamp(self, key: PanelKey) -> Lamp {
   claim (result == :lit) == any crosspoint: Crosspoint {
-    @hold_of(key, crosspoint).priority > 0 and @cut.has(crosspoint)
+    @hold_of(key, crosspoint).priority is not none and @cut.has(crosspoint)
   }
 
   if @bids_of(key).any(bid => @cut.has(bid.crosspoint)) { :lit } else { :dark }
@@ -344,12 +355,13 @@ pub fn Board.lamp(self, key: PanelKey) -> Lamp {
 
 fn Board.is_cut(self, crosspoint: Crosspoint) -> Bool {
   claim result
-    == (@level(crosspoint) == :off and any key: PanelKey { @hold_of(key, crosspoint).priority > 0 })
+    == (@level(crosspoint) == :off
+      and any key: PanelKey { @hold_of(key, crosspoint).priority is not none })
   claim not (result and @ranks.is_empty())
 
   proof top_is_highest(self, crosspoint.destination)
-  @ranks.top(crosspoint.destination) > 0
-    and @holds_on(crosspoint).any(hold => hold.priority > 0)
+  @ranks.top(crosspoint.destination) is not none
+    and @holds_on(crosspoint).any(hold => hold.priority is not none)
     and @level(crosspoint) == :off
 }
 
@@ -375,25 +387,23 @@ pub fn Board.level(self, crosspoint: Crosspoint) -> Level {
   claim (result != :off)
     == (@stands(crosspoint) or any key: PanelKey { @holds_up(key, crosspoint) })
   claim if result == :on {
-    every key: PanelKey { @hold_of(key, crosspoint).duck <= 0 }
+    every key: PanelKey { @hold_of(key, crosspoint).duck is none }
   }
 
   claim if result is :ducked(depth) {
-    (any key: PanelKey { @hold_of(key, crosspoint).duck == depth })
-      and every key: PanelKey { @hold_of(key, crosspoint).duck <= depth }
+    (any key: PanelKey { @hold_of(key, crosspoint).duck == depth }) and every key: PanelKey {
+      if @hold_of(key, crosspoint).duck is some(other) { other <= depth }
+    }
   }
 
   holds = @holds_on(crosspoint)
   top = @ranks.top(crosspoint.destination)
   proof top_is_highest(self, crosspoint.destination)
-  is_held_up = holds.any(hold => hold.is_routed or (hold.priority > 0 and hold.priority == top))
+  is_held_up =
+    holds.any(hold => hold.is_routed or (hold.priority is not none and hold.priority == top))
   stands = @standing.has(crosspoint) and not holds.any(hold => hold.is_muted)
   if not stands and not is_held_up { return :off }
-  if holds.max_by(hold => hold.duck) is some(deepest) and deepest.duck > 0 {
-    :ducked(deepest.duck)
-  } else {
-    :on
-  }
+  if holds.filter_map(hold => hold.duck).max() is some(deepest) { :ducked(deepest) } else { :on }
 }
 
 fn Board.holds_on(self, crosspoint: Crosspoint) -> List<Hold> {
@@ -429,21 +439,23 @@ pub spec fn Board.stands(self, crosspoint: Crosspoint) -> Bool {
 // A key holds a crosspoint up by an ordinary route, or by an interrupt that isn't outranked.
 pub spec fn Board.holds_up(self, key: PanelKey, crosspoint: Crosspoint) -> Bool {
   hold = @hold_of(key, crosspoint)
-  hold.is_routed or (hold.priority > 0 and not @outranks(crosspoint.destination, hold.priority))
+  hold.is_routed
+    or (hold.priority is some(priority) and not @outranks(crosspoint.destination, priority))
 }
 
 // Some key has an interrupt into the destination that's higher than this priority.
-pub spec fn Board.outranks(self, destination: Str, priority: Int) -> Bool {
+pub spec fn Board.outranks(self, destination: Str, priority: Priority) -> Bool {
   any key: PanelKey, crosspoint: Crosspoint {
-    crosspoint.destination == destination and @hold_of(key, crosspoint).priority > priority
+    crosspoint.destination == destination and @hold_of(key, crosspoint).outranks(priority)
   }
 }
 
 // A key is busy while it holds an outranked interrupt whose crosspoint is therefore off.
 pub spec fn Board.is_busy(self, key: PanelKey) -> Bool {
   any crosspoint: Crosspoint {
-    priority = @hold_of(key, crosspoint).priority
-    priority > 0 and @outranks(crosspoint.destination, priority) and @level(crosspoint) == :off
+    @hold_of(key, crosspoint).priority is some(priority)
+      and @outranks(crosspoint.destination, priority)
+      and @level(crosspoint) == :off
   }
 }
 
@@ -477,13 +489,19 @@ proof fn top_is_highest(board: Board, destination: Str) {
   spec top = board.ranks.top(destination)
 
   claim every key: PanelKey, crosspoint: Crosspoint {
-    if crosspoint.destination == destination { board.hold_of(key, crosspoint).priority <= top }
+    if crosspoint.destination == destination
+        and board.hold_of(key, crosspoint).priority is some(priority) {
+      top is some(highest) and priority <= highest
+    }
   } by {
-    priority = board.hold_of(key, crosspoint).priority
-    prove if priority > 0 { board.ranks.has(Bid { key, crosspoint, priority }) }
+    prove if board.hold_of(key, crosspoint).priority is some(priority) {
+      board.ranks.has(Bid { key, crosspoint, priority })
+    }
   }
 
-  claim every priority: Priority { board.outranks(destination, priority) == (priority < top) }
+  claim every priority: Priority {
+    board.outranks(destination, priority) == (top is some(highest) and priority < highest)
+  }
 }
 
 // A crosspoint is as it was if its holds are, and none of its interrupts has won or lost.
@@ -507,8 +525,7 @@ proof fn rest_is_unchanged(before: Board, after: Board, changed: [Crosspoint]) {
   } by {
     top_is_highest(before, crosspoint.destination)
     top_is_highest(after, crosspoint.destination)
-    priority = before.hold_of(key, crosspoint).priority
-    prove if priority > 0 {
+    prove if before.hold_of(key, crosspoint).priority is some(priority) {
       bid = Bid { key, crosspoint, priority }
       before.ranks.has(bid)
         and after.ranks.has(bid)

@@ -17,10 +17,10 @@ pub fn release_cuts_only_its_own(edit board: Board, key: PanelKey, path: Crosspo
     hold = (old board).hold_of(other, path)
     other != key
       and (hold.is_routed
-        or (hold.priority > 0 and every rival: PanelKey, way: Crosspoint {
+        or (hold.priority is some(priority) and every rival: PanelKey, way: Crosspoint {
           rival == key
             or way.destination != path.destination
-            or (old board).hold_of(rival, way).priority <= hold.priority
+            or not (old board).hold_of(rival, way).outranks(priority)
         }))
   }
 
@@ -33,7 +33,7 @@ pub fn release_cuts_only_its_own(edit board: Board, key: PanelKey, path: Crosspo
 // may bring on one that's off, into a destination that it interrupted.
 pub fn release_leaves_the_rest(edit board: Board, key: PanelKey, path: Crosspoint) {
   spec may_hand_back = (old board).level(path) == :off and any way: Crosspoint {
-    way.destination == path.destination and (old board).hold_of(key, way).priority > 0
+    way.destination == path.destination and (old board).hold_of(key, way).priority is not none
   }
 
   claim if (old board).hold_of(key, path) == Hold {} and not may_hand_back {
@@ -53,11 +53,15 @@ pub fn release_leaves_the_rest(edit board: Board, key: PanelKey, path: Crosspoin
 }
 
 // However many keys interrupt an earpiece, they never all lose: the most urgent is heard.
-pub proof fn the_most_urgent_is_heard(board: Board, key: PanelKey, path: Crosspoint) {
-  require board.hold_of(key, path).priority > 0
+pub proof fn the_most_urgent_is_heard(
+  board: Board,
+  key: PanelKey,
+  path: Crosspoint,
+  priority: Priority,
+) {
+  require board.hold_of(key, path).priority == priority
   require every rival: PanelKey, way: Crosspoint {
-    way.destination != path.destination
-      or board.hold_of(rival, way).priority <= board.hold_of(key, path).priority
+    way.destination != path.destination or not board.hold_of(rival, way).outranks(priority)
   }
 
   claim board.level(path) != :off
@@ -66,10 +70,11 @@ pub proof fn the_most_urgent_is_heard(board: Board, key: PanelKey, path: Crosspo
 // Nobody is heard on top of a more urgent interrupt, unless their route has no rank.
 pub proof fn nobody_talks_over(board: Board, key: PanelKey, urgent: Crosspoint, path: Crosspoint) {
   require path.destination == urgent.destination and not board.stands(path)
-  require board.hold_of(key, urgent).priority > 0
+  require board.hold_of(key, urgent).priority is not none
   require every other: PanelKey {
     hold = board.hold_of(other, path)
-    not hold.is_routed and hold.priority < board.hold_of(key, urgent).priority
+    not hold.is_routed
+      and if hold.priority is some(priority) { board.hold_of(key, urgent).outranks(priority) }
   }
 
   claim board.level(path) == :off
@@ -154,7 +159,7 @@ pub proof fn an_unmuted_route_is_back(board: Board, path: Crosspoint) {
 pub proof fn a_muted_route_is_silent(board: Board, key: PanelKey, path: Crosspoint) {
   require board.hold_of(key, path).is_muted
   require every other: PanelKey {
-    not board.hold_of(other, path).is_routed and board.hold_of(other, path).priority == 0
+    not board.hold_of(other, path).is_routed and board.hold_of(other, path).priority is none
   }
 
   claim board.level(path) == :off
@@ -176,6 +181,15 @@ pub fn mute_cuts_only_its_route(
   claim board.level(path) == if is_cut { :off } else { (old board).level(path) }
 
   board.apply(key, :mute(muted))
+  prove every other: PanelKey, way: Crosspoint {
+    board.hold_of(other, way).priority == (old board).hold_of(other, way).priority
+  }
+
+  prove every other: PanelKey {
+    board.holds_up(other, path) == (old board).holds_up(other, path)
+  }
+
+  proof only_ducks_set_a_level(old board, board, path)
 }
 
 proof fn only_ducks_set_a_level(before: Board, after: Board, path: Crosspoint) {
@@ -237,7 +251,7 @@ pub fn new_lamps_follow(standing: Set<Crosspoint>) -> (LampMirror, Board) {
 pub fn one_update_settles_the_lamps(edit mirror: LampMirror, edit board: Board, key: PanelKey) {
   proved require lamps_follow(mirror, board)
   spec is_unheard = any path: Crosspoint {
-    (old board).hold_of(key, path).priority > 0 and (old board).level(path) == :off
+    (old board).hold_of(key, path).priority is not none and (old board).level(path) == :off
   }
 
   claim lamps_follow(mirror, board)

@@ -10,7 +10,7 @@ import ./terms { Crosspoint, PanelKey, Priority }
 pub data Bid { key: PanelKey, crosspoint: Crosspoint, priority: Priority }
 
 // The interrupts of one priority into one destination are equals, which win and lose together.
-data Tier { destination: Text, priority: Int }
+data Tier { destination: Text, priority: Priority }
 
 fn Bid.tier(self) -> Tier {
   Tier { destination: @crosspoint.destination, priority: @priority }
@@ -18,7 +18,8 @@ fn Bid.tier(self) -> Tier {
 
 pub type Ranks {
   bids: Map<Tier, Set<Bid>> = Map(),
-  ladders: Map<Text, SortedMap<Int, ()>> = Map(),  // The priorities in use at each destination.
+  // The priorities in use at each destination.
+  ladders: Map<Text, SortedMap<Priority, ()>> = Map(),
 }
   // Each tier has just its own bids, and is kept only while it has some.
   claim every tier, equals in @bids {
@@ -66,18 +67,20 @@ pub spec fn Ranks.differs_only_at(self, before: Ranks, crosspoints: [Crosspoint]
   }
 }
 
-// Returns the highest priority into a destination, or 0 if nobody interrupts it.
-pub fn Ranks.top(self, destination: Str) -> Int {
+// Returns the highest priority into a destination, if anybody interrupts it.
+pub fn Ranks.top(self, destination: Str) -> Priority? {
   claim every bid: Bid {
-    if @has(bid) and bid.crosspoint.destination == destination { bid.priority <= result }
+    if @has(bid) and bid.crosspoint.destination == destination {
+      result is some(top) and bid.priority <= top
+    }
   }
 
-  claim result == 0 or any bid: Bid {
+  claim result is none or any bid: Bid {
     @has(bid) and bid.crosspoint.destination == destination and bid.priority == result
   }
 
-  ladder = @ladders.get(destination) else return 0
-  top = ladder.last() else return 0
+  ladder = try @ladders.get(destination)
+  top = try ladder.last()
   spec tier = Tier { destination, priority: top.key }
   prove @bids.get(tier) is some(equals)
     and equals.keys().first() is some(bid)
@@ -92,8 +95,7 @@ fn Ranks.add(edit self, bid: Bid) -> List<Crosspoint> {
   claim @differs_only_at(old self, result)
 
   tier = bid.tier()
-  top = @top(tier.destination)
-  losers = if top < tier.priority { @winners(tier.destination) } else { [] }
+  losers = @winners_below(tier)
   @bids.get_or_insert(tier, Set()).add(bid)
   _ = @ladders.get_or_insert(tier.destination, SortedMap.new()).put(tier.priority, ())
   losers
@@ -113,12 +115,12 @@ fn Ranks.remove(edit self, bid: Bid) -> List<Crosspoint> {
   edit ladder = @ladders.get(tier.destination) else panic("each tier is on a ladder")
   _ = ladder.remove(tier.priority)
   if ladder.is_empty() { _ = @ladders.swap_remove(tier.destination) }
-  if @top(tier.destination) < tier.priority { @winners(tier.destination) } else { [] }
+  @winners_below(tier)
 }
 
-// Adds a bid in place of the one with an earlier priority, which is 0 if there was none. Returns
-// the crosspoints of those that win or lose by that.
-pub fn Ranks.replace(edit self, bid: Bid, earlier: Int) -> List<Crosspoint> {
+// Adds a bid in place of the one with an earlier priority, if there was one. Returns the
+// crosspoints of those that win or lose by that.
+pub fn Ranks.replace(edit self, bid: Bid, earlier: Priority?) -> List<Crosspoint> {
   claim every other: Bid {
     is_replaced =
       other.key == bid.key and other.crosspoint == bid.crosspoint and other.priority == earlier
@@ -128,8 +130,11 @@ pub fn Ranks.replace(edit self, bid: Bid, earlier: Int) -> List<Crosspoint> {
   claim @differs_only_at(old self, result)
 
   losers = @add(bid)
-  if earlier < 1 or earlier == bid.priority { return losers }
-  losers + @remove(Bid { ..bid, priority: earlier })
+  if earlier is some(priority) and priority != bid.priority {
+    losers + @remove(Bid { ..bid, priority })
+  } else {
+    losers
+  }
 }
 
 // Removes some bids, and returns the crosspoints of those that only they outranked.
@@ -146,12 +151,15 @@ pub fn Ranks.remove_all(edit self, bids: [Bid]) -> List<Crosspoint> {
   winners
 }
 
-// Returns the crosspoints of the bids into a destination that nothing outranks.
-fn Ranks.winners(self, destination: Str) -> List<Crosspoint> {
+// Returns the crosspoints of the bids that are winning a tier's destination, if they're below it.
+fn Ranks.winners_below(self, tier: Tier) -> List<Crosspoint> {
   claim every bid: Bid {
-    if @is_winning(bid) and bid.crosspoint.destination == destination { result.has(bid.crosspoint) }
+    is_below = bid.crosspoint.destination == tier.destination and bid.priority < tier.priority
+    if @is_winning(bid) and is_below { result.has(bid.crosspoint) }
   }
 
-  equals = @bids.get(Tier { destination, priority: @top(destination) }) else return []
+  top = @top(tier.destination) else return []
+  if top >= tier.priority { return [] }
+  equals = @bids.get(Tier { ..tier, priority: top }) else return []
   equals.keys().map(bid => bid.crosspoint)
 }

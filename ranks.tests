@@ -22,7 +22,8 @@ test "only a change of winner names any crosspoints, and then just those that it
 test "each destination is ranked apart from the others" {
   var ranks = Ranks.new()
   expect ranks.add(bid_of("floor", "guest", 1)).is_empty() and ranks.add(high).is_empty()
-  expect ["guest", "presenter", "cameras"].map(place => ranks.top(place)) == [1, 3, 0]
+  expect ["guest", "presenter", "cameras"].map(place => ranks.top(place))
+    == [some(1), some(3), none]
 }
 
 test "a destination that has lost its bids is forgotten" {
