@@ -7,7 +7,7 @@ must only panic explicitly
 import idmap { Id, ManyToMany, NamedIdMap }
 import sorted { SortedMap }
 import ./ranks { Bid, Ranks }
-import ./terms { Action, Crosspoint, Decibels, Lamp, Level, PanelKey, Priority }
+import ./terms { Action, Crosspoint, Decibels, Level, PanelKey, Priority }
 
 // Says when a step of a key's macro falls due. Steps are numbered from 0.
 pub data Cue { step: Size, due: MonotonicTime }
@@ -35,20 +35,19 @@ pub spec fn Hold.outranks(self, priority: Priority) -> Bool {
   @priority is some(own) and own > priority
 }
 
+// What an action or a release did, for whoever passes it on to the devices.
+pub data Change {
+  crosspoints: List<Crosspoint> = [],  // Any of these may be heard differently now.
+  interrupter: PanelKey? = none,       // This key has gained, changed or lost an interrupt.
+}
+
 pub type Board {
   pub readonly standing: Set<Crosspoint>,  // These need no owner to be up, but can be muted.
   presses: NamedIdMap<PanelKey, Press> = NamedIdMap.new(),
   points: NamedIdMap<Crosspoint, Point> = NamedIdMap.new(),
   holds: ManyToMany<Press, Point, Hold> = ManyToMany.new(),
   agenda: SortedMap<Slot, Id<Press>> = SortedMap.new(),  // Each press that has a cue left.
-  ranks: Ranks = Ranks.new(),  // Each hold that has an interrupt.
-  pub readonly touched: Set<Crosspoint>,  // These may have changed since they were last taken.
-
-  // The lamps are worked out only when they're taken, so that no step or release waits for that.
-  // With no interrupts there's nothing to note for them, and a show pays almost nothing.
-  cut: Set<Crosspoint> = Set(),  // These were off despite an interrupt, when last checked.
-  unchecked: Set<Crosspoint> = Set(),  // These may have joined or left `cut` since.
-  pub readonly touched_keys: Set<PanelKey> = Set(),  // These keys' lamps may have changed.
+  ranks: Ranks = Ranks.new(),                            // Each hold that has an interrupt.
 }
   // No crosspoint ever has an owner whose key is up.
   claim @holds.joins(@presses.by_id, @points.by_id)
@@ -72,37 +71,14 @@ pub type Board {
 
   claim every method { identical(@standing, old @standing) }
 
-  // No change of level goes unnoticed.
-  claim every method except [take_touched] {
-    every crosspoint: Crosspoint {
-      @touched.has(crosspoint)
-        or (not (old @touched).has(crosspoint)
-          and @level(crosspoint) == (old self).level(crosspoint))
-    }
-  }
-
-  // Nor does a change of lamp.
-  claim every method {
-    if (old self).knows_its_cuts() { @knows_its_cuts() }
-  }
-  claim every method except [take_lamps] {
-    every key: PanelKey {
-      @touched_keys.has(key)
-        or (not (old @touched_keys).has(key) and @lamp(key) == (old self).lamp(key))
-    }
-  }
-
 pub fn Board.new(take standing: Set<Crosspoint>) -> Board {
   claim result.standing == old standing
   claim every key: PanelKey { not result.is_held(key) }
   claim every crosspoint: Crosspoint {
-    result.touched.has(crosspoint) or result.level(crosspoint) == :off
+    result.level(crosspoint) == if result.standing.has(crosspoint) { :on } else { :off }
   }
 
-  claim result.knows_its_cuts()
-  claim every key: PanelKey { result.lamp(key) == :dark }
-
-  Board { standing, touched: standing }
+  Board { standing }
 }
 
 pub fn Board.is_held(self, key: PanelKey) -> Bool { @presses.find(key) is not none }
@@ -115,6 +91,7 @@ pub fn Board.press(edit self, key: PanelKey, take cues: List<Cue>) -> Bool {
   claim @waiting(key) == if (old self).is_held(key) { (old self).waiting(key) } else { old cues }
   claim every other: PanelKey { other == key or @has_same_press(old self, other) }
   claim every other: PanelKey { @has_same_holds(old self, other) }
+  claim @differs_only_by(old self, Change {})
 
   press = @presses.add(key, Press { cues }) else return false
   if @presses.at(press).slot(press) is some(slot) { _ = @agenda.put(slot, press) }
@@ -156,6 +133,7 @@ pub fn Board.take_due(edit self, key: PanelKey, now: MonotonicTime) -> Cue? {
   claim @is_held(key) == (old self).is_held(key)
   claim every other: PanelKey { other == key or @has_same_press(old self, other) }
   claim every other: PanelKey { @has_same_holds(old self, other) }
+  claim @differs_only_by(old self, Change {})
 
   id = try @presses.find(key)
   edit press = @presses.at(id)
@@ -169,7 +147,7 @@ pub fn Board.take_due(edit self, key: PanelKey, now: MonotonicTime) -> Cue? {
 }
 
 // Adds an action to what a held key's press owns.
-pub fn Board.apply(edit self, key: PanelKey, action: Action) {
+pub fn Board.apply(edit self, key: PanelKey, action: Action) -> Change {
   require @is_held(key)
   spec before = (old self).hold_of(key, action.crosspoint())
 
@@ -186,6 +164,8 @@ pub fn Board.apply(edit self, key: PanelKey, action: Action) {
       or @hold_of(other, crosspoint) == (old self).hold_of(other, crosspoint)
   }
 
+  claim @differs_only_by(old self, result)
+
   press = @presses.find(key) else panic("the key is held")
   point = @points.find_or_add_by(action.crosspoint(), _ => Point {})
   var changed: List<Crosspoint> = [action.crosspoint()]
@@ -197,13 +177,9 @@ pub fn Board.apply(edit self, key: PanelKey, action: Action) {
     :interrupt(crosspoint, priority) => {
       earlier = replace(edit hold.priority, priority)
       changed.append(@ranks.replace(Bid { key, crosspoint, priority }, earlier))
-      @touched_keys.add(key)
     }
     :mute(_) => hold.is_muted = true
   }
-
-  @touched.extend(changed)
-  if not @ranks.is_empty() { @unchecked.extend(changed) }
 
   // Only this one hold has changed, so the ranks still match the others.
   prove every other: PanelKey, crosspoint: Crosspoint {
@@ -214,18 +190,19 @@ pub fn Board.apply(edit self, key: PanelKey, action: Action) {
   prove @hold_of(key, action.crosspoint()).priority
     == if action is :interrupt(_, priority) { some(priority) } else { before.priority }
   proof rest_is_unchanged(old self, self, changed)
+  Change { crosspoints: changed, interrupter: if action is :interrupt(_, _) { key } else { none } }
 }
 
 // Ends a key's press, with its cues and all that it holds. It does nothing if the key is up.
-pub fn Board.release(edit self, key: PanelKey) {
+pub fn Board.release(edit self, key: PanelKey) -> Change {
   claim not @is_held(key)
   claim every other: PanelKey { other == key or @has_same_press(old self, other) }
   claim every other: PanelKey { other == key or @has_same_holds(old self, other) }
+  claim @differs_only_by(old self, result)
 
-  press = @presses.find(key) else return
+  press = @presses.find(key) else return Change {}
   points = @holds.rights_of(press)
-  has_interrupts = not @ranks.is_empty()
-  bids = if has_interrupts { @bids_of(key) } else { [] }
+  bids = if @has_interrupts() { @bids_of(key) } else { [] }
   var changed: List<Crosspoint> = points.map(point => @points.name_of(point))
   prove every crosspoint: Crosspoint {
     changed.has(crosspoint) or @hold_of(key, crosspoint) == Hold {}
@@ -236,9 +213,6 @@ pub fn Board.release(edit self, key: PanelKey) {
     @ranks.has(bid) == (bid.key != key and (old self).holds_bid(bid))
   }
 
-  @touched.extend(changed)
-  if has_interrupts { @unchecked.extend(changed) }
-  if not bids.is_empty() { @touched_keys.add(key) }
   @holds.remove_left(press)
   if @presses.at(press).slot(press) is some(slot) { _ = @agenda.remove(slot) }
   _ = @presses.remove(press)
@@ -252,10 +226,25 @@ pub fn Board.release(edit self, key: PanelKey) {
   }
 
   proof rest_is_unchanged(old self, self, changed)
+  Change { crosspoints: changed, interrupter: if bids.is_empty() { none } else { key } }
+}
+
+// Returns false only if no key holds an interrupt.
+pub fn Board.has_interrupts(self) -> Bool {
+  claim result
+    or every key: PanelKey, crosspoint: Crosspoint { @hold_of(key, crosspoint).priority is none }
+
+  prove every key: PanelKey, crosspoint: Crosspoint {
+    if @hold_of(key, crosspoint).priority is some(priority) {
+      @ranks.has(Bid { key, crosspoint, priority })
+    }
+  }
+
+  not @ranks.is_empty()
 }
 
 // Returns the interrupts that a key holds.
-fn Board.bids_of(self, key: PanelKey) -> List<Bid> {
+pub fn Board.bids_of(self, key: PanelKey) -> List<Bid> {
   claim every bid: Bid { result.has(bid) == (bid.key == key and @holds_bid(bid)) }
 
   press = @presses.find(key) else return []
@@ -265,99 +254,11 @@ fn Board.bids_of(self, key: PanelKey) -> List<Bid> {
   })
 }
 
-// Returns the level of each crosspoint that may have changed since the last call. So the work of
-// keeping the matrix up to date doesn't grow with the crosspoints that are in use.
-pub fn Board.take_touched(edit self) -> Map<Crosspoint, Level> {
-  claim every crosspoint: Crosspoint {
-    result.get(crosspoint)
-      == if (old @touched).has(crosspoint) { some(@level(crosspoint)) } else { none }
-  }
-
-  claim identical(self, Board { ..old self, touched: @touched })
-
-  touched = replace(edit @touched, Set())
-  Map.of(touched.keys(), crosspoint => (crosspoint, @level(crosspoint)))
-}
-
-// Returns the lamp of each key that may have become busy, or stopped being so, since the last call.
-pub fn Board.take_lamps(edit self) -> Map<PanelKey, Lamp> {
-  claim if (old self).knows_its_cuts() {
-    every key: PanelKey { (@lamp(key) == :lit) == @is_busy(key) }
-  }
-
-  claim every key: PanelKey {
-    if result.get(key) is some(lamp) {
-      lamp == @lamp(key)
-    } else {
-      not (old @touched_keys).has(key) and @lamp(key) == (old self).lamp(key)
-    }
-  }
-
-  claim identical(self, Board {
-    ..old self,
-    cut: @cut,
-    unchecked: @unchecked,
-    touched_keys: @touched_keys,
-  })
-
-  if not @unchecked.is_empty() { @check_cuts() }
-  spec checked = self
-  keys = replace(edit @touched_keys, Set())
-  proof rest_is_unchanged(checked, self, [])
-  proof lamps_show_busy_keys(self)
-  Map.of(keys.keys(), key => (key, @lamp(key)))
-}
-
-// Brings `cut` up to date, and notes the owners of each crosspoint that joins it or leaves it.
-fn Board.check_cuts(edit self) {
-  claim @unchecked.is_empty()
-  claim identical(self, Board {
-    ..old self,
-    cut: @cut,
-    unchecked: @unchecked,
-    touched_keys: @touched_keys,
-  })
-
-  silenced = @unchecked.keys().filter(path => @is_cut(path) and not @cut.has(path))
-  restored = @unchecked.keys().filter(path => @cut.has(path) and not @is_cut(path))
-  owners = (silenced + restored).flat_map(path => @owners_of(path))
-  prove every key: PanelKey, path: Crosspoint {
-    if @hold_of(key, path).priority is not none and (silenced + restored).has(path) {
-      owners.has(key)
-    }
-  }
-
-  prove every path: Crosspoint {
-    silenced.has(path) == (@unchecked.has(path) and @is_cut(path) and not @cut.has(path))
-      and restored.has(path) == (@unchecked.has(path) and @cut.has(path) and not @is_cut(path))
-  }
-
-  @cut.extend(silenced)
-  for path in restored { _ = @cut.swap_remove(path) }
-  @unchecked = Set()
-  @touched_keys.extend(owners)
-  prove every path: Crosspoint {
-    @cut.has(path) == (((old @cut).has(path) or silenced.has(path)) and not restored.has(path))
-  }
-
-  proof rest_is_unchanged(old self, self, [])
-  prove every key: PanelKey { owners.has(key) or @lamp(key) == (old self).lamp(key) }
-}
-
-// A key's lamp, by the crosspoints that were cut when the lamps were last taken.
-pub fn Board.lamp(self, key: PanelKey) -> Lamp {
-  claim (result == :lit) == any crosspoint: Crosspoint {
-    @hold_of(key, crosspoint).priority is not none and @cut.has(crosspoint)
-  }
-
-  if @bids_of(key).any(bid => @cut.has(bid.crosspoint)) { :lit } else { :dark }
-}
-
-fn Board.is_cut(self, crosspoint: Crosspoint) -> Bool {
+// A crosspoint is silenced if it's off although a key has an interrupt on it.
+pub fn Board.is_silenced(self, crosspoint: Crosspoint) -> Bool {
   claim result
     == (@level(crosspoint) == :off
       and any key: PanelKey { @hold_of(key, crosspoint).priority is not none })
-  claim not (result and @ranks.is_empty())
 
   proof top_is_highest(self, crosspoint.destination)
   @ranks.top(crosspoint.destination) is not none
@@ -365,7 +266,8 @@ fn Board.is_cut(self, crosspoint: Crosspoint) -> Bool {
     and @level(crosspoint) == :off
 }
 
-fn Board.owners_of(self, crosspoint: Crosspoint) -> List<PanelKey> {
+// Returns the keys that ask anything of a crosspoint.
+pub fn Board.owners_of(self, crosspoint: Crosspoint) -> List<PanelKey> {
   claim every key: PanelKey { @hold_of(key, crosspoint) == Hold {} or result.has(key) }
 
   point = @points.find(crosspoint) else return []
@@ -459,14 +361,21 @@ pub spec fn Board.is_busy(self, key: PanelKey) -> Bool {
   }
 }
 
-// `cut` is right about each crosspoint that isn't waiting to be checked.
-pub spec fn Board.knows_its_cuts(self) -> Bool {
-  every crosspoint: Crosspoint {
-    @unchecked.has(crosspoint) or @cut.has(crosspoint) == @is_cut(crosspoint)
-  }
+// Only a change's crosspoints are heard differently than before, and only its key's interrupts
+// differ.
+pub spec fn Board.differs_only_by(self, before: Board, change: Change) -> Bool {
+  (every crosspoint: Crosspoint {
+    change.crosspoints.has(crosspoint)
+      or (@level(crosspoint) == before.level(crosspoint)
+        and @is_silenced(crosspoint) == before.is_silenced(crosspoint))
+  })
+    and every key: PanelKey, crosspoint: Crosspoint {
+      change.interrupter == key
+        or @hold_of(key, crosspoint).priority == before.hold_of(key, crosspoint).priority
+    }
 }
 
-spec fn Board.holds_bid(self, bid: Bid) -> Bool {
+pub spec fn Board.holds_bid(self, bid: Bid) -> Bool {
   @hold_of(bid.key, bid.crosspoint).priority == bid.priority
 }
 
@@ -515,7 +424,7 @@ proof fn rest_is_unchanged(before: Board, after: Board, changed: [Crosspoint]) {
   claim every crosspoint: Crosspoint {
     changed.has(crosspoint)
       or (after.level(crosspoint) == before.level(crosspoint)
-        and after.is_cut(crosspoint) == before.is_cut(crosspoint))
+        and after.is_silenced(crosspoint) == before.is_silenced(crosspoint))
   }
 
   prove every key: PanelKey, crosspoint: Crosspoint {
@@ -531,13 +440,5 @@ proof fn rest_is_unchanged(before: Board, after: Board, changed: [Crosspoint]) {
         and after.ranks.has(bid)
         and after.ranks.is_winning(bid) == before.ranks.is_winning(bid)
     }
-  }
-}
-
-// An interrupt's crosspoint can only be off if it's outranked.
-proof fn lamps_show_busy_keys(board: Board) {
-  require board.unchecked.is_empty()
-  claim if board.knows_its_cuts() {
-    every key: PanelKey { (board.lamp(key) == :lit) == board.is_busy(key) }
   }
 }

@@ -7,17 +7,17 @@ const program = Crosspoint { source: "program", destination: "presenter" }
 test "a shared route stays up until its last owner lets go" {
   var board = Board.new(Set())
   expect board.press(left, [])
-  board.apply(left, :route(to_cameras))
-  board.apply(left, :route(to_sound))
+  _ = board.apply(left, :route(to_cameras))
+  _ = board.apply(left, :route(to_sound))
   expect board.press(right, [])
-  board.apply(right, :route(to_cameras))
+  _ = board.apply(right, :route(to_cameras))
 
   (first, last) = each((left, right), (right, left))
-  board.release(first)
+  _ = board.release(first)
   expect board.level(to_cameras) == :on
   expect board.level(to_sound) == if last == left { :on } else { :off }
 
-  board.release(last)
+  _ = board.release(last)
   expect board.level(to_cameras) == :off and board.level(to_sound) == :off
 }
 
@@ -25,63 +25,63 @@ test "one release undoes a repeated press and a repeated route" {
   var board = Board.new(Set())
   for is_first in [true, false] {
     expect board.press(left, []) == is_first
-    board.apply(left, :route(to_cameras))
+    _ = board.apply(left, :route(to_cameras))
   }
 
-  board.release(left)
+  _ = board.release(left)
   expect not board.is_held(left) and board.level(to_cameras) == :off
 }
 
 test "a crosspoint that has lost its owners is forgotten" {
   var board = Board.new(Set())
   expect board.press(left, [])
-  board.apply(left, :route(to_cameras))
-  board.release(left)
+  _ = board.apply(left, :route(to_cameras))
+  _ = board.release(left)
   expect board.points.by_id.size() == 0
 }
 
 test "no release takes down a standing route" {
   var board = Board.new(Set.of([program]))
   expect board.press(left, [])
-  board.apply(left, :route(program))
-  board.release(left)
+  _ = board.apply(left, :route(program))
+  _ = board.release(left)
   expect board.levels() == Map.of_pairs([(program, Level.on)])
 }
 
 test "the deepest duck applies, until its key is released" {
   var board = Board.new(Set.of([program]))
   expect board.press(left, [])
-  board.apply(left, :duck(program, 20))
+  _ = board.apply(left, :duck(program, 20))
   expect board.press(right, [])
-  board.apply(right, :duck(program, 6))
+  _ = board.apply(right, :duck(program, 6))
   expect board.level(program) == :ducked(20)
 
-  board.release(left)
+  _ = board.release(left)
   expect board.level(program) == :ducked(6)
 
-  board.release(right)
+  _ = board.release(right)
   expect board.level(program) == :on
 }
 
 test "a press's later duck replaces its earlier one" {
   var board = Board.new(Set.of([program]))
   expect board.press(left, [])
-  board.apply(left, :duck(program, 20))
-  board.apply(left, :duck(program, 6))
+  _ = board.apply(left, :duck(program, 20))
+  _ = board.apply(left, :duck(program, 6))
   expect board.level(program) == :ducked(6)
 }
 
 test "a duck neither opens a route nor keeps one up" {
   var board = Board.new(Set())
   expect board.press(left, [])
-  board.apply(left, :duck(to_sound, 12))
+  _ = board.apply(left, :duck(to_sound, 12))
   expect board.level(to_sound) == :off
 
   expect board.press(right, [])
-  board.apply(right, :route(to_sound))
+  _ = board.apply(right, :route(to_sound))
   expect board.level(to_sound) == :ducked(12)
 
-  board.release(right)
+  _ = board.release(right)
   expect board.level(to_sound) == :off
 }
 
@@ -107,7 +107,7 @@ test "a release cancels even an overdue cue, and a new press doesn't bring it ba
   now = Clock.monotonic()
   var board = Board.new(Set())
   expect board.press(left, [Cue { step: 0, due: now - 1s }])
-  board.release(left)
+  _ = board.release(left)
   expect board.take_due(left, now) is none
 
   expect board.press(left, [Cue { step: 0, due: now + 1s }])
@@ -122,45 +122,4 @@ test "pressing a held key doesn't start its macro again" {
 
   expect not board.press(left, [Cue { step: 0, due: now }])
   expect board.take_due(left, now) is none
-}
-
-const producer_feed = Crosspoint { source: "producer", destination: "presenter" }
-const director_feed = Crosspoint { source: "director", destination: "presenter" }
-
-// The left key is outranked by the right.
-fn after_a_takeover() -> Board {
-  var board = Board.new(Set())
-  expect board.press(left, []) and board.press(right, [])
-  board.apply(left, :interrupt(producer_feed, 1))
-  board.apply(right, :interrupt(director_feed, 2))
-  expect board.take_lamps() == Map.of_pairs([(left, Lamp.lit), (right, Lamp.dark)])
-  board
-}
-
-test "a key stops being busy when it or the winner lets go" {
-  var board = after_a_takeover()
-  expect board.take_lamps().is_empty()
-
-  board.release(each(left, right))
-  expect board.take_lamps().get(left) == :dark
-  expect board.cut.is_empty()
-}
-
-test "an outranked key isn't busy while an ordinary route holds its crosspoint up" {
-  var board = after_a_takeover()
-  board.apply(right, :route(producer_feed))
-  expect board.take_lamps().get(left) == :dark
-}
-
-test "a key that only ducks a crosspoint that's cut isn't busy" {
-  var board = after_a_takeover()
-  board.apply(right, :duck(producer_feed, 6))
-  _ = board.take_lamps()
-  expect board.lamp(right) == :dark and board.lamp(left) == :lit
-}
-
-test "a key that joins a crosspoint that's cut is busy, and the other owners aren't looked at" {
-  var board = after_a_takeover()
-  board.apply(right, :interrupt(producer_feed, 1))
-  expect board.take_lamps() == Map.of_pairs([(right, Lamp.lit)])
 }

@@ -14,6 +14,7 @@ import ./calls { Answer }
 import ./device { Device }
 import ./firing { Batches, Firing }
 import ./terms
+import ./watched { WatchedBoard }
 
 pub type PanelKey = terms.PanelKey
 pub type Crosspoint = terms.Crosspoint

@@ -42,10 +42,10 @@ type MatrixDevice = Device<Crosspoint, Level>
 // Keeps the matrix up to date until the run ends, and then clears it.
 fn run_matrix(idle: Board, changed: Notify) fails RunError {
   // The device hears of all that the keys have changed, and never in the middle of a batch.
-  claim before Desk.take_touched { last Firing.is_idle returned true }
-  claim Desk.take_touched.calls.size == Device.want.calls.size
+  claim before Desk.take_levels { last Firing.is_idle returned true }
+  claim Desk.take_levels.calls.size == Device.want.calls.size
   claim before MatrixDevice.want(_, levels) {
-    last Desk.take_touched returned news and identical(news, levels)
+    last Desk.take_levels returned news and identical(news, levels)
   }
 
   // The driver gets just the calls that were chosen for it, and each of its answers is recorded.
@@ -59,7 +59,7 @@ fn run_matrix(idle: Board, changed: Notify) fails RunError {
   }
 
   var matrix = MatrixDevice.new()
-  until_the_end(() => matrix.follow_keys(changed, Desk.take_touched, set_matrix))
+  until_the_end(() => matrix.follow_keys(changed, Desk.take_levels, set_matrix))
   Ending.report(:stopped)
   as_cleanup(() => clear_matrix(edit matrix, idle.levels()))
 }

@@ -4,6 +4,7 @@
 import ./board { Board, Cue, Hold }
 import ./mirror { LampMirror, MatrixMirror, Mirror, Setting }
 import ./terms { Crosspoint, Decibels, PanelKey, Priority }
+import ./watched { WatchedBoard }
 
 // After a release, a crosspoint is up just if it's standing and no other key mutes it, or another
 // key routes it, or another key's interrupt there is outranked by none that's left. So a released
@@ -26,7 +27,7 @@ pub fn release_cuts_only_its_own(edit board: Board, key: PanelKey, path: Crosspo
 
   claim (board.level(path) != :off) == (is_left_standing or is_held_otherwise)
 
-  board.release(key)
+  _ = board.release(key)
 }
 
 // A key doesn't change what's heard on a crosspoint that it never touched, except that its release
@@ -40,7 +41,7 @@ pub fn release_leaves_the_rest(edit board: Board, key: PanelKey, path: Crosspoin
     board.level(path) == (old board).level(path)
   }
 
-  board.release(key)
+  _ = board.release(key)
   prove every other: PanelKey {
     board.holds_up(other, path) or other == key or not (old board).holds_up(other, path)
   }
@@ -97,7 +98,7 @@ pub fn interrupt_cuts_only_its_rivals(
     board.level(path) == (old board).level(path)
   }
 
-  board.apply(key, :interrupt(urgent, priority))
+  _ = board.apply(key, :interrupt(urgent, priority))
   prove every other: PanelKey {
     board.hold_of(other, path).is_routed == (old board).hold_of(other, path).is_routed
       and board.hold_of(other, path).duck == (old board).hold_of(other, path).duck
@@ -121,7 +122,7 @@ pub fn press_again(edit board: Board, key: PanelKey, cues: [Cue]) {
   claim board.waiting(key) == cues
   claim every path: Crosspoint { board.hold_of(key, path) == Hold {} }
 
-  board.release(key)
+  _ = board.release(key)
   _ = board.press(key, cues)
 }
 
@@ -135,7 +136,7 @@ pub fn duck_opens_and_cuts_nothing(
   require board.is_held(key)
   claim (board.level(path) == :off) == ((old board).level(path) == :off)
 
-  board.apply(key, :duck(ducked, depth))
+  _ = board.apply(key, :duck(ducked, depth))
   prove every other: PanelKey, way: Crosspoint {
     board.hold_of(other, way).priority == (old board).hold_of(other, way).priority
   }
@@ -180,7 +181,7 @@ pub fn mute_cuts_only_its_route(
 
   claim board.level(path) == if is_cut { :off } else { (old board).level(path) }
 
-  board.apply(key, :mute(muted))
+  _ = board.apply(key, :mute(muted))
   prove every other: PanelKey, way: Crosspoint {
     board.hold_of(other, way).priority == (old board).hold_of(other, way).priority
   }
@@ -201,27 +202,27 @@ proof fn only_ducks_set_a_level(before: Board, after: Board, path: Crosspoint) {
 }
 
 // The mirror wants the board's level for each crosspoint, or else has yet to hear of it.
-spec fn follows(mirror: MatrixMirror, board: Board) -> Bool {
+spec fn follows(mirror: MatrixMirror, watched: WatchedBoard) -> Bool {
   every path: Crosspoint {
-    board.touched.has(path) or mirror.wanted(path) == board.level(path)
+    watched.stale_levels.has(path) or mirror.wanted(path) == watched.board.level(path)
   }
 }
 
-pub fn a_new_mirror_follows(standing: Set<Crosspoint>) -> (MatrixMirror, Board) {
+pub fn a_new_mirror_follows(standing: Set<Crosspoint>) -> (MatrixMirror, WatchedBoard) {
   claim follows(result.0, result.1)
 
-  (MatrixMirror.new(), Board.new(standing))
+  (MatrixMirror.new(), WatchedBoard.new(standing))
 }
 
-// The Board's other methods keep that true by its own claim, and the Mirror's leave what's wanted
-// alone. So whatever was refused or left in doubt before, confirming all that's lacking brings
-// every crosspoint to the board's level.
-pub fn one_update_settles(edit mirror: MatrixMirror, edit board: Board, path: Crosspoint) {
-  proved require follows(mirror, board)
-  claim follows(mirror, board)
-  claim mirror.level(path) == (old board).level(path)
+// The WatchedBoard's other methods keep that true by its own claim, and the Mirror's leave what's
+// wanted alone. So whatever was refused or left in doubt before, confirming all that's lacking
+// brings every crosspoint to the board's level.
+pub fn one_update_settles(edit mirror: MatrixMirror, edit watched: WatchedBoard, path: Crosspoint) {
+  proved require follows(mirror, watched)
+  claim follows(mirror, watched)
+  claim mirror.level(path) == (old watched).board.level(path)
 
-  _ = mirror.want(board.take_touched())
+  _ = mirror.want(watched.take_levels())
   confirm_all(edit mirror)
 }
 
@@ -234,30 +235,35 @@ fn confirm_all<Name: Key + Copy + Owned, State: Setting>(edit mirror: Mirror<Nam
 }
 
 // The lamps' mirror wants the board's lamp for each key, or else has yet to hear of it.
-spec fn lamps_follow(mirror: LampMirror, board: Board) -> Bool {
-  board.knows_its_cuts() and every key: PanelKey {
-    board.touched_keys.has(key) or mirror.wanted(key) == board.lamp(key)
+spec fn lamps_follow(mirror: LampMirror, watched: WatchedBoard) -> Bool {
+  every key: PanelKey {
+    watched.busy.stale.has(key) or mirror.wanted(key) == watched.lamp(key)
   }
 }
 
-pub fn new_lamps_follow(standing: Set<Crosspoint>) -> (LampMirror, Board) {
+pub fn new_lamps_follow(standing: Set<Crosspoint>) -> (LampMirror, WatchedBoard) {
   claim lamps_follow(result.0, result.1)
 
-  (LampMirror.new(), Board.new(standing))
+  (LampMirror.new(), WatchedBoard.new(standing))
 }
 
 // That's kept true in the same way. So once all is confirmed, nobody talks on unheard with a
 // dark lamp, and nobody whose interrupts are all heard has a lit one.
-pub fn one_update_settles_the_lamps(edit mirror: LampMirror, edit board: Board, key: PanelKey) {
-  proved require lamps_follow(mirror, board)
+pub fn one_update_settles_the_lamps(
+  edit mirror: LampMirror,
+  edit watched: WatchedBoard,
+  key: PanelKey,
+) {
+  proved require lamps_follow(mirror, watched)
   spec is_unheard = any path: Crosspoint {
-    (old board).hold_of(key, path).priority is not none and (old board).level(path) == :off
+    (old watched).board.hold_of(key, path).priority is not none
+      and (old watched).board.level(path) == :off
   }
 
-  claim lamps_follow(mirror, board)
+  claim lamps_follow(mirror, watched)
   claim mirror.level(key) == some(if is_unheard { :lit } else { :dark })
 
-  _ = mirror.want(board.take_lamps())
+  _ = mirror.want(watched.take_lamps())
   prove mirror.wanted(key) == if is_unheard { :lit } else { :dark }
   confirm_all(edit mirror)
 }

@@ -1,10 +1,18 @@
-// Runs a layout. Four tasks share a Board: one follows the panels, one fires steps on time, one
+// Runs a layout. Four tasks share a Desk: one follows the panels, one fires steps on time, one
 // keeps the matrix up to date, and one the lamps. So a slow matrix delays neither a release nor a
 // step, and slow lamps delay nothing.
 
 part of intercom
 
-shared port Desk = Board { press, release, apply, take_due, next_cue, take_touched, take_lamps }
+shared port Desk = WatchedBoard {
+  press,
+  release,
+  apply,
+  take_due,
+  next_cue,
+  take_levels,
+  take_lamps,
+}
 
 // Builds a layout, and runs its macros until the panels close or the task is canceled. Every key
 // then counts as released, and only the standing routes are left up.
@@ -40,7 +48,7 @@ pub fn run_with_lamps(make_layout: scope fn() -> Layout) fails RunError
   // Each device is called from just one place, and so is the news for it taken.
   claim never uses Matrix except [set_matrix, make_layout, Panels.next, Lamps.set]
   claim never uses set_matrix except [run_matrix]
-  claim never uses Desk.take_touched except [run_matrix]
+  claim never uses Desk.take_levels except [run_matrix]
   claim never uses Lamps except [set_lamps, make_layout, Panels.next, Matrix.set]
   claim never uses set_lamps except [run_lamps]
   claim never uses Desk.take_lamps except [run_lamps]
@@ -49,7 +57,7 @@ pub fn run_with_lamps(make_layout: scope fn() -> Layout) fails RunError
   claim clear_matrix called
   claim if succeeds { clear_matrix never failed }
   claim before clear_matrix(_, levels) {
-    last Board.new(standing) returned _ and every crosspoint: Crosspoint {
+    last WatchedBoard.new(standing) returned _ and every crosspoint: Crosspoint {
       (levels.get(crosspoint) else :off) == if standing.has(crosspoint) { :on } else { :off }
     }
   }
@@ -58,13 +66,13 @@ pub fn run_with_lamps(make_layout: scope fn() -> Layout) fails RunError
 }
 
 fn run_layout(layout: Layout) fails RunError {
-  idle = Board.new(layout.standing)
+  idle = WatchedBoard.new(layout.standing)
   changed = Notify.new()
   with Desk = copy idle, Firing = Batches.new(), Ending = Reports.new() {
     // None of these waits for another before it cleans up, so no other driver can keep the matrix
     // from being cleared. The first runs in this task, which lets the matrix's driver edit itself.
     _ = tasks.all(
-      () => run_matrix(idle, changed),
+      () => run_matrix(idle.board, changed),
       () => run_keys(layout, changed),
       () => run_lamps(changed),
     )
