@@ -1,8 +1,10 @@
 // Records which keys are held, which steps each press has yet to fire, and which crosspoints it
-// owns. It uses no ports, so the package's rules are proved here.
+// owns. It uses no ports, so the package's rules are proved here, and in levels.stet.
 
 // The Board is shared between tasks, so a panic in it would end the whole program.
 must only panic explicitly
+
+part levels, proofs/board_lemmas
 
 import idmap { Id, ManyToMany, NamedIdMap }
 import sorted { SortedMap }
@@ -254,18 +256,6 @@ pub fn Board.bids_of(self, key: PanelKey) -> List<Bid> {
   })
 }
 
-// A crosspoint is silenced if it's off although a key has an interrupt on it.
-pub fn Board.is_silenced(self, crosspoint: Crosspoint) -> Bool {
-  claim result
-    == (@level(crosspoint) == :off
-      and any key: PanelKey { @hold_of(key, crosspoint).priority is not none })
-
-  proof top_is_highest(self, crosspoint.destination)
-  @ranks.top(crosspoint.destination) is not none
-    and @holds_on(crosspoint).any(hold => hold.priority is not none)
-    and @level(crosspoint) == :off
-}
-
 // Returns the keys that ask anything of a crosspoint.
 pub fn Board.owners_of(self, crosspoint: Crosspoint) -> List<PanelKey> {
   claim every key: PanelKey { @hold_of(key, crosspoint) == Hold {} or result.has(key) }
@@ -274,91 +264,11 @@ pub fn Board.owners_of(self, crosspoint: Crosspoint) -> List<PanelKey> {
   @holds.lefts_of(point).map(press => @presses.name_of(press))
 }
 
-// Returns the level of each crosspoint that's in use. All the others are off.
-pub fn Board.levels(self) -> Map<Crosspoint, Level> {
-  claim every crosspoint: Crosspoint { (result.get(crosspoint) else :off) == @level(crosspoint) }
-
-  in_use = @standing.keys() + @points.by_id.ids().map(point => @points.name_of(point))
-  prove every crosspoint: Crosspoint { in_use.has(crosspoint) or @level(crosspoint) == :off }
-  Map.of(in_use, crosspoint => (crosspoint, @level(crosspoint)))
-}
-
-// A crosspoint is up if it's standing and no press mutes it, or if any press holds it up. Then its
-// deepest duck applies.
-pub fn Board.level(self, crosspoint: Crosspoint) -> Level {
-  claim (result != :off)
-    == (@stands(crosspoint) or any key: PanelKey { @holds_up(key, crosspoint) })
-  claim if result == :on {
-    every key: PanelKey { @hold_of(key, crosspoint).duck is none }
-  }
-
-  claim if result is :ducked(depth) {
-    (any key: PanelKey { @hold_of(key, crosspoint).duck == depth }) and every key: PanelKey {
-      if @hold_of(key, crosspoint).duck is some(other) { other <= depth }
-    }
-  }
-
-  holds = @holds_on(crosspoint)
-  top = @ranks.top(crosspoint.destination)
-  proof top_is_highest(self, crosspoint.destination)
-  is_held_up =
-    holds.any(hold => hold.is_routed or (hold.priority is not none and hold.priority == top))
-  stands = @standing.has(crosspoint) and not holds.any(hold => hold.is_muted)
-  if not stands and not is_held_up { return :off }
-  if holds.filter_map(hold => hold.duck).max() is some(deepest) { :ducked(deepest) } else { :on }
-}
-
-fn Board.holds_on(self, crosspoint: Crosspoint) -> List<Hold> {
-  claim every hold in result {
-    any key: PanelKey { @hold_of(key, crosspoint) == hold }
-  }
-
-  claim every key: PanelKey {
-    @hold_of(key, crosspoint) == Hold {} or result.has(@hold_of(key, crosspoint))
-  }
-
-  point = @points.find(crosspoint) else return []
-  owners = @holds.lefts_of(point)
-  prove every press in owners {
-    @hold_of(@presses.name_of(press), crosspoint) == @holds.at(press, point)
-  }
-
-  owners.map(press => @holds.at(press, point))
-}
-
 // What a key's press asks of a crosspoint. A key that's up asks nothing.
 pub spec fn Board.hold_of(self, key: PanelKey, crosspoint: Crosspoint) -> Hold {
   press = @presses.find(key) else return Hold {}
   point = @points.find(crosspoint) else return Hold {}
   @holds.get(press, point) else Hold {}
-}
-
-// The crosspoint has a standing route, which no key mutes.
-pub spec fn Board.stands(self, crosspoint: Crosspoint) -> Bool {
-  @standing.has(crosspoint) and every key: PanelKey { not @hold_of(key, crosspoint).is_muted }
-}
-
-// A key holds a crosspoint up by an ordinary route, or by an interrupt that isn't outranked.
-pub spec fn Board.holds_up(self, key: PanelKey, crosspoint: Crosspoint) -> Bool {
-  hold = @hold_of(key, crosspoint)
-  hold.is_routed
-    or (hold.priority is some(priority) and not @outranks(crosspoint.destination, priority))
-}
-
-// Some key has an interrupt into the destination that's higher than this priority.
-pub spec fn Board.outranks(self, destination: Str, priority: Priority) -> Bool {
-  any key: PanelKey, crosspoint: Crosspoint {
-    crosspoint.destination == destination and @hold_of(key, crosspoint).outranks(priority)
-  }
-}
-
-// A key is busy while it holds an outranked interrupt whose crosspoint is therefore off.
-pub spec fn Board.is_busy(self, key: PanelKey) -> Bool {
-  any crosspoint: Crosspoint {
-    @hold_of(key, crosspoint).priority is some(priority)
-      and @outranks(crosspoint.destination, priority)
-      and @level(crosspoint) == :off
-  }
 }
 
 // Only a change's crosspoints are heard differently than before, and only its key's interrupts
@@ -391,54 +301,4 @@ pub spec fn Board.waiting(self, key: PanelKey) -> [Cue] {
 
 pub spec fn Board.has_same_press(self, before: Board, key: PanelKey) -> Bool {
   @is_held(key) == before.is_held(key) and @waiting(key) == before.waiting(key)
-}
-
-// The ranks' top is the highest priority that any key holds into a destination.
-proof fn top_is_highest(board: Board, destination: Str) {
-  spec top = board.ranks.top(destination)
-
-  claim every key: PanelKey, crosspoint: Crosspoint {
-    if crosspoint.destination == destination
-        and board.hold_of(key, crosspoint).priority is some(priority) {
-      top is some(highest) and priority <= highest
-    }
-  } by {
-    prove if board.hold_of(key, crosspoint).priority is some(priority) {
-      board.ranks.has(Bid { key, crosspoint, priority })
-    }
-  }
-
-  claim every priority: Priority {
-    board.outranks(destination, priority) == (top is some(highest) and priority < highest)
-  }
-}
-
-// A crosspoint is as it was if its holds are, and none of its interrupts has won or lost.
-proof fn rest_is_unchanged(before: Board, after: Board, changed: [Crosspoint]) {
-  require identical(after.standing, before.standing)
-  require after.ranks.differs_only_at(before.ranks, changed)
-  require every key: PanelKey, crosspoint: Crosspoint {
-    changed.has(crosspoint) or after.hold_of(key, crosspoint) == before.hold_of(key, crosspoint)
-  }
-
-  claim every crosspoint: Crosspoint {
-    changed.has(crosspoint)
-      or (after.level(crosspoint) == before.level(crosspoint)
-        and after.is_silenced(crosspoint) == before.is_silenced(crosspoint))
-  }
-
-  prove every key: PanelKey, crosspoint: Crosspoint {
-    if not changed.has(crosspoint) {
-      after.holds_up(key, crosspoint) == before.holds_up(key, crosspoint)
-    }
-  } by {
-    top_is_highest(before, crosspoint.destination)
-    top_is_highest(after, crosspoint.destination)
-    prove if before.hold_of(key, crosspoint).priority is some(priority) {
-      bid = Bid { key, crosspoint, priority }
-      before.ranks.has(bid)
-        and after.ranks.has(bid)
-        and after.ranks.is_winning(bid) == before.ranks.is_winning(bid)
-    }
-  }
 }
