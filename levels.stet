@@ -33,7 +33,8 @@ pub fn Board.level(self, crosspoint: Crosspoint) -> Level {
     holds.any(hold => hold.is_routed or (hold.priority is not none and hold.priority == top))
   stands = @standing.has(crosspoint) and not holds.any(hold => hold.is_muted)
   if not stands and not is_held_up { return :off }
-  if holds.filter_map(hold => hold.duck).max() is some(deepest) { :ducked(deepest) } else { :on }
+  deepest = holds.max_by(hold => hold.duck else 0)
+  if deepest?.duck is some(depth) { :ducked(depth) } else { :on }
 }
 
 fn Board.holds_on(self, crosspoint: Crosspoint) -> List<Hold> {
