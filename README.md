@@ -1,19 +1,136 @@
 # intercom
-A Stet package that runs the macros on an intercom's panel keys. Pressing a key starts its macro,
-whose steps route, duck and mute audio in a crosspoint matrix, at once or after a delay. Releasing
-the key cancels the steps that haven't fired, and takes down whatever no other key still holds. An
-urgent interrupt can take over an earpiece, and a busy lamp shows whoever it cuts out.
+This Stet package runs the macros on an intercom's panel keys. An intercom's audio goes through a
+matrix, in which each *crosspoint* can send one source to one destination. Pressing a key starts its
+macro, whose steps route, duck and mute that audio, at once or after a delay. Releasing the key
+cancels the steps that haven't fired, and takes down whatever no other key still holds. An urgent
+interrupt can take over an earpiece, and a busy lamp shows whoever it cuts out.
 
-Add it to your program with `stet add PATH_TO_THIS_FOLDER crew/intercom`, and put the line
-`may use Clock, tasks` below its entry in your package.stet.
+You write a layout of keys, and drivers for your panels and your matrix, and the package does the
+rest. Its rules about who is heard are [proved](#whats-proved), and its timing is
+[only tested](#whats-only-tested).
+
+## Run it
+Make a program with `stet new DIR tool empty`. In its folder, add this package with
+`stet add PATH_TO_THIS_FOLDER crew/intercom`, and put the line `may use Clock, tasks` below the
+package's entry in package.stet. Then save this as src/main.stet.
+```stet
+// src/main.stet
+import queue
+import sockets
+import tasks
+import crew/intercom { Crosspoint, Layout, Level, Matrix, PanelKey, Panels, ProtectedMatrix }
+import crew/intercom { after, duck, route }
+
+const talk = PanelKey { panel: "producer", number: 1 }
+
+fn show() -> Layout {
+  var layout = Layout.new()
+  layout.keep_up("program", "presenter")  // A standing route, which needs no key.
+  layout.assign(talk, [
+    after(200ms, () => [route("producer", "presenter")]),
+    after(50ms, () => [duck("program", "presenter", 12)]),
+  ])
+
+  layout
+}
+
+// The panels' driver reads key events from a queue, which any of your tasks can add to.
+shared port Inbox = queue.Queue<Panels.next> { handle }
+
+fn inbox(take request: queue.Request<Panels.next>) -> queue.Response<Panels.next> {
+  Inbox.handle(request)
+}
+
+type QueuedPanels {}
+
+QueuedPanels is Panels {
+  fn next(self) -> Panels.next {
+    :ok(event) = queue.pop(inbox) else return :closed
+    event
+  }
+}
+
+// A real driver for the matrix would send these levels to the hardware.
+type PrintingMatrix {}
+
+PrintingMatrix is Matrix {
+  fn set(self, levels: Map<Crosspoint, Level>) -> Matrix.set {
+    for path, level in levels {
+      Console.print("{path.source} to {path.destination}: {level}")
+    }
+
+    :done
+  }
+}
+
+fn work_the_key() {
+  events: List<Panels.next> = [:pressed(talk), :released(talk), :closed]
+  for event in events {
+    if tasks.sleep(500ms) is :woke { _ = queue.put(inbox, event) }
+  }
+}
+
+fn run_show() {
+  with Inbox = queue.Queue<Panels.next>.new(64), Panels = QueuedPanels {} {
+    with Matrix = PrintingMatrix {}, Matrix = ProtectedMatrix {} {
+      _ = tasks.all(() => intercom.run(show), work_the_key)
+    }
+  }
+}
+
+fn main() {
+  (_, received) = sockets.until_signal([:int, :term, :hup], 5s, run_show)
+  if received is some(signal) { Signals.exit_with_signal(signal) }
+}
+```
+`stet run src/main.stet` prints these lines, as the producer holds his key for half a second and
+lets go.
+```text
+program to presenter: on
+producer to presenter: on
+program to presenter: ducked(12)
+program to presenter: on
+producer to presenter: off
+```
+[demo/main.stet](demo/main.stet) is a longer show, with interrupts, mutes and lamps. To play it, run
+`stet run demo/main.stet` in this package's folder.
+
+Do these two things in every program:
+- **Call `run` inside `sockets.until_signal`,** or Ctrl-C will leave the held keys' microphones
+  open, and their muted routes off.
+- **Have your drivers reset the matrix and the lamps before each run.** A run takes every crosspoint
+  to start off, and every lamp dark. It won't take down a route, or darken a lamp, that an earlier
+  run left.
+
+## How a run ends
+A run puts up the standing routes, and goes on until the panels close or its task is canceled. Every
+key then counts as released, and the run has 4 s to clear the matrix. That leaves just the standing
+routes up, including any that were muted.
+
+A run can fail in three ways. It tries to clear the matrix in each of them.
+
+| Error | When `run` fails with it |
+|-|-|
+| `:not_cleared(crosspoints)` | The matrix didn't confirm these crosspoints in the 4 s, so they may still be open or muted. This is reported whatever else went wrong. |
+| `:panels_broke` | A call to the panels broke, so a release may have been missed. The run ends at once. |
+| `:crashed` | Your driver for the panels panicked, or it or a step ran out of memory. That's logged, and the run ends at once. |
+
+A step's panic is logged too, but the show goes on. The run fails with `:crashed` when it does end,
+unless it has another error to report. In a flood of panics, Stet's log leaves some out.
+
+**Nothing is cleared** if the process dies, or if a panic comes from the function that makes your
+layout, or from a driver for the matrix that isn't
+[protected](#protect-the-show-from-the-matrixs-driver). The matrix and the lamps are then left as
+they were. A panic in a method that edits a shared value ends the process, even if a step called it.
 
 ## Write a layout
+A layout gives each key a macro, which is a list of steps, and names the routes that need no key.
 ```stet
 // studio.stet
 import crew/intercom { Layout, PanelKey, after, at_once, duck, route }
 
 pub const all_call = PanelKey { panel: "director", number: 1 }
-pub const interrupt = PanelKey { panel: "producer", number: 1 }
+pub const feed = PanelKey { panel: "producer", number: 1 }
 
 pub fn studio() -> Layout {
   var layout = Layout.new()
@@ -22,7 +139,7 @@ pub fn studio() -> Layout {
     at_once(() => ["cameras", "sound", "lights"].map(channel => route("director", channel))),
   ])
 
-  layout.assign(interrupt, [
+  layout.assign(feed, [
     after(200ms, () => [route("producer", "presenter")]),
     after(50ms, () => [duck("program", "presenter", 12)]),  // By 12 dB, 250 ms after the press.
   ])
@@ -36,7 +153,11 @@ since no key is heard while it runs. If it panics, the step counts as fired and 
 all else goes on as if it had returned no actions.
 
 The package never reads the matrix. Declare with `keep_up` each route that's up without a key, if a
-macro ducks it, mutes it or also routes it.
+macro ducks it, mutes it or also routes it. Otherwise a release cuts a route that someone made by
+hand, if that key's macro routes it too.
+
+A negative delay, a duck of less than 1 dB, or a priority below 1, panics. In a step, that loses all
+of the step's actions. So if a step works out a depth, have it leave out a duck of 0 dB.
 
 ## Rank the interrupts
 An `interrupt` is a route with a priority, from 1 up. With these keys, the director takes over the
@@ -102,7 +223,7 @@ pub fn booth() -> Layout {
 - Muting a crosspoint that has no standing route does nothing, and isn't an error. So a misspelled
   name leaves him on air: rehearse the key.
 
-## Test it
+## Test your layout
 The package ships a fake matrix, fake panels and fake lamps. Time is simulated.
 ```stet
 // studio.tests
@@ -110,12 +231,12 @@ import crew/intercom { Matrix, press, rehearse, release, wait }
 
 test "the interrupt feed ducks the program" with intercom {
   rehearse(studio, () => {
-    press(interrupt)
+    press(feed)
     wait(250ms)
     expect Matrix.level("producer", "presenter") == :on
     expect Matrix.level("program", "presenter") == :ducked(12)
 
-    release(interrupt)
+    release(feed)
     expect Matrix.level("producer", "presenter") == :off
     expect Matrix.level("program", "presenter") == :on
   })
@@ -143,39 +264,26 @@ To try a faulty matrix, set `Matrix.is_down`, add a crosspoint to `Matrix.refuse
 `Matrix.restart()`. To take the lamps down, set `Lamps.is_down`. Under `simulate`, a rehearsal can
 fail with any `RunError`, since the faults include panics and cancels.
 
-## Run it
-Provide two ports, and call `intercom.run(studio)`. [demo/main.stet](demo/main.stet) is a whole
-program to start from, which `stet run demo/main.stet` builds and runs. Like it, call `run`
-inside `sockets.until_signal`, or Ctrl-C will leave the held keys' microphones open, and their
-muted routes off.
+## Write the drivers
+`intercom.run` needs you to provide two ports.
 
-| Port | What your provider does |
-|-|-|
-| `Panels.next()` | Waits for a key, and returns `:pressed(key)` or `:released(key)`, or `:closed` to end the run. If a panel drops out, it reports that panel's keys as released. |
-| `Matrix.set(levels)` | Sets each crosspoint to `:off`, `:on` or `:ducked(decibels)` within 2 s, together or else in the order given. It returns `:done`, `:refused(crosspoints)`, `:unconfirmed` or `:restarted`. A call that timed out or was canceled mustn't take effect after a later one. |
+`Panels.next()` waits for a key, and returns `:pressed(key)` or `:released(key)`, or `:closed` to
+end the run. If a panel drops out, it reports that panel's keys as released.
 
-A change that the matrix misses is sent again for as long as it's still wanted. When the panels
-close or the task is canceled, every key counts as released, which puts the muted routes back up. If
-the matrix won't confirm that, `run` fails with `:not_cleared` and the crosspoints in doubt. If a
-call to the panels breaks, it releases every key and fails with `:panels_broke`. If your driver for
-the panels panics, or it or a step runs out of memory, that's logged, and it releases every key and
-fails with `:crashed`.
+`Matrix.set(levels)` sets each crosspoint to `:off`, `:on` or `:ducked(decibels)` within 2 s,
+together or else in the order given. It returns `:done`, `:refused(crosspoints)`, `:unconfirmed` or
+`:restarted`. A call that timed out or was canceled mustn't take effect after a later one. The
+matrix gets only the latest levels, and a change that it misses is sent again after 250 ms, for as
+long as it's still wanted.
 
-Clearing starts at the cancel, and has 4 s, even if your driver for the panels goes on waiting.
-Nothing that it reports afterward opens a route, but `run` doesn't return until it has. If it keeps
-retrying its canceled waits, Stet stops it after 5 s, which counts as a panic. The matrix gets
-one call at a time, so its own driver does hold up the clearing if it ignores a cancel.
-
-A step's panic is logged too, but the show goes on. The run fails with `:crashed` when it does end,
-unless it has another error to report. In a flood of panics, Stet's log leaves some out.
-
-The matrix and the lamps are left as they were if the process dies, or if a panic comes from
-`make_layout` or from a driver for the matrix that isn't protected. A panic in a method that edits a
-shared value ends the process, even if a step called it. A new run won't take down what an earlier
-one left, after those or after `:not_cleared`, so have your driver reset the matrix before each run.
+### If a driver ignores a cancel
+Clearing starts at the cancel, even if your driver for the panels goes on waiting. Nothing that it
+reports afterward opens a route, but `run` doesn't return until it has. If it keeps retrying its
+canceled waits, Stet stops it after 5 s, which counts as a panic. The matrix gets one call at a
+time, so its own driver does hold up the clearing if it ignores a cancel.
 
 ### Protect the show from the matrix's driver
-Provide `ProtectedMatrix` after your driver, as the demo does.
+Provide `ProtectedMatrix` after your driver, as the first program does.
 ```text
 with Matrix = MyDriver {}, Matrix = intercom.ProtectedMatrix {} { intercom.run(studio) }
 ```
@@ -207,19 +315,23 @@ change. Until then the routes stay off, and a run that ends with nothing to chan
 Provide a third port, and call `intercom.run_with_lamps(studio)` in place of `run`, as the demo
 does. `run` itself never calls a lamp driver.
 
-| Port | What your provider does |
-|-|-|
-| `Lamps.set(lamps)` | Sets each key's lamp to `:lit` or `:dark` within 2 s, and returns `:done`, `:refused(keys)` or `:unconfirmed`. A call that timed out or was canceled must return promptly, and mustn't take effect after a later one. |
+`Lamps.set(lamps)` sets each key's lamp to `:lit` or `:dark` within 2 s, and returns `:done`,
+`:refused(keys)` or `:unconfirmed`. A call that timed out or was canceled must return promptly, and
+mustn't take effect after a later one.
 
 The package takes every lamp to start dark. Like the matrix, the lamps get only their latest states,
-and a change that they miss is sent again for as long as it's still wanted, in smaller calls if
-they're slow. A driver that's slow or down, or that panics, doesn't delay the audio, end the run or
-make it fail. Its panic is logged. A run that's ending tries once, for up to 2 s, to darken each
-lamp that may be lit, while it clears the matrix.
+and a change that they miss is sent again after 250 ms, for as long as it's still wanted, in smaller
+calls if they're slow. A driver that's slow or down, or that panics, doesn't delay the audio, end
+the run or make it fail. Its panic is logged, and counts as a call with no answer.
+
+A run that's ending tries once, for up to 2 s, to darken each lamp that may be lit, while it clears
+the matrix. It doesn't report a lamp that it couldn't darken, and that lamp stays lit in the next
+run unless you reset it.
 
 Your driver shares a thread with the show, so it has to be slow by waiting, as on a connection. One
-that computes or blocks for long holds up everything, and one that ignores a cancel holds up the
-run's end. Keep what may panic out of a shared type's editing methods, where it ends the process.
+that computes or blocks for long holds up everything, even a takeover, and one that ignores a cancel
+holds up the run's end. Keep what may panic out of a shared type's editing methods, where it ends
+the process.
 
 ## What's proved
 The package keeps a record of the held keys, and of the level that each crosspoint should have.
@@ -271,35 +383,47 @@ These hold for the code that runs the show, whatever your drivers answer:
   succeeds has really cleared the matrix, and that `:not_cleared` lists the right crosspoints.
 
 ## What's checked at run time
-A negative delay, a duck of less than 1 dB, or a priority below 1, panics. In a step, that loses all
-of the step's actions. So if a step works out a depth, have it leave out a duck of 0 dB. The package
-also checks that a step which fires belongs to its key's macro, and that the key is held.
+The package checks each delay, depth and priority that you give it. It also checks that a step which
+fires belongs to its key's macro, and that the key is held. It panics if a check fails.
 
 ## What's only tested
-- That a step fires on time, and that each change then reaches the matrix. On the real clock,
+The tests check each of these, and no proof covers it:
+- A step fires on time, and each change then reaches the matrix. On the real clock,
   test/load.stet requires that within 20 ms, with 2,000 standing routes or 2,000 keys down, of a
   takeover that cuts out 200 or 2,000 keys, and of a step that mutes 500 routes.
-- That changes which belong together reach the matrix in one call: those of one step, of steps that
+- Changes which belong together reach the matrix in one call: those of one step, of steps that
   fall due together, of a release, and of a takeover or a handback. That includes their mutes.
-- That every change gets through to a slow matrix or slow lamps, that calls are split only after one
-  has run out of time, and that they then go whole again.
-- That a protected driver's panic costs only its call.
-- That a cancel clears the matrix without waiting for the panels' driver, and that nothing which it
+- Every change gets through to a slow matrix or slow lamps. Calls are split only after one has run
+  out of time, and they then go whole again.
+- A protected driver's panic costs only its call.
+- A cancel clears the matrix without waiting for the panels' driver, and nothing which it
   reports afterward opens a route. test/stopping.stet tries the clearing on the real clock.
-- That faulty lamps leave the audio and the run's result alone, and that a run's end darkens them.
-- That a step's panic changes nothing else: the other steps still fire, and no press or release is
+- Faulty lamps leave the audio and the run's result alone, and a run's end darkens them.
+- A step's panic changes nothing else: the other steps still fire, and no press or release is
   lost.
-- That a release which is waiting to be reported is heard before an overdue step fires. The package
+- A release which is waiting to be reported is heard before an overdue step fires. The package
   gives your drivers 8 turns for that, once the step is due, and can't see a release that they
   haven't passed on by then.
-- The times: a retry after 250 ms, 2 s for a call, and 4 s to clear the matrix, however a run ends.
-- That `after`, `at_once`, `route`, `duck`, `interrupt` and `mute` build what they're given, and
-  that firing a step runs that step's own code.
-- When a run fails with `:panels_broke` or `:crashed`.
-- The fakes and the demo.
+- A retry comes after 250 ms, a call has 2 s, and clearing the matrix has 4 s, however a run ends.
+- `after`, `at_once`, `route`, `duck`, `interrupt` and `mute` build what they're given, and
+  firing a step runs that step's own code.
+- A run fails with `:panels_broke` or `:crashed` when this page says so.
+- The fakes and the demo work as they're described.
 
 The tests compare generated layouts and key presses on two panels with a plain model, also on a slow
 matrix that makes only some changes, restarts or panics, and on erratic lamps. They play generated
 shows on matrices that take up to 1.9 s for each crosspoint. They simulate lost calls, outages, a
 stalled machine, slow steps and several keys at once. They also compare shows whose steps panic with
 the same shows without the panics.
+
+## Find your way in the code
+To check a change, run `stet prove --thorough` and then `stet test --thorough --scripts`. NOTES.md
+has the rules that must always hold.
+- run.stet starts a run's tasks, and ending.stet says how they end.
+- panels.stet follows the keys, and scheduler.stet fires their steps.
+- board.stet records the presses, and levels.stet works out what's heard. watched.stet and busy.stet
+  note what the matrix and the lamps have yet to hear of that.
+- device.stet keeps either of those up to date, with mirror.stet for what it has confirmed and
+  pace.stet for the size of its calls. matrix.stet and lamps.stet have what's special to each.
+- proved.stet states the harms that must never happen.
+- Each file in tests/ begins by saying what belongs in it, and tests/helpers has what they share.
