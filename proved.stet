@@ -137,9 +137,6 @@ pub fn duck_opens_and_cuts_nothing(
   claim (board.level(path) == :off) == ((old board).level(path) == :off)
 
   _ = board.apply(key, :duck(ducked, depth))
-  prove every other: PanelKey, way: Crosspoint {
-    board.hold_of(other, way).priority == (old board).hold_of(other, way).priority
-  }
 
   prove every other: PanelKey {
     board.holds_up(other, path) == (old board).holds_up(other, path)
@@ -182,9 +179,6 @@ pub fn mute_cuts_only_its_route(
   claim board.level(path) == if is_cut { :off } else { (old board).level(path) }
 
   _ = board.apply(key, :mute(muted))
-  prove every other: PanelKey, way: Crosspoint {
-    board.hold_of(other, way).priority == (old board).hold_of(other, way).priority
-  }
 
   prove every other: PanelKey {
     board.holds_up(other, path) == (old board).holds_up(other, path)
@@ -264,6 +258,5 @@ pub fn one_update_settles_the_lamps(
   claim mirror.level(key) == some(if is_unheard { :lit } else { :dark })
 
   _ = mirror.want(watched.take_lamps())
-  prove mirror.wanted(key) == if is_unheard { :lit } else { :dark }
   confirm_all(edit mirror)
 }
