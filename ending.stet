@@ -61,8 +61,8 @@ fn outlast_step_panics<R: Copy + Owned>(is_firing: fn() -> Bool, work: concurren
     return tasks.isolated(work) catch stop {
       if stop.reason == :canceled and tasks.is_canceled() { return none }
 
-      // After anything else, the panels' driver may have lost a release, or a lack of memory may
-      // have split a step.
+      // Only a step's panic is safe to go on from. A panic in the panels' driver may have lost a
+      // release, and a lack of memory may have split a step.
       is_step_panic = stop.reason == :panic and is_firing()
       Ending.report(if is_step_panic { :step_panicked } else { :crashed })
       if is_step_panic { continue } else { return none }
